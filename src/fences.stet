@@ -1,0 +1,68 @@
+// Recognizes the lines that open and close a fenced code block in Markdown.
+
+pub data Fence {
+  indent: Text,  // This is the fence's own indentation, which isn't part of the code.
+  mark: u8,      // This is a backtick or a tilde.
+  length: Size,
+  info: Text,  // This is what follows the marks, such as a language's name.
+}
+
+pub const spaces = ascii_set(" \t")
+const digits = ascii_set("0123456789")
+
+// Returns the fence that this line opens, which may be indented or begin a list's item.
+pub fn opening(line: Str) -> Fence? {
+  var rest = line.trim_start_chars(spaces)
+  while after_list_marker(rest) is some(item) { rest = item }
+  mark = try rest.get(0)
+  if mark is not '`' | '~' { return none }
+
+  length = run_length(rest, mark)
+  info = rest[length..].trim()
+  if length < 3 or (mark == '`' and info.has('`')) { return none }
+
+  var indent = ""
+  for byte in line.bytes[..line.size - rest.size] {
+    indent.push(if byte == '\t' { '\t' } else { ' ' })
+  }
+
+  Fence { indent, mark, length, info }
+}
+
+// Returns what follows a marker such as "- " or "12. ".
+fn after_list_marker(text: Str) -> Str? {
+  number = text.bytes.skip(0, digits)
+  sign = try text.get(number)
+  is_marker = if number == 0 { sign is '-' | '+' | '*' } else { sign is '.' | ')' }
+  if not is_marker or not spaces.has(try text.get(number + 1)) { return none }
+
+  text[number + 1..].trim_start_chars(spaces)
+}
+
+fn run_length(text: Str, mark: u8) -> Size {
+  text.bytes.find_where(byte => byte != mark) else text.size
+}
+
+// Returns what follows the marks, if the line has enough of them to end this fence's block. Marks
+// that are indented four spaces further are code.
+pub fn Fence.after_closing_marks(self, line: Str) -> Str? {
+  from line
+
+  rest = line.trim_start_chars(spaces)
+  length = run_length(rest, @mark)
+  if length < @length or line.size - rest.size > @indent.size + 3 { return none }
+
+  rest[length..].trim()
+}
+
+pub fn Fence.code_in(self, line: Str) -> Str {
+  from line
+
+  line[line.common_prefix(@indent).size..]
+}
+
+expect opening("```c x ") == Fence { indent: "", mark: '`', length: 3, info: "c x" }
+expect opening(" 12. - ~~~~") == Fence { indent: "       ", mark: '~', length: 4, info: "" }
+expect opening("``c") is none
+expect opening("```inline``` code") is none
+expect opening("-```") is none

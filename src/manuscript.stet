@@ -1,0 +1,124 @@
+// Reads the marked code blocks of a chapter. Prose and unmarked blocks are passed over.
+import ./fences { Fence }
+
+pub type Action = file | define | extend | replace | delete
+
+// One line of a block.
+pub type Piece = code(Text) | include(indent: Text, name: Text)
+
+// A code block whose fence has a marker, such as `extend <<main loop>>`.
+pub data Block {
+  chapter: Size,  // Chapters are counted from 1.
+  source: Text,   // This is the name of the chapter's file.
+  line: Size,     // This is the line of the opening fence, counted from 1.
+  action: Action,
+  name: Text,
+  pieces: List<Piece>,
+}
+
+// Something to tell the author about a line of the manuscript.
+pub data Finding { source: Text, line: Size, message: Text }
+
+pub fn Finding.text(self) -> Text { "{@source}:{@line}: {@message}" }
+
+pub data Mistakes { findings: List<Finding> }
+
+// Returns the manuscript line that the piece with this index was read from.
+pub fn Block.line_of(self, index: Size) -> Size { @line + 1 + index }
+
+pub fn read(chapter: Size, source: Str, text: Str) -> List<Block> {
+  // In Markdown, a carriage return ends a line even if no line feed follows it.
+  unix_text = text.replace("\r\n", "\n").replace("\r", "\n")
+  lines = unix_text.lines()
+  var blocks = List<Block>(), findings = List<Finding>(), at = 0
+  while at < lines.size {
+    line = at + 1
+    match section_at(lines, at) {
+      :skipped(next) => at = next
+      :fenced(fence, closer) => {
+        if has_marker(fence.info) {
+          if parse_marker(fence.info) is some((action, name)) {
+            pieces = lines[at + 1..closer].map(code => parse_piece(fence.code_in(code)))
+            blocks.push(Block { chapter, source, line, action, name, pieces })
+          } else {
+            findings.push(Finding { source, line, message: marker_help })
+          }
+        }
+
+        at = closer + 1
+      }
+      :broken(message, next) => {
+        findings.push(Finding { source, line, message })
+        at = next
+      }
+    }
+  }
+
+  if not findings.is_empty() { fail Mistakes { findings } }
+  blocks
+}
+
+const marker_help = "expected file, define, extend, replace or delete, and then one <<name>>"
+
+// What begins at a line. `next` and `closer` are indexes of lines.
+type Section = skipped(next: Size) | fenced(Fence, closer: Size) | broken(message: Text, next: Size)
+
+fn section_at(lines: [Str], at: Size) -> Section {
+  line = lines[at].trim_start()
+  if fences.opening(lines[at]) is some(fence) { return fenced_section(fence, lines, at) }
+
+  if line.starts_with("<!--") {
+    length = lines[at..].find_where(later => later.contains("-->"))
+      else return :broken("this comment is never closed", lines.size)
+    return :skipped(at + length + 1)
+  }
+
+  if fences.opening(line.trim_start_chars(quote_marks)) is some(fence) and has_marker(fence.info) {
+    return :broken("a fragment can't be inside a block quote", at + 1)
+  }
+
+  :skipped(at + 1)
+}
+
+const quote_marks = ascii_set("> \t")
+
+fn fenced_section(fence: Fence, lines: [Str], opener: Size) -> Section {
+  for at in opener + 1..lines.size {
+    rest = fence.after_closing_marks(lines[at]) else continue
+    if rest.is_empty() { return :fenced(fence, at) }
+
+    // Markdown would take this line for code, and the fragment that it begins would be lost.
+    if has_marker(rest) {
+      return :broken("this code block isn't closed before the fragment on line {at + 1}", at)
+    }
+  }
+
+  :broken("this code block is never closed", lines.size)
+}
+
+// Half a marker counts too, so that a typing slip is reported and doesn't hide the block.
+fn has_marker(info: Str) -> Bool { info.contains("<<") or info.contains(">>") }
+
+// Reads a fence's info, such as "c extend <<main loop>>". Words before the action are left for
+// the typesetter.
+fn parse_marker(info: Str) -> (Action, Text)? {
+  start = try info.bytes.find_bytes("<<")
+  action = try Action.from_name(try info[..start].words().last())
+  (action, try parse_name(info[start..]))
+}
+
+fn parse_name(text: Str) -> Text? {
+  name = (try (try text.strip_prefix("<<")).strip_suffix(">>")).trim()
+  if name.is_empty() or has_marker(name) or name.has_controls() { return none }
+
+  name
+}
+
+fn parse_piece(line: Str) -> Piece {
+  rest = line.trim_start_chars(fences.spaces)
+  indent = line[..line.size - rest.size]
+  if parse_name(rest.trim_start_chars("@").trim_end()) is not some(name) { return :code(line) }
+
+  // An @ in front says that the line is code which only looks like an include.
+  if rest.starts_with("@") { :code("{indent}{rest[1..]}") } else { :include(indent, name) }
+}

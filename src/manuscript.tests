@@ -1,0 +1,112 @@
+fn blocks_in(lines: [Str]) -> List<Block> { read(1, "one.md", lines.join("\n")) }
+
+fn pieces_in(lines: [Str]) -> List<Piece> { blocks_in(lines).flat_map(block => block.pieces) }
+
+fn mistakes_in(lines: [Str]) -> List<Text> {
+  _ = blocks_in(lines) catch e { return e.findings.map(finding => finding.text()) }
+  []
+}
+
+test "a marked block is read with its place, and the rest is passed over" {
+  blocks = blocks_in([
+    "# Title",
+    "```sh",
+    "<<not included>>",
+    "```",
+    "```c linenos extend << main loop >>",
+    "step();  ",
+    "",
+    "\t<<more>> ",
+    "```",
+  ])
+  expect blocks == [
+    Block {
+      chapter: 1,
+      source: "one.md",
+      line: 5,
+      action: :extend,
+      name: "main loop",
+      pieces: [:code("step();  "), :code(""), :include("\t", "more")],
+    },
+  ]
+  expect blocks[0].line_of(2) == 8
+}
+
+test "every kind of line ending is read alike" {
+  text = "\u{feff}```file <<a>>\nx\n\n```\n".replace("\n", each("\n", "\r\n", "\r"))
+  expect read(1, "one.md", text)[0].pieces == [:code("x"), :code("")]
+}
+
+test "only a name that's alone on its line is an include" {
+  expect pieces_in(["```file <<a>>", "x = <<a>>", "<<a>> <<b>>", "<<>>", "@x", "```"])
+    == [:code("x = <<a>>"), :code("<<a>> <<b>>"), :code("<<>>"), :code("@x")]
+  expect pieces_in(["```file <<a>>", "  @<<A, B>>", "@@<<a>>", "```"])
+    == [:code("  <<A, B>>"), :code("@<<a>>")]
+}
+
+test "a fence's own indentation isn't part of the code" {
+  expect pieces_in(["1. ```c file <<a>>", "   if (x)", "     y;", "", "   ```"])
+    == [:code("if (x)"), :code("  y;"), :code("")]
+}
+
+test "a block can hold shorter, deeper or different fences" {
+  expect pieces_in(["````file <<a>>", "```define <<b>>", "~~~~", "    ````", "`````"])
+    == [:code("```define <<b>>"), :code("~~~~"), :code("    ````")]
+}
+
+test "a block in a comment isn't part of the book" {
+  expect pieces_in([
+    "<!-- a note -->", "```file <<a>>", "kept", "```",
+    "<!--", "```extend <<a>>", "dropped", "```", "-->",
+  ]) == [:code("kept")]
+}
+
+test "a slip in a marker is reported" {
+  info = each(
+    "c extnd <<a>>",
+    "<<a>>",
+    "define <<a>",
+    "define <a>>",
+    "define <<>>",
+    "define <<a>> x",
+    "define <<a>> <<b>>",
+    "define <<a\tb>>",
+  )
+  expect mistakes_in(["", "```{info}", "```"]) == ["one.md:2: {marker_help}"]
+}
+
+test "markup that would hide a fragment is reported" {
+  expect mistakes_in(["```sh", "ls", "```c file <<a>>", "```", "> ```c file <<b>>", "~~~"]) == [
+    "one.md:1: this code block isn't closed before the fragment on line 3",
+    "one.md:5: a fragment can't be inside a block quote",
+    "one.md:6: this code block is never closed",
+  ]
+  expect mistakes_in(["<!--", "```file <<a>>", "```"]) == ["one.md:1: this comment is never closed"]
+}
+
+table Token | text: Str {
+  ticks     | "```"
+  tildes    | "~~~"
+  marker    | "file <<a>>"
+  open      | "<<"
+  close     | ">>"
+  comment   | "<!--"
+  uncomment | "-->"
+  bullet    | "- "
+  number    | "1."
+  space     | " "
+  at        | "@"
+  accent    | "é"
+  newline   | "\n"
+}
+
+test "any text is read or refused, with a real place" (info: List<Token>, body: List<Token>) {
+  text =
+    "```{info.map(token => token.text).join("")}\n{body.map(token => token.text).join("")}\n```"
+  blocks = read(1, "one.md", text) catch e {
+    expect e.findings.all(finding => not text.lines()[finding.line - 1].is_blank())
+    return
+  }
+
+  expect blocks.all(block => text.lines()[block.line - 1].contains("<<"))
+}
