@@ -2,6 +2,7 @@
 import cli
 import io
 import system
+import ./book { Book }
 import ./manuscript { Block, Finding, Mistakes }
 
 // Assembles a book's code fragments into the program as it stands after each chapter.
@@ -12,7 +13,7 @@ type Chapters = List<cli.File> where it.size > 0
 
 Command is cli.Cli
 
-fn read_blocks(chapters: Chapters) -> List<Block> {
+fn read_book(chapters: Chapters) -> Book {
   var blocks = List<Block>(), findings = List<Finding>()
   for index, file in chapters {
     text = io.read_text(file.path())
@@ -23,12 +24,12 @@ fn read_blocks(chapters: Chapters) -> List<Block> {
   }
 
   if not findings.is_empty() { fail Mistakes { findings } }
-  blocks
+  Book(blocks)
 }
 
 fn run(command: Command) {
   match command {
-    :check(chapters) => _ = read_blocks(chapters)
+    :check(chapters) => _ = read_book(chapters)
   }
 }
 

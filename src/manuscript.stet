@@ -26,6 +26,14 @@ pub data Mistakes { findings: List<Finding> }
 // Returns the manuscript line that the piece with this index was read from.
 pub fn Block.line_of(self, index: Size) -> Size { @line + 1 + index }
 
+pub fn Block.finding(self, take message: Text) -> Finding {
+  Finding { source: @source, line: @line, message }
+}
+
+pub fn Block.finding_at(self, index: Size, take message: Text) -> Finding {
+  Finding { source: @source, line: @line_of(index), message }
+}
+
 pub fn read(chapter: Size, source: Str, text: Str) -> List<Block> {
   // In Markdown, a carriage return ends a line even if no line feed follows it.
   unix_text = text.replace("\r\n", "\n").replace("\r", "\n")

@@ -1,0 +1,67 @@
+// A whole book's blocks, whose names have been checked against one another.
+import ./manuscript { Block, Finding, Mistakes }
+
+pub type Book { pub readonly blocks: List<Block> }
+
+// The blocks are in reading order.
+pub fn Book.new(take blocks: List<Block>) -> Book {
+  var ever_defined = Set<Text>()
+  for block in blocks {
+    if block.action is :file | :define { ever_defined.add(block.name) }
+  }
+
+  var defined = Map<Text, read Block>(), findings = List<Finding>()
+  for block in blocks {
+    if misuse(block, defined.get(block.name)) is some(message) {
+      findings.push(block.finding(message))
+    } else {
+      match block.action {
+        :file | :define => defined[block.name] = block
+        :delete => defined.swap_remove(block.name)
+        :extend | :replace => {}
+      }
+    }
+
+    for index, piece in block.pieces {
+      if piece is :include(_, name) and not ever_defined.has(name) {
+        findings.push(block.finding_at(index, "no chapter defines <<{name}>>"))
+      }
+    }
+  }
+
+  if not findings.is_empty() { fail Mistakes { findings } }
+  Book { blocks }
+}
+
+// Says what's wrong with a block, given the one that defined its name, if that's still defined.
+fn misuse(block: Block, definition: read Block?) -> Text? {
+  name = "<<{block.name}>>"
+  if block.action is :file | :define {
+    if definition is some(first) {
+      return "{name} is already defined at {first.source}:{first.line}, so extend or replace it"
+    }
+
+    if block.action is :file and not is_inside_program(block.name) {
+      return "{name} has to be a path inside the program, such as <<src/main.c>>"
+    }
+
+    return none
+  }
+
+  first =
+    definition else return "can't {block.action.name} {name}, which isn't defined at this point"
+  if block.action is :delete {
+    if first.action is not :file {
+      return "{name} isn't a file. To empty a fragment, replace it with an empty block"
+    }
+
+    if block.pieces.any(piece => piece != :code("")) { return "a delete block has to be empty" }
+  }
+
+  none
+}
+
+// A backslash is refused because it would separate folders on some readers' machines.
+fn is_inside_program(path: Str) -> Bool {
+  not path.has('\\') and path.split('/').all(part => part is not "" | "." | "..")
+}
