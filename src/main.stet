@@ -4,6 +4,7 @@ import io
 import system
 import ./book { Book }
 import ./manuscript { Block, Finding, Mistakes }
+import ./programs
 
 // Assembles a book's code fragments into the program as it stands after each chapter.
 type Command =
@@ -27,9 +28,14 @@ fn read_book(chapters: Chapters) -> Book {
   Book(blocks)
 }
 
+fn check_book(chapters: Chapters) {
+  whole = read_book(chapters)
+  for chapter in 1..=chapters.size { _ = programs.assemble(whole, chapter) }
+}
+
 fn run(command: Command) {
   match command {
-    :check(chapters) => _ = read_book(chapters)
+    :check(chapters) => check_book(chapters)
   }
 }
 

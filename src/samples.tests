@@ -17,3 +17,103 @@ pub fn book_of(chapters: [Text]) -> Book {
 
   Book(blocks)
 }
+
+// A generated book has few names and few different lines, so that they often repeat.
+pub table Name | path: Str {
+  main         | "main.c"
+  util         | "lib/util.c"
+  first        | "first"
+  second       | "second"
+  third        | "third"
+}
+
+pub table Code | text: Str {
+  call         | "f();"
+  indented     | "  f();"
+  padded       | "f(); "
+  other        | "g();"
+  brace        | "\}"
+  empty        | ""
+  tab          | "\t"
+  ticks        | "```"
+  plus         | "+ x"
+  edge         | "@ end of file"
+}
+
+pub type Entry = code(Code) | include(is_indented: Bool, Name)
+pub type Verb = extend | replace | delete
+pub data Draft { name: Name, verb: Verb, entries: List<Entry>, ends_chapter: Bool }
+
+// A line of a fragment in the model, and where it's printed.
+pub data Printed { entry: Entry, place: Text }
+
+// What a reader has collected, by copying out each block as they come to it.
+pub type Notebook = Map<Name, List<Printed>>
+
+pub data Sample { chapters: List<Text>, notebooks: List<Notebook> }
+
+pub fn Name.is_file(self) -> Bool { self is :main | :util }
+
+// Writes a valid book, and beside it the reader's notebook as it stands after each chapter.
+pub fn sample_of(drafts: [Draft]) -> Sample {
+  var sample = Sample { chapters: [], notebooks: [] }
+  var notebook = Notebook(), lines = List<Text>()
+
+  // These make sure that every name is defined in the end.
+  endings =
+    Name.all.map(name => Draft { name, verb: :extend, entries: [], ends_chapter: name is :third })
+  for draft in drafts + endings {
+    action = action_for(draft, notebook.has(draft.name))
+    lines.push("~~~c {action} <<{draft.name.path}>>")
+    if action != "extend" { notebook[draft.name] = [] }
+    if action == "delete" {
+      notebook.swap_remove(draft.name)
+    } else {
+      for entry in draft.entries {
+        lines.push(match entry {
+          :code(code) => code.text
+          // Including only later names rules out cycles, which have their own test.
+          :include(_, name) if Int(name) <= Int(draft.name) => continue
+          :include(is_indented, name) => "{if is_indented { "  " } else { "" }}<<{name.path}>>"
+        })
+
+        notebook[draft.name].push(Printed {
+          entry,
+          place: "{sample.chapters.size + 1}.md:{lines.size}",
+        })
+      }
+    }
+
+    lines.push("~~~")
+    if draft.ends_chapter {
+      sample.chapters.push(lines.join("\n"))
+      sample.notebooks.push(notebook)
+      lines.clear()
+    }
+  }
+
+  sample
+}
+
+fn action_for(draft: Draft, is_defined: Bool) -> Text {
+  if not is_defined {
+    return if draft.name.is_file() { "file" } else { "define" }
+  }
+
+  if draft.verb is :delete and not draft.name.is_file() { "replace" } else { draft.verb.name }
+}
+
+// Returns each line of a fragment, with its place in the manuscript.
+pub fn copy_out(notebook: Notebook, name: Name) -> List<(Text, Text)> {
+  var lines = List<(Text, Text)>()
+  for printed in notebook.get(name) else return [] {
+    match printed.entry {
+      :code(code) => lines.push((code.text, printed.place))
+      :include(is_indented, inner) => for (text, place) in copy_out(notebook, inner) {
+        lines.push((if is_indented and text != "" { "  {text}" } else { text }, place))
+      }
+    }
+  }
+
+  lines
+}
