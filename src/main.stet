@@ -1,18 +1,26 @@
-// The command line: reads the chapters' files, and reports what's wrong with them.
+// The command line: reads the chapters' files, checks them, and writes what they add up to.
 import cli
 import io
 import system
 import ./book { Book }
 import ./manuscript { Block, Finding, Mistakes }
-import ./programs
+import ./output
+import ./programs { Program }
+import ./source_map
 
 // Assembles a book's code fragments into the program as it stands after each chapter.
 type Command =
-  | check(chapters: Chapters)  // report mistakes in the manuscript, and write nothing
+  | build(chapters: Chapters, Build)  // write each chapter's program and its map
+  | check(chapters: Chapters)         // report mistakes in the manuscript, and write nothing
 
 type Chapters = List<cli.File> where it.size > 0
 
+data Build {
+  out: cli.File,  // where to write the folder named chapters
+}
+
 Command is cli.Cli
+Build is cli.Cli { out as "-o --out FOLDER" }
 
 fn read_book(chapters: Chapters) -> Book {
   var blocks = List<Block>(), findings = List<Finding>()
@@ -28,14 +36,35 @@ fn read_book(chapters: Chapters) -> Book {
   Book(blocks)
 }
 
-fn check_book(chapters: Chapters) {
+// Some mistakes only show when a chapter is assembled, and they're found before anything is
+// written.
+fn checked_book(chapters: Chapters) -> Book {
   whole = read_book(chapters)
   for chapter in 1..=chapters.size { _ = programs.assemble(whole, chapter) }
+  whole
+}
+
+fn build(chapters: Chapters, options: Build) {
+  whole = checked_book(chapters)
+  output.replace_chapters(options.out.path(), chapters.map(file => file.path()), draft => {
+    for chapter in 1..=chapters.size {
+      program = programs.assemble(whole, chapter)
+      folder = chapter.zero_pad(2)
+      add_program(draft, "{folder}/program", program)
+      draft.add("{folder}/map.tsv", source_map.text(whole, program))
+    }
+  })
+}
+
+fn add_program(draft: output.Draft, folder: Str, program: Program) {
+  draft.make_folder(folder)
+  for path, file in program { draft.add("{folder}/{path}", file.text()) }
 }
 
 fn run(command: Command) {
   match command {
-    :check(chapters) => check_book(chapters)
+    :build(chapters, options) => build(chapters, options)
+    :check(chapters) => _ = checked_book(chapters)
   }
 }
 
@@ -50,6 +79,9 @@ fn main() -> u8 {
       Mistakes(mistakes) => {
         print_findings(mistakes.findings)
         return 1
+      }
+      output.Refusal(refusal) => {
+        return io.report(2, "listings: {system.unquoted_line(refusal.message())}")
       }
       io.Error(error) => return io.report(2, "listings: {error}")
     }

@@ -1,5 +1,8 @@
 // These tests run the real main on a simulated machine.
-import server/scenarios { CommandResult, run_command, write_file }
+import server/scenarios {
+  CommandResult, check_all_or_nothing, check_concurrent, read_file, run_command, write_file,
+}
+import ./samples { block }
 
 const one = """
   # Hello
@@ -47,5 +50,84 @@ test "a wrong command line or an unreadable chapter exits with 2" with scenarios
     write_file("bytes.md", [0xff])
     expect run_command("check bytes.md").exit_code == 2
     expect run_command("check").exit_code == 2
+  })
+}
+
+test "build writes each chapter's program and map" with scenarios {
+  with_book(() => {
+    expect run_command("build one.md two.md --out o") == CommandResult {}
+    expect read_file("o/chapters/01/program/src/main.py") == "def main():\n  greet()\n"
+    expect read_file("o/chapters/02/program/src/main.py") == "def main():\n  greet()\n  leave()\n"
+    expect read_file("o/chapters/02/map.tsv") == """
+      file\tline\tmanuscript\tmanuscript_line\tfragment
+      src/main.py\t1\tone.md\t3\tsrc/main.py
+      src/main.py\t2\tone.md\t7\tbody
+      src/main.py\t3\ttwo.md\t3\tbody
+
+      """
+  })
+}
+
+test "a file that moves to a later chapter doesn't linger in the earlier one" with scenarios {
+  with_book(() => {
+    write_file("prose.md", "No code yet.")
+    write_file("o/notes", "mine")
+    expect run_command("build one.md two.md prose.md -o o") == CommandResult {}
+    expect run_command("build prose.md one.md -o o") == CommandResult {}
+    expect read_file("o/chapters/01/program/src/main.py") is none
+    expect read_file("o/chapters/02/program/src/main.py") == "def main():\n  greet()\n"
+    expect read_file("o/chapters/03/map.tsv") is none
+    expect read_file("o/notes") == "mine"
+  })
+}
+
+test "a mistake in a late chapter leaves the old output" with scenarios {
+  with_book(() => {
+    write_file("loop.md", block("extend <<body>>", "<<body>>"))
+    expect run_command("build one.md two.md -o o") == CommandResult {}
+    expect run_command("build one.md loop.md -o o") == CommandResult {
+      exit_code: 1,
+      stderr: "loop.md:2: a fragment can't include itself: <<body>> includes <<body>>\n",
+    }
+
+    expect read_file("o/chapters/02/program/src/main.py") == "def main():\n  greet()\n  leave()\n"
+  })
+}
+
+test "an author's own files are never replaced" with scenarios {
+  with_book(() => {
+    write_file("mine/chapters/draft.md", "precious")
+    expect run_command("build one.md -o mine") == CommandResult {
+      exit_code: 2,
+      stderr: "listings: mine/chapters wasn't made by listings, so it won't be replaced\n",
+    }
+
+    expect read_file("mine/chapters/draft.md") == "precious"
+
+    expect run_command("build one.md -o o") == CommandResult {}
+    write_file("o/chapters/two.md", two)
+    expect run_command("build one.md o/chapters/two.md -o o") == CommandResult {
+      exit_code: 2,
+      stderr: "listings: o/chapters/two.md is inside o/chapters, which a build replaces\n",
+    }
+
+    expect read_file("o/chapters/two.md") == two
+  })
+}
+
+table Concurrent | arguments: Str {
+  short          | "build one.md -o o"
+  long           | "build one.md two.md -o o"
+}
+
+test "two builds at once act as if one ran after the other" (first: Concurrent, second: Concurrent)
+    with scenarios {
+  with_book(() => check_concurrent(first.arguments, second.arguments))
+}
+
+test "whatever fails, the output is the old one or the new one" with scenarios {
+  with_book(() => {
+    if each(false, true) { expect run_command("build one.md -o o") == CommandResult {} }
+    check_all_or_nothing("build one.md two.md -o o")
   })
 }

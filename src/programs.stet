@@ -8,6 +8,8 @@ pub data Origin { block: Size, index: Size }
 // There's an origin for each line.
 pub data File { lines: List<Text> = [], origins: List<Origin> = [] }
 
+pub fn File.text(self) -> Text { @lines.map(line => "{line}\n").join("") }
+
 // A program's files by their paths, in the order of those paths.
 pub type Program = Map<Text, File>
 

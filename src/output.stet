@@ -1,0 +1,69 @@
+// Replaces the folder of generated chapters as a whole, so that no file of an earlier build is left
+// to pass for part of a chapter's program.
+import io
+import system
+
+const chapters_folder = "chapters"
+
+// A folder is only replaced if it has this file, since an author may well have a folder of their
+// own with the same name.
+const stamp_name = ".listings"
+const stamp_text = "This folder is generated by listings. Each build replaces all of it.\n"
+
+const work_folder = ".listings-work"
+const draft_folder = "{work_folder}/new"
+
+pub type Refusal = not_generated(folder: Text) | holds_manuscript(folder: Text, source: Text)
+
+pub fn Refusal.message(self) -> Text {
+  match self {
+    :not_generated(folder) => "{folder} wasn't made by listings, so it won't be replaced"
+    :holds_manuscript(folder, source) => "{source} is inside {folder}, which a build replaces"
+  }
+}
+
+// The new output, which nobody sees until it's complete.
+pub type Draft { folder: io.Folder }
+
+pub fn Draft.make_folder(self, path: Str) { @folder.make_folders(path, durable: false) }
+
+// This fails if the file exists, as it may on a disk that takes Main.c and main.c for one name.
+pub fn Draft.add(self, path: Str, contents: Str) {
+  if path.cut_last('/') is (parent, some(_)) { @make_folder(parent) }
+  @folder.save_new(path, contents, durable: false)
+}
+
+// `sources` are the manuscript's files, which mustn't be among what's replaced.
+pub fn replace_chapters<E>(out: Path, sources: [Path], fill: fn(Draft) fails E | io.Error) {
+  folder = io.Folder.open_or_create(out)
+  _lock = folder.lock()
+  is_rebuild = folder.exists(chapters_folder)
+  if is_rebuild and not folder.exists("{chapters_folder}/{stamp_name}") {
+    fail Refusal.not_generated(folder.name_of(chapters_folder))
+  }
+
+  for source in sources {
+    for name in [chapters_folder, work_folder] {
+      if io.is_within(source, "{out}/{name}") {
+        fail Refusal.holds_manuscript(folder.name_of(name), source.display())
+      }
+    }
+  }
+
+  folder.remove_tree(work_folder)  // A build that was interrupted leaves this behind.
+  folder.make_folders(draft_folder)
+  draft = Draft { folder: folder.subfolder(draft_folder) }
+  draft.add(stamp_name, stamp_text)
+  fill(draft)
+  folder.sync_tree(draft_folder)
+
+  if not is_rebuild {
+    folder.rename_new(draft_folder, chapters_folder)
+  } else if not folder.swap(draft_folder, chapters_folder) {
+    // This disk can't swap two names in one step.
+    folder.rename_new(chapters_folder, "{work_folder}/old")
+    folder.rename_new(draft_folder, chapters_folder)
+  }
+
+  folder.remove_tree(work_folder)
+}
