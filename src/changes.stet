@@ -1,0 +1,131 @@
+// Works out the changes that turn one version of a file into the next, each with enough lines
+// around it to fit only one place.
+import ./following { followed }
+
+// What a reader sees in one listing. They look for `above`, `removed` and `below` in a row, and
+// type `added` in place of `removed`.
+pub data Change {
+  start: Size,   // This is the index in the file of the first line that they look for.
+  at_top: Bool,  // The listing says that nothing comes before those lines.
+  above: List<Text>,
+  removed: List<Text>,
+  added: List<Text>,
+  below: List<Text>,
+  at_end: Bool,  // The listing says that nothing comes after them.
+}
+
+// The indexes that one line has before and after the changes.
+pub data Kept { before: Size, after: Size }
+
+// The least number of lines to show on each side of a change.
+pub type Context = Int where it >= 1
+
+// `kept` proposes the lines that the reader needn't touch, in order. The changes are right whatever
+// it holds, since a pair is only used if it's in order and its lines are equal.
+pub fn between(before: [Text], after: [Text], kept: [Kept], context: Context) -> List<Change> {
+  claim followed(before, result) == some(after)
+
+  // This is the reader's file, in which the lines before `done` have been dealt with.
+  var file = copy before, changes = List<Change>()
+  var done = Kept { before: 0, after: 0 }
+  for pair in kept {
+    invariant done.before <= before.size and done.after <= after.size
+    invariant file == after[..done.after] + before[done.before..]
+    invariant followed(before, changes) == some(file[..])
+
+    if not (done.before <= pair.before < before.size and done.after <= pair.after < after.size) {
+      continue
+    }
+
+    if before[pair.before] != after[pair.after] { continue }
+    if pair != done {
+      end = done.after + pair.before - done.before
+      changes.push(make(edit file, done.after, end, after[done.after..pair.after], context))
+    }
+
+    done = Kept { before: pair.before + 1, after: pair.after + 1 }
+  }
+
+  if done.before < before.size or done.after < after.size {
+    changes.push(make(edit file, done.after, file.size, after[done.after..], context))
+  }
+
+  changes
+}
+
+// Puts `added` in place of the lines from `start` to `end`, and returns the change that says so.
+fn make(edit file: List<Text>, start: Size, end: Size, added: [Text], context: Context) -> Change {
+  require start <= end <= file.size
+  claim file == (old file)[..start] + added + (old file)[end..]
+  claim following.made(old file, result) == some(file[..])
+
+  change = locate(file, start, end, added, context)
+  rest = file.split_off(end)
+  file.truncate(start)
+  file.extend(added)
+  file.append(rest)
+  change
+}
+
+// Widens the context until it fits one place. The whole file always does, since it's shown with its
+// top and its end.
+fn locate(file: [Text], start: Size, end: Size, added: [Text], context: Context) -> Change {
+  require start <= end <= file.size
+  claim terminates
+  claim following.made(file, result) == some(file[..start] + added + file[end..])
+
+  var margin = context
+  loop {
+    decreases max(file.size - margin, 0)
+
+    // A blank line at the edge of a listing can't be seen, so the context goes on past it.
+    var top = max(start - margin, 0), bottom = end + min(margin, file.size - end)
+    while top > 0 and file[top].is_blank() { top -= 1 }
+    while bottom < file.size and file[bottom - 1].is_blank() { bottom += 1 }
+
+    if not has_lookalike(file, top, bottom) {
+      change = Change {
+        start: top,
+        at_top: top == 0,
+        above: file[top..start],
+        removed: file[start..end],
+        added,
+        below: file[end..bottom],
+        at_end: bottom == file.size,
+      }
+
+      prove following.sought(change) == file[top..bottom]
+      prove following.has_one_place(file, change)
+      return change
+    }
+
+    // The steps lengthen so that a long run of equal lines doesn't take a search for each line.
+    margin += 1 + margin / 8
+  }
+}
+
+// Says whether a reader could take some other lines of the file for those from `top` to `bottom`.
+fn has_lookalike(file: [Text], top: Size, bottom: Size) -> Bool {
+  require top <= bottom <= file.size
+  claim result or top == 0 or bottom == file.size or every at in 0..=file.size - (bottom - top) {
+    at == top or not following.look_alike(file[at..at + bottom - top], file[top..bottom])
+  }
+
+  if top == 0 or bottom == file.size { return false }
+  for at in 0..file.size - (bottom - top) + 1 {
+    if at != top and looks_the_same(file[at..at + bottom - top], file[top..bottom]) { return true }
+  }
+
+  false
+}
+
+fn looks_the_same(first: [Text], second: [Text]) -> Bool {
+  require first.size == second.size
+  claim result == following.look_alike(first, second)
+
+  for index, line in first {
+    if line.trim() != second[index].trim() { return false }
+  }
+
+  true
+}

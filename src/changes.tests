@@ -1,0 +1,47 @@
+fn lines_of(text: Str) -> List<Text> {
+  if text.is_empty() { [] } else { text.split('|').map(line => "{line}") }
+}
+
+// Returns the change that inserts a line, with ^ and $ for the top and the end of the file.
+fn insertion(file: Str, at: Size, context: Context = 1) -> Text {
+  change = locate(lines_of(file), at, at, ["NEW"], context)
+  lines = change.above + change.added + change.below
+  "{if change.at_top { "^" } else { "" }}{lines.join("|")}{if change.at_end { "$" } else { "" }}"
+}
+
+test "a change has as much context as was asked for" {
+  expect insertion("a|b|c|d|e|f", 3) == "c|NEW|d"
+  expect insertion("a|b|c|d|e|f", 3, context: 2) == "b|c|NEW|d|e"
+  expect insertion("a|b|c|d|e|f", 3, context: Int.max_value()) == "^a|b|c|NEW|d|e|f$"
+}
+
+test "context grows until it fits one place" {
+  expect insertion("a|b|x|y|c|x|y|d|e", 3) == "b|x|NEW|y|c"
+}
+
+test "indentation and trailing spaces don't tell two places apart" {
+  expect insertion("a|b|x|y|c|  x|y |d|e", 3) == "b|x|NEW|y|c"
+}
+
+test "the top or the end of the file settles a place among equal lines" {
+  expect insertion("x|x|x|x|x|x|x", 2) == "^x|x|NEW|x|x"
+  expect insertion("x|x|x|x|x|x|x", 7) == "x|NEW$"
+  expect insertion("", 0) == "^NEW$"
+}
+
+test "context doesn't end on a line that can't be seen" {
+  expect insertion("a|b|| ||c|d", 4) == "b|| |NEW||c"
+}
+
+test "a later change is located in the file as the earlier ones left it" {
+  // The first change types a second "x|y", so those lines no longer locate the second.
+  before = lines_of("a|b|c|x|y|d|e")
+  after = lines_of("a|x|y|b|c|x|NEW|y|d|e")
+  kept = [(0, 0), (1, 3), (2, 4), (3, 5), (4, 7), (5, 8), (6, 9)].map(pair => Kept {
+    before: pair.0,
+    after: pair.1,
+  })
+
+  [_, second] = between(before, after, kept, 1) else panic("there are two changes")
+  expect second.above == ["c", "x"] and second.below == ["y", "d"] and second.start == 4
+}
