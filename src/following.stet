@@ -1,6 +1,8 @@
 // What it means for a reader to follow a listing. The claims are stated in these terms, and none of
 // this is part of the built program.
 import ./changes { Change }
+import ./programs { Program }
+import ./updates { Update }
 
 // The lines that the reader looks for.
 pub spec fn sought(change: Change) -> [Text] { change.above + change.removed + change.below }
@@ -39,3 +41,23 @@ pub spec fn followed(file: [Text], changes: [Change]) -> [Text]? {
   last = changes.last() else return file
   made(try followed(file, changes[..changes.size - 1]), last)
 }
+
+// A reader who has `before` and follows the updates ends with just what `after` has at this path.
+pub spec fn leads_to(
+  before: Program,
+  updates: Map<Text, Update>,
+  after: Program,
+  path: Text,
+) -> Bool {
+  had = lines_at(before, path)
+  wanted = lines_at(after, path)
+  update = updates.get(path) else return had == wanted
+  match update {
+    :delete => had is not none and wanted is none
+    :create(lines) => had is none and wanted == some(lines[..])
+    :change(changes) =>
+      had is some(lines) and wanted is not none and followed(lines, changes) == wanted
+  }
+}
+
+spec fn lines_at(program: Program, path: Text) -> [Text]? { (try program.get(path)).lines[..] }
