@@ -3,24 +3,28 @@ import cli
 import io
 import system
 import ./book { Book }
+import ./changes
+import ./listings
 import ./manuscript { Block, Finding, Mistakes }
 import ./output
 import ./programs { Program }
 import ./source_map
+import ./updates
 
 // Assembles a book's code fragments into the program as it stands after each chapter.
 type Command =
-  | build(chapters: Chapters, Build)  // write each chapter's program and its map
+  | build(chapters: Chapters, Build)  // write each chapter's program, changes and map
   | check(chapters: Chapters)         // report mistakes in the manuscript, and write nothing
 
 type Chapters = List<cli.File> where it.size > 0
 
 data Build {
-  out: cli.File,  // where to write the folder named chapters
+  out: cli.File,                 // where to write the folder named chapters
+  context: changes.Context = 2,  // show at least N lines on each side of a change
 }
 
 Command is cli.Cli
-Build is cli.Cli { out as "-o --out FOLDER" }
+Build is cli.Cli { out as "-o --out FOLDER", context as "--context N" }
 
 fn read_book(chapters: Chapters) -> Book {
   var blocks = List<Block>(), findings = List<Finding>()
@@ -47,11 +51,15 @@ fn checked_book(chapters: Chapters) -> Book {
 fn build(chapters: Chapters, options: Build) {
   whole = checked_book(chapters)
   output.replace_chapters(options.out.path(), chapters.map(file => file.path()), draft => {
+    var previous = Program()
     for chapter in 1..=chapters.size {
       program = programs.assemble(whole, chapter)
       folder = chapter.zero_pad(2)
       add_program(draft, "{folder}/program", program)
       draft.add("{folder}/map.tsv", source_map.text(whole, program))
+      to_type = updates.between(previous, program, options.context)
+      draft.add("{folder}/changes.md", listings.text(chapter, to_type))
+      previous = program
     }
   })
 }

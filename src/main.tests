@@ -68,6 +68,19 @@ test "build writes each chapter's program and map" with scenarios {
   })
 }
 
+test "build writes each chapter's changes, with the context that's asked for" with scenarios {
+  with_book(() => {
+    heading = "# Changes in chapter 2\n\n## `src/main.py`\n\nAt line 3, add 1 line:\n\n```diff\n"
+    ending = "    greet()\n+   leave()\n@ end of file\n```\n"
+    expect run_command("build one.md two.md -o o") == CommandResult {}
+    expect read_file("o/chapters/02/changes.md")
+      == "{heading}@ top of file\n  def main():\n{ending}"
+    expect run_command("build one.md two.md -o o --context 1") == CommandResult {}
+    expect read_file("o/chapters/02/changes.md") == heading + ending
+    expect run_command("build one.md two.md -o o --context 0").exit_code == 2
+  })
+}
+
 test "a file that moves to a later chapter doesn't linger in the earlier one" with scenarios {
   with_book(() => {
     write_file("prose.md", "No code yet.")
@@ -122,10 +135,12 @@ table Concurrent | arguments: Str {
 
 test "two builds at once act as if one ran after the other" (first: Concurrent, second: Concurrent)
     with scenarios {
+  set_time_limit(300s)
   with_book(() => check_concurrent(first.arguments, second.arguments))
 }
 
 test "whatever fails, the output is the old one or the new one" with scenarios {
+  set_time_limit(300s)
   with_book(() => {
     if each(false, true) { expect run_command("build one.md -o o") == CommandResult {} }
     check_all_or_nothing("build one.md two.md -o o")

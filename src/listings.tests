@@ -1,0 +1,94 @@
+import ./programs
+import ./reader { Files, follow }
+import ./samples { Code, Draft, block, book_of, sample_of }
+
+type SmallContext = Int where 1 <= it <= 3
+
+// Returns each chapter's listings, once a reader has followed them to that chapter's files.
+fn followed_listings(chapters: [Text], context: Int) -> List<Text> {
+  whole = book_of(chapters)
+  var files = Files(), printed = List<Text>()
+  for chapter in 1..=chapters.size {
+    before = programs.assemble(whole, chapter - 1)
+    after = programs.assemble(whole, chapter)
+    listing = text(chapter, updates.between(before, after, context))
+    follow(edit files, listing)
+    expect files == Map.of_pairs(after.map((path, file) => (path, file.lines)))
+    printed.push(listing)
+  }
+
+  printed
+}
+
+test "each kind of update is printed" {
+  printed = followed_listings(
+    [
+      block("file <<a>>", "1|2|3|4||5|6|7") + block("file <<old>>"),
+      block("replace <<a>>", "2|3|\tfour||4||5|6|7") + block("delete <<old>>"),
+      block("replace <<a>>", "2|3|\tfour||4||five|5.5|6|7"),
+      "Just prose.",
+    ],
+    1,
+  )
+  expect printed[0].ends_with("## `old`\n\nCreate this file, and leave it empty.\n")
+  expect printed[1] == """
+    # Changes in chapter 2
+
+    ## `old`
+
+    Delete this file.
+
+    ## `a`
+
+    At line 1, delete 1 line:
+
+    ```diff
+    @ top of file
+    - 1
+      2
+    ```
+
+    At line 3, add 2 lines:
+
+    ```diff
+      3
+    + \tfour
+    +
+      4
+    ```
+
+    """
+  expect printed[2].ends_with(
+    "At line 7, replace 1 line with 2 lines:\n\n```diff\n  4\n\n- 5\n+ five\n+ 5.5\n  6\n```\n"
+  )
+  expect printed[3] == "# Changes in chapter 4\n\nThe program doesn't change.\n"
+}
+
+test "backticks in code or in a path don't end their quotes" {
+  expect fenced(["  ````"]) == "`````diff\n  ````\n`````"
+  expect code_span("`a") == "`` `a ``"
+}
+
+test "a reader can follow any book" (drafts: List<Draft>, context: SmallContext) {
+  chapters = sample_of(drafts).chapters
+  expect followed_listings(chapters, context).size == chapters.size
+}
+
+// A line of a file in which few lines change, so that most changes have lookalikes.
+data Revised { code: Code, repeats: SmallContext, is_dropped: Bool, followed_by: Code? }
+
+test "a reader can follow any revision of a repetitive file" (
+  lines: List<Revised>,
+  context: SmallContext,
+) {
+  var first = "", second = ""
+  for line in lines {
+    run = "{line.code.text}\n".repeat(line.repeats)
+    first.add(run)
+    if not line.is_dropped { second.add(run) }
+    if line.followed_by is some(code) { second.add("{code.text}\n") }
+  }
+
+  chapters: List<Text> = ["~~~file <<a>>\n{first}~~~", "~~~replace <<a>>\n{second}~~~"]
+  expect followed_listings(chapters, context).size == 2
+}
