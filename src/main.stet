@@ -8,6 +8,7 @@ import ./listings
 import ./manuscript { Block, Finding, Mistakes }
 import ./output
 import ./programs { Program }
+import ./review
 import ./source_map
 import ./updates
 
@@ -44,7 +45,7 @@ fn read_book(chapters: Chapters) -> Book {
 // written.
 fn checked_book(chapters: Chapters) -> Book {
   whole = read_book(chapters)
-  for chapter in 1..=chapters.size { _ = programs.assemble(whole, chapter) }
+  print_findings(review.warnings(whole, chapters.size))
   whole
 }
 

@@ -43,6 +43,16 @@ test "every chapter's mistakes are reported" with scenarios {
   })
 }
 
+test "a warning doesn't stop a build" with scenarios {
+  with_book(() => {
+    write_file("spare.md", block("define <<spare>>", "x"))
+    stderr = "spare.md:1: warning: this code of <<spare>> is in no chapter's program\n"
+    expect run_command("check one.md spare.md") == CommandResult { stderr }
+    expect run_command("build one.md spare.md -o o") == CommandResult { stderr }
+    expect read_file("o/chapters/02/program/src/main.py") == "def main():\n  greet()\n"
+  })
+}
+
 test "a wrong command line or an unreadable chapter exits with 2" with scenarios {
   with_book(() => {
     expect run_command("check x.md")
