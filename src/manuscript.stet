@@ -35,6 +35,10 @@ pub fn Block.finding_at(self, index: Size, take message: Text) -> Finding {
 }
 
 pub fn read(chapter: Size, source: Str, text: Str) -> List<Block> {
+  claim if succeeds {
+    every block in result { block.chapter == chapter and block.source == source }
+  }
+
   // In Markdown, a carriage return ends a line even if no line feed follows it.
   unix_text = text.replace("\r\n", "\n").replace("\r", "\n")
   lines = unix_text.lines()

@@ -16,7 +16,49 @@ pub type Program = Map<Text, File>
 // The pieces that each fragment has at some point in the book.
 type Fragments = Map<Text, List<Origin>>
 
+// The origin names a line of this chapter or an earlier one.
+spec fn is_introduced(blocks: [Block], chapter: Int, origin: Origin) -> Bool {
+  origin.block < blocks.size
+    and blocks[origin.block].chapter <= chapter
+    and origin.index < blocks[origin.block].pieces.size
+}
+
+// The line is the code at its origin, with nothing added but in front.
+spec fn is_copied(blocks: [Block], origin: Origin, line: Text) -> Bool {
+  blocks.get(origin.block) is some(block)
+    and block.pieces.get(origin.index) is some(:code(code))
+    and line.ends_with(code)
+}
+
+spec fn is_traced(blocks: [Block], chapter: Int, file: File) -> Bool {
+  file.origins.size == file.lines.size and every at in 0..file.lines.size {
+    is_introduced(blocks, chapter, file.origins[at])
+      and is_copied(blocks, file.origins[at], file.lines[at])
+  }
+}
+
+spec fn are_introduced(blocks: [Block], chapter: Int, fragments: Fragments) -> Bool {
+  every _, origins in fragments {
+    every origin in origins { is_introduced(blocks, chapter, origin) }
+  }
+}
+
+spec fn creates(block: Block, chapter: Int, path: Text) -> Bool {
+  block.action is :file and block.name == path and block.chapter <= chapter
+}
+
 pub fn assemble(book: Book, chapter: Size) -> Program {
+  // No file and no line comes from a later chapter, and each line is the one that its origin names.
+  claim if succeeds {
+    every path, _ in result {
+      any block in book.blocks { creates(block, chapter, path) }
+    }
+  }
+
+  claim if succeeds {
+    every _, file in result { is_traced(book.blocks, chapter, file) }
+  }
+
   fragments = fragments_after(book.blocks, chapter)
   files = files_after(book.blocks, chapter)
   var program = Program()
@@ -33,6 +75,8 @@ pub fn assemble(book: Book, chapter: Size) -> Program {
 }
 
 fn fragments_after(blocks: [Block], chapter: Size) -> Fragments {
+  claim are_introduced(blocks, chapter, result)
+
   var fragments = Fragments()
   for at, block in blocks {
     if block.chapter > chapter { continue }
@@ -48,6 +92,8 @@ fn fragments_after(blocks: [Block], chapter: Size) -> Fragments {
 
 // Returns the index of the block that created each file.
 fn files_after(blocks: [Block], chapter: Size) -> Map<Text, Size> {
+  claim every path, at in result { at < blocks.size and creates(blocks[at], chapter, path) }
+
   var files = Map<Text, Size>()
   for at, block in blocks {
     if block.chapter > chapter { continue }
@@ -76,6 +122,12 @@ type Frame { name: Text, indent: Text, next: Size = 0 }
 
 // This keeps its own stack, so that includes can nest to any depth.
 fn expand(blocks: [Block], fragments: Fragments, path: Str) -> File {
+  claim if succeeds {
+    every chapter: Int {
+      if are_introduced(blocks, chapter, fragments) { is_traced(blocks, chapter, result) }
+    }
+  }
+
   var file = File {}
   var stack: List<Frame> = [Frame { name: path, indent: "" }], open = Set<Text>()
   open.add(path)
