@@ -1,0 +1,38 @@
+#!/bin/sh
+# Builds books that are far larger, more repetitive and more deeply nested than a printed one.
+set -eu
+
+# Each of 40 chapters adds 250 functions to 10 files, and rewrites 50 earlier ones.
+awk 'BEGIN {
+  for (chapter = 1; chapter <= 40; chapter++) {
+    out = sprintf("long-%02d.md", chapter)
+    for (n = (chapter - 1) * 250; n < chapter * 250; n++) {
+      printf "```c %s <<src/%d.c>>\n<<f%d>>\n\n```\n", (n < 10 ? "file" : "extend"), n % 10, n > out
+      printf "```c define <<f%d>>\nint f%d() {\n  lock();\n  <<b%d>>\n  unlock();\n}\n```\n", n, n, n > out
+      printf "```c define <<b%d>>\nstart();\nwork(0);\nstop();\nlog();\n```\n", n > out
+    }
+    for (n = chapter; n < chapter * 250; n += chapter * 5)
+      printf "```c replace <<b%d>>\nstart();\nwork(%d);\nstop();\nlog();\n```\n", n, chapter > out
+    close(out)
+  }
+}'
+"$PROGRAM" build long-*.md --out long
+test "$(cat long/chapters/40/program/src/*.c | wc -l)" -eq 90000
+test "$(wc -l < long/chapters/40/map.tsv)" -eq 90001
+test "$(grep -c '^+   work(40);$' long/chapters/40/changes.md)" -eq 50
+
+# A line goes into the middle of 20,000 equal ones.
+zeros() { awk 'BEGIN { for (n = 0; n < 10000; n++) print "0," }'; }
+{ echo '```file <<table>>'; zeros; echo '<<middle>>'; zeros; echo '```'; } > equal-1.md
+printf '```define <<middle>>\n1,\n```\n' > equal-2.md
+"$PROGRAM" build equal-1.md equal-2.md --out equal
+grep -qx 'At line 10001, add 1 line:' equal/chapters/02/changes.md
+
+# Includes nest 100,000 deep.
+awk 'BEGIN {
+  print "```file <<deep>>\n<<0>>\n```"
+  for (n = 0; n < 100000; n++) printf "```define <<%d>>\n<<%d>>\n```\n", n, n + 1
+  print "```define <<100000>>\nbottom\n```"
+}' > deep.md
+"$PROGRAM" build deep.md --out deep
+test "$(cat deep/chapters/01/program/deep)" = bottom
