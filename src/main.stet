@@ -27,10 +27,17 @@ data Build {
 Command is cli.Cli
 Build is cli.Cli { out as "-o --out FOLDER", context as "--context N" }
 
+// Overlapping shell patterns can name a chapter twice, which would add its extensions twice.
+type RepeatedChapter { source: Text }
+
 fn read_book(chapters: Chapters) -> Book {
   var blocks = List<Block>(), findings = List<Finding>()
   for index, file in chapters {
     text = io.read_text(file.path())
+    if chapters[..index].any(earlier => io.is_same_file(earlier.path(), file.path())) {
+      fail RepeatedChapter { source: file.text() }
+    }
+
     blocks.append(manuscript.read(index + 1, file.text(), text) catch e {
       findings.extend(e.findings)
       continue
@@ -89,6 +96,7 @@ fn main() -> u8 {
         print_findings(mistakes.findings)
         return 1
       }
+      RepeatedChapter(repeated) => return io.report(2, "listings: {repeated.source} is given twice")
       output.Refusal(refusal) => {
         return io.report(2, "listings: {system.unquoted_line(refusal.message())}")
       }

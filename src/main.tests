@@ -63,6 +63,13 @@ test "a wrong command line or an unreadable chapter exits with 2" with scenarios
   })
 }
 
+test "a chapter can't be given twice" with scenarios {
+  with_book(() => {
+    expect run_command("check one.md two.md ./two.md")
+      == CommandResult { exit_code: 2, stderr: "listings: ./two.md is given twice\n" }
+  })
+}
+
 test "build writes each chapter's program and map" with scenarios {
   with_book(() => {
     expect run_command("build one.md two.md --out o") == CommandResult {}
