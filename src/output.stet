@@ -51,11 +51,11 @@ pub fn replace_chapters<E>(out: Path, sources: [Path], fill: fn(Draft) fails E |
   }
 
   folder.remove_tree(work_folder)  // A build that was interrupted leaves this behind.
-  folder.make_folders(draft_folder)
-  draft = Draft { folder: folder.subfolder(draft_folder) }
-  draft.add(stamp_name, stamp_text)
-  fill(draft)
-  folder.sync_tree(draft_folder)
+  write_draft(folder, fill) catch e {
+    // The first failure is the one to report, and the next build tries this again.
+    folder.remove_tree(work_folder) catch _ {}
+    fail e
+  }
 
   if not is_rebuild {
     folder.rename_new(draft_folder, chapters_folder)
@@ -66,4 +66,12 @@ pub fn replace_chapters<E>(out: Path, sources: [Path], fill: fn(Draft) fails E |
   }
 
   folder.remove_tree(work_folder)
+}
+
+fn write_draft<E>(folder: io.Folder, fill: fn(Draft) fails E | io.Error) {
+  folder.make_folders(draft_folder)
+  draft = Draft { folder: folder.subfolder(draft_folder) }
+  draft.add(stamp_name, stamp_text)
+  fill(draft)
+  folder.sync_tree(draft_folder)
 }

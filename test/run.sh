@@ -36,3 +36,11 @@ test "$(ls -A out)" = chapters
 test "$(ls out/chapters)" = "$(printf '01\n02')"
 test "$(ls out/chapters/01/program)" = tally.py
 test "$(cat precious/file)" = mine
+
+# A name that's too long for the disk fails the build, which leaves the old output and nothing else.
+printf '```file <<%0300d>>\n```\n' 0 > long-name.md
+code=0
+"$PROGRAM" build long-name.md --out out 2> err || code=$?
+test "$code" = 2
+test "$(ls -A out)" = chapters
+test -f out/chapters/02/program/tally.py
