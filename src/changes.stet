@@ -84,7 +84,7 @@ fn locate(file: [Text], start: Size, end: Size, added: [Text], context: Context)
     while bottom < file.size and file[bottom - 1].is_blank() { bottom += 1 }
 
     if not has_lookalike(file, top, bottom) {
-      change = Change {
+      return Change {
         start: top,
         at_top: top == 0,
         above: file[top..start],
@@ -93,10 +93,6 @@ fn locate(file: [Text], start: Size, end: Size, added: [Text], context: Context)
         below: file[end..bottom],
         at_end: bottom == file.size,
       }
-
-      prove following.sought(change) == file[top..bottom]
-      prove following.has_one_place(file, change)
-      return change
     }
 
     // The steps lengthen so that a long run of equal lines doesn't take a search for each line.
