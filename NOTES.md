@@ -14,3 +14,21 @@ SPEC.md is a brief. These are the choices that its owner is likeliest to want ch
 4. Every generated line is mapped to the manuscript line that it came from.
 5. A mistake in my markup is reported with its place, and never silently drops code from the program.
 6. A build gives me the whole new output or leaves the old one, and never touches files outside it.
+
+## Other rules
+- Chapters are numbered from 1 in the order given, whatever their files are called. No file may be given twice.
+- Chapters have to be UTF-8. Generated files end every line, including the last, with a line feed, whatever the manuscript uses.
+- Blocks take effect in reading order, so a name has to be defined before it's extended or replaced, and can't be defined twice. A deleted file can be made again.
+- Names are compared exactly, apart from spaces at their ends, and can't hold control characters.
+- A file's path is relative, and has no backslash and no empty, `.` or `..` part. No name is both a file and a folder in one chapter.
+- A fragment that a file reaches can't include itself.
+- An included line that's empty gets no indentation.
+- A fence counts at any indentation and in a list's item, and its own indentation isn't part of the code.
+- A block in an HTML comment that begins a line is left out. A fragment in a block quote is a mistake, and so is an unclosed fence or comment, or a fence with `<<` or `>>` and no valid marker.
+- A block whose code is in no chapter's program gets a warning, unless its own chapter replaces or deletes it. Warnings don't change the exit code.
+- Changes go from one chapter's end to the next one's, so a first attempt that's replaced within its chapter isn't listed.
+- Deleted files are listed first, and then the others by path. A file's changes run from top to bottom.
+- A listing's context never begins or ends with a blank line, except at a marked top or end of the file.
+- Within replaced code, one or two unchanged lines with no letter or digit are typed again, so as not to split a change in two.
+- A build refuses to replace a `chapters` folder that it didn't make, or one that holds a chapter's file.
+- On a disk that can't swap two names in one step, a crash during a rebuild can leave no `chapters` folder until the next build. That's the one exception to rule 6.
