@@ -35,10 +35,12 @@ pub fn follow(edit files: Files, printed: Str) {
 
 fn type_in(edit file: List<Text>, instruction: Str, rows: [Text]) {
   sought = code_in(rows, without: "+")
+  at_top = rows.has("@ top of file")
+  at_end = rows.has("@ end of file")
   places = List.filled_by(max(file.size - sought.size + 1, 0), at => at).filter(at => {
-    (at == 0 or not rows.has("@ top of file"))
-      and (at + sought.size == file.size or not rows.has("@ end of file"))
-      and file[at..at + sought.size].map(line => line.trim()) == sought.map(line => line.trim())
+    (at == 0 or not at_top)
+      and (at + sought.size == file.size or not at_end)
+      and seems_to_start_with(file[at..], sought)
   })
 
   expect places.size == 1
@@ -51,6 +53,14 @@ fn type_in(edit file: List<Text>, instruction: Str, rows: [Text]) {
     else panic("a listing changes something")
   expect instruction.starts_with("At line {at + first_edit + 1},")
   file = file[..at] + code_in(rows, without: "-") + file[at + sought.size..]
+}
+
+fn seems_to_start_with(lines: [Text], sought: [Text]) -> Bool {
+  for index, line in sought {
+    if lines[index].trim() != line.trim() { return false }
+  }
+
+  true
 }
 
 fn code_in(rows: [Text], without: Str) -> List<Text> {
