@@ -74,7 +74,7 @@ fn locate(file: [Text], start: Size, end: Size, added: [Text], context: Context)
   claim terminates
   claim following.made(file, result) == some(file[..start] + added + file[end..])
 
-  var margin = context
+  var margin = context, resume_at = 0
   loop {
     decreases max(file.size - margin, 0)
 
@@ -83,8 +83,9 @@ fn locate(file: [Text], start: Size, end: Size, added: [Text], context: Context)
     while top > 0 and file[top].is_blank() { top -= 1 }
     while bottom < file.size and file[bottom - 1].is_blank() { bottom += 1 }
 
-    if not has_lookalike(file, top, bottom) {
-      return Change {
+    // Wider context has no new lookalikes, so the search resumes at the last one that was found.
+    lookalike = find_lookalike(file, top, bottom, max(resume_at - (start - top), 0))
+      else return Change {
         start: top,
         at_top: top == 0,
         above: file[top..start],
@@ -93,35 +94,59 @@ fn locate(file: [Text], start: Size, end: Size, added: [Text], context: Context)
         below: file[end..bottom],
         at_end: bottom == file.size,
       }
-    }
+
+    resume_at = lookalike + (start - top)
 
     // The steps lengthen so that a long run of equal lines doesn't take a search for each line.
     margin += 1 + margin / 8
   }
 }
 
-// Says whether a reader could take some other lines of the file for those from `top` to `bottom`.
-fn has_lookalike(file: [Text], top: Size, bottom: Size) -> Bool {
+// Returns the start of other lines that a reader could take for those from `top` to `bottom`. It
+// tries every place, beginning at `first` and wrapping around.
+fn find_lookalike(file: [Text], top: Size, bottom: Size, first: Size) -> Size? {
   require top <= bottom <= file.size
-  claim result or top == 0 or bottom == file.size or every at in 0..=file.size - (bottom - top) {
+  claim result is not none
+    or top == 0
+    or bottom == file.size
+    or every at in 0..=file.size - (bottom - top) {
+      at == top or not following.look_alike(file[at..at + bottom - top], file[top..bottom])
+    }
+
+  if top == 0 or bottom == file.size { return none }
+
+  places = file.size - (bottom - top) + 1
+  middle = min(first, places)
+  lookalike_among(file, top, bottom, middle, places)
+    else lookalike_among(file, top, bottom, 0, middle)
+}
+
+fn lookalike_among(file: [Text], top: Size, bottom: Size, low: Size, high: Size) -> Size? {
+  require top <= bottom <= file.size and high <= file.size - (bottom - top) + 1
+  claim result is not none or every at in low..high {
     at == top or not following.look_alike(file[at..at + bottom - top], file[top..bottom])
   }
 
-  if top == 0 or bottom == file.size { return false }
-  for at in 0..file.size - (bottom - top) + 1 {
-    if at != top and looks_the_same(file[at..at + bottom - top], file[top..bottom]) { return true }
+  // In repetitive code, the line that ruled out one place usually rules out the next, so it's
+  // compared first.
+  var telling = 0
+  for at in low..high {
+    if at == top { continue }
+    telling = difference(file[at..at + bottom - top], file[top..bottom], telling) else return at
   }
 
-  false
+  none
 }
 
-fn looks_the_same(first: [Text], second: [Text]) -> Bool {
+// Returns the index of a line that looks different in the two, trying `guess` before the others.
+fn difference(first: [Text], second: [Text], guess: Size) -> Size? {
   require first.size == second.size
-  claim result == following.look_alike(first, second)
+  claim (result is none) == following.look_alike(first, second)
 
+  if guess < first.size and first[guess].trim() != second[guess].trim() { return guess }
   for index, line in first {
-    if line.trim() != second[index].trim() { return false }
+    if line.trim() != second[index].trim() { return index }
   }
 
-  true
+  none
 }

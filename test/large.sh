@@ -28,6 +28,15 @@ printf '```define <<middle>>\n1,\n```\n' > equal-2.md
 "$PROGRAM" build equal-1.md equal-2.md --out equal
 grep -qx 'At line 10001, add 1 line:' equal/chapters/02/changes.md
 
+# Every 200th of those lines changes, so each change has thousands of near lookalikes.
+awk 'BEGIN {
+  print "```replace <<table>>"
+  for (n = 0; n < 20000; n++) print (n % 200 == 100 ? "2," : "0,")
+  print "```"
+}' > equal-3.md
+"$PROGRAM" build equal-1.md equal-2.md equal-3.md --out equal
+test "$(grep -c '^+ 2,$' equal/chapters/03/changes.md)" -eq 100
+
 # Includes nest 100,000 deep.
 awk 'BEGIN {
   print "```file <<deep>>\n<<0>>\n```"
