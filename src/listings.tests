@@ -69,7 +69,10 @@ test "backticks in code or in a path don't end their quotes" {
   expect code_span("`a") == "`` `a ``"
 }
 
-test "a reader can follow any book" (drafts: List<Draft>, context: SmallContext) {
+// Nested includes multiply, so a longer book can have a file of over 100,000 lines.
+type ShortBook = List<Draft> where it.size <= 20
+
+test "a reader can follow any book" (drafts: ShortBook, context: SmallContext) {
   chapters = sample_of(drafts).chapters
   expect followed_listings(chapters, context).size == chapters.size
 }
