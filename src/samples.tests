@@ -42,7 +42,8 @@ pub table Code | text: Str {
 
 pub type Entry = code(Code) | include(is_indented: Bool, Name)
 pub type Verb = extend | replace | delete
-pub data Draft { name: Name, verb: Verb, entries: List<Entry>, ends_chapter: Bool }
+pub type Entries = List<Entry> where it.size <= 6  // Nested includes multiply.
+pub data Draft { name: Name, verb: Verb, entries: Entries, ends_chapter: Bool }
 
 // A line of a fragment in the model, and where it's printed.
 pub data Printed { entry: Entry, place: Text }
