@@ -124,6 +124,33 @@ test "a mistake in a late chapter leaves the old output" with scenarios {
   })
 }
 
+test "every marker without its brackets is reported, and the old output stays" with scenarios {
+  with_book(() => {
+    write_file(
+      "slips.md",
+      """
+        # Two
+
+        ```python replace <body>
+        leave()
+        ```
+        ```text file notes.txt
+        a note
+        ```
+        1. ~~~text linenos\textend
+           goodbye
+           ~~~
+        """,
+    )
+    help = "expected file, define, extend, replace or delete, and then one <<name>>"
+    stderr = "slips.md:3: {help}\nslips.md:6: {help}\nslips.md:9: {help}\n"
+    expect run_command("build one.md two.md -o o") == CommandResult {}
+    expect run_command("check one.md slips.md") == CommandResult { exit_code: 1, stderr }
+    expect run_command("build one.md slips.md -o o") == CommandResult { exit_code: 1, stderr }
+    expect read_file("o/chapters/02/program/src/main.py") == "def main():\n  greet()\n  leave()\n"
+  })
+}
+
 test "an author's own files are never replaced" with scenarios {
   with_book(() => {
     write_file("mine/chapters/draft.md", "precious")

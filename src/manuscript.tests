@@ -75,6 +75,41 @@ test "a slip in a marker is reported" {
   expect mistakes_in(["", "```{info}", "```"]) == ["one.md:2: {marker_help}"]
 }
 
+test "an action without its double brackets is reported" {
+  info = each(
+    "text replace <greeting>",
+    "extend greeting",
+    "text replace «greeting»",
+    "extend",
+    `text title="Saying goodbye" extend greeting`,
+    `text replace "greeting"`,
+    `text title="a" delete alt="b"`,
+    `text title="How to define a list`,
+  )
+  expect mistakes_in(["", "```{info}", "goodbye", "```"]) == ["one.md:2: {marker_help}"]
+}
+
+test "an action in a caption or in a longer word begins an ordinary block" {
+  info = each(
+    `text title="How to define a list"`,
+    `text title="a" alt="to delete it" 3"`,
+    "text file=notes.txt",
+    "makefile",
+    `text file"notes"`,
+    `text "notes"file`,
+    `text fi""le`,
+    "text\u{c}file\u{a0}notes",
+  )
+  expect blocks_in(["```{info}", "x", "```"]).is_empty()
+}
+
+test "a slip in a comment, or one that's shown as code, isn't reported" {
+  expect blocks_in(["<!--", "```text extend greeting", "cut", "```", "-->"]).is_empty()
+  expect blocks_in(["````text", "```text extend greeting", "shown", "```", "````"]).is_empty()
+  expect pieces_in([`~~~text title="We replace it" file <<a>>`, "~~~text extend greeting", "~~~"])
+    == [:code("~~~text extend greeting")]
+}
+
 test "markup that would hide a fragment is reported" {
   expect mistakes_in(["```sh", "ls", "```c file <<a>>", "```", "> ```c file <<b>>", "~~~"]) == [
     "one.md:1: this code block isn't closed before the fragment on line 3",
