@@ -145,3 +145,95 @@ test "any text is read or refused, with a real place" (info: List<Token>, body: 
 
   expect blocks.all(block => text.lines()[block.line - 1].contains("<<"))
 }
+
+// A generated fence's info is built from parts, so the test knows what it says without reading it.
+table Lookalike | text: Str {
+  language      | "text"
+  longer        | "makefile"
+  setting       | "file=notes.txt"
+  capital       | "Extend"
+  single        | "<a>"
+  curly         | "«a»"
+}
+
+type Word = action(Action) | lookalike(Lookalike) | caption(Action)
+type Words = List<Word> where it.size <= 4
+
+fn Word.text(self) -> Text {
+  match self {
+    :action(action) => action.name
+    :lookalike(lookalike) => lookalike.text
+    :caption(action) => "title=\"to {action.name} it\""
+  }
+}
+
+data Info {
+  words: Words,
+  after_lone_quote: Action?,  // A quote that has no partner doesn't begin a caption.
+  has_name: Bool,
+  has_tabs: Bool,
+}
+
+fn Info.text(self) -> Text {
+  var parts = @words.map(word => word.text())
+  if @after_lone_quote is some(action) { parts.push("3\" {action.name}") }
+  if @has_name { parts.push("<<a>>") }
+  parts.join(if @has_tabs { "\t" } else { " " })
+}
+
+fn Info.is_marked(self) -> Bool {
+  @has_name or @after_lone_quote is not none or @words.any(word => word is :action(_))
+}
+
+fn Info.is_valid(self) -> Bool {
+  @has_name and (@after_lone_quote is not none or @words.last() is some(:action(_)))
+}
+
+// Where a block is. Its first line begins with `first`, and the others with `rest`.
+table Placement | first: Str | rest: Str {
+  margin        | ""         | ""
+  indented      | "    "     | "    "
+  listed        | "1. "      | "   "
+}
+
+// What's around a block, which makes it no part of the book.
+table Wrapper | opener: Str | closer: Str {
+  comment     | "<!--"      | "-->"
+  shown       | "````text"  | "````"
+}
+
+data Drawn { info: Info, placement: Placement, wrapper: Wrapper?, has_tildes: Bool }
+
+fn Drawn.lines(self) -> List<Text> {
+  marks = if @has_tildes { "~~~" } else { "```" }
+  var lines: List<Text> = ["{marks}{@info.text()}", "code", marks]
+  if @wrapper is some(wrapper) {
+    lines.insert(0, wrapper.opener)
+    if wrapper is :comment { lines.insert(0, "Prose.") }  // A comment has to begin its line.
+    lines.push(wrapper.closer)
+  }
+
+  for index, edit line in lines {
+    line.insert(0, if index == 0 { @placement.first } else { @placement.rest })
+  }
+
+  lines
+}
+
+test "every marked fence is a fragment or a mistake, and no other is" (chapter: List<Drawn>) {
+  var lines = List<Text>(), fragments = List<Size>(), mistakes = List<Size>()
+  for drawn in chapter {
+    line = lines.size + 1
+    lines.append(drawn.lines())
+    if drawn.wrapper is not none or not drawn.info.is_marked() { continue }
+    if drawn.info.is_valid() { fragments.push(line) } else { mistakes.push(line) }
+  }
+
+  blocks = read(1, "one.md", lines.join("\n")) catch e {
+    expect e.findings.map(finding => finding.line) == mistakes
+    return
+  }
+
+  expect mistakes == []
+  expect blocks.map(block => block.line) == fragments
+}
