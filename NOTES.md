@@ -6,6 +6,7 @@ SPEC.md is a brief. These are the choices that its owner is likeliest to want ch
 - **What are manuscripts written in?** It doesn't say. They're taken to be Markdown, one file for each chapter, with a fragment's name on its code fence.
 - **May a fragment include one that a later chapter defines?** Yes. The include stands for no lines until that chapter, so an author can leave room for what's coming. A name that no chapter defines is an error.
 - **In which file does a change's context identify only one place?** In the file as the reader has it at that moment, with the earlier changes made. The lines to delete count as part of what the reader looks for.
+- **Is a slip caught after a block that I forgot to close?** Only if it has `<<` or `>>`. Without them, the line is code that's shown inside the open block, as Markdown has it, and the slip's closing fence ends that block. Reporting it would refuse books that show such a line on purpose.
 
 ## Rules that must always hold
 1. If I follow a chapter's printed changes in order, I get that chapter's files exactly, including indentation.
@@ -14,6 +15,7 @@ SPEC.md is a brief. These are the choices that its owner is likeliest to want ch
 4. Every generated line is mapped to the manuscript line that it came from.
 5. A mistake in my markup is reported with its place, and never silently drops code from the program.
 6. A build gives me the whole new output or leaves the old one, and never touches files outside it.
+7. If my fence names an action, its block is either taken as a fragment or reported with its place. It's never passed over silently.
 
 ## Other rules
 - Chapters are numbered from 1 in the order given, whatever their files are called. No file may be given twice.
@@ -24,7 +26,7 @@ SPEC.md is a brief. These are the choices that its owner is likeliest to want ch
 - A fragment that a file reaches can't include itself.
 - An included line that's empty gets no indentation.
 - A fence counts at any indentation and in a list's item, and its own indentation isn't part of the code.
-- A block in an HTML comment that begins a line is left out. A fragment in a block quote is a mistake, and so is an unclosed fence or comment, or a fence with `<<` or `>>` and no valid marker.
+- A block in an HTML comment that begins a line is left out. A fragment in a block quote is a mistake, and so is an unclosed fence or comment.
 - A block whose code is in no chapter's program gets a warning, unless its own chapter replaces or deletes it. Warnings don't change the exit code.
 - Changes go from one chapter's end to the next one's, so a first attempt that's replaced within its chapter isn't listed.
 - Deleted files are listed first, and then the others by path. A file's changes run from top to bottom.

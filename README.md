@@ -36,6 +36,13 @@ Chapters are Markdown. A code block is a fragment if its opening fence ends with
 
 A `<<name>>` that's alone on its line includes that fragment, indented as the line is. If a later chapter defines it, it stands for nothing until then. If none does, that's a mistake, so in an unfinished book, define it with an empty block. Write `@<<name>>` for code that only looks like an include.
 
+### Slips in a marker
+An opening fence with no valid marker is reported as a mistake if it has either of these:
+- `<<` or `>>` anywhere, as in `extnd <<greeting>>` or `extend <<greeting>`.
+- A word that's exactly `file`, `define`, `extend`, `replace` or `delete`, as in `replace <greeting>`, `replace «greeting»`, `extend greeting` or `extend` alone. Words are separated by spaces or tabs. Text between a pair of double quotes, paired from the left, is a caption and doesn't count.
+
+A fence with neither an action nor double brackets is taken for an ordinary block. That suits `title="How to define a list"`, `file=notes.txt` and `makefile`, but it also means that `extnd <greeting>` and `Extend greeting` aren't caught.
+
 ## Reading the changes
 This is from the example's chapter 3:
 

@@ -48,7 +48,7 @@ pub fn read(chapter: Size, source: Str, text: Str) -> List<Block> {
     match section_at(lines, at) {
       :skipped(next) => at = next
       :fenced(fence, closer) => {
-        if has_marker(fence.info) {
+        if is_marked(fence.info) {
           if parse_marker(fence.info) is some((action, name)) {
             pieces = lines[at + 1..closer].map(code => parse_piece(fence.code_in(code)))
             blocks.push(Block { chapter, source, line, action, name, pieces })
@@ -85,7 +85,8 @@ fn section_at(lines: [Str], at: Size) -> Section {
     return :skipped(at + length + 1)
   }
 
-  if fences.opening(line.trim_start_chars(quote_marks)) is some(fence) and has_marker(fence.info) {
+  if fences.opening(line.trim_start_chars(quote_marks)) is some(fence)
+      and has_brackets(fence.info) {
     return :broken("a fragment can't be inside a block quote", at + 1)
   }
 
@@ -100,7 +101,7 @@ fn fenced_section(fence: Fence, lines: [Str], opener: Size) -> Section {
     if rest.is_empty() { return :fenced(fence, at) }
 
     // Markdown would take this line for code, and the fragment that it begins would be lost.
-    if has_marker(rest) {
+    if has_brackets(rest) {
       return :broken("this code block isn't closed before the fragment on line {at + 1}", at)
     }
   }
@@ -108,8 +109,26 @@ fn fenced_section(fence: Fence, lines: [Str], opener: Size) -> Section {
   :broken("this code block is never closed", lines.size)
 }
 
-// Half a marker counts too, so that a typing slip is reported and doesn't hide the block.
-fn has_marker(info: Str) -> Bool { info.contains("<<") or info.contains(">>") }
+// Says whether an opening fence is meant to begin a fragment. Part of a marker counts too, so that
+// a typing slip is reported and doesn't hide the block.
+fn is_marked(info: Str) -> Bool { has_brackets(info) or names_action(info) }
+
+fn has_brackets(text: Str) -> Bool { text.contains("<<") or text.contains(">>") }
+
+fn names_action(info: Str) -> Bool {
+  without_captions(info).split_in(fences.spaces).any(word => Action.from_name(word) is not none)
+}
+
+// Empties each pair of double quotes. The quotes stay, so that the words beside them don't change.
+fn without_captions(info: Str) -> Text {
+  var kept = "", rest = info
+  while rest.cut('"') is (before, some(inside)) and inside.cut('"') is (_, some(after)) {
+    kept.add("{before}\"\"")
+    rest = after
+  }
+
+  kept + rest
+}
 
 // Reads a fence's info, such as "c extend <<main loop>>". Words before the action are left for
 // the typesetter.
@@ -121,7 +140,7 @@ fn parse_marker(info: Str) -> (Action, Text)? {
 
 fn parse_name(text: Str) -> Text? {
   name = (try (try text.strip_prefix("<<")).strip_suffix(">>")).trim()
-  if name.is_empty() or has_marker(name) or name.has_controls() { return none }
+  if name.is_empty() or has_brackets(name) or name.has_controls() { return none }
 
   name
 }
