@@ -225,6 +225,10 @@ table Placement | first: Str | rest: Str {
   margin        | ""         | ""
   indented      | "    "     | "    "
   listed        | "1. "      | "   "
+  quoted        | "> "       | "> "
+  list_in_quote | "> - "     | ">   "
+  quote_in_list | "- > "     | "  > "
+  quoted_twice  | "> 1. >"   | ">    >"
 }
 
 // What's around a block, which makes it no part of the book.
@@ -254,10 +258,20 @@ fn Drawn.lines(self) -> List<Text> {
 test "every marked fence is a fragment or a mistake, and no other is" (chapter: List<Drawn>) {
   var lines = List<Text>(), fragments = List<Size>(), mistakes = List<Size>()
   for drawn in chapter {
-    line = lines.size + 1
     lines.append(drawn.lines())
-    if drawn.wrapper is not none or not drawn.info.is_marked() { continue }
-    if drawn.info.is_valid() { fragments.push(line) } else { mistakes.push(line) }
+    if not drawn.info.is_marked() { continue }
+
+    is_quoted = drawn.placement.first.has('>')
+    if drawn.wrapper is none {
+      line = lines.size - 2
+      if drawn.info.is_valid() and not is_quoted {
+        fragments.push(line)
+      } else {
+        mistakes.push(line)
+      }
+    } else if is_quoted and drawn.info.has_name {
+      mistakes.push(lines.size - 3)  // In a quote, no wrapper excuses double brackets.
+    }
   }
 
   blocks = read(1, "one.md", lines.join("\n")) catch e {
