@@ -26,7 +26,8 @@ SPEC.md is a brief. These are the choices that its owner is likeliest to want ch
 - A fragment that a file reaches can't include itself.
 - An included line that's empty gets no indentation.
 - A fence counts at any indentation and in a list's item, and its own indentation isn't part of the code.
-- A block in an HTML comment that begins a line is left out. A fragment in a block quote is a mistake, and so is an unclosed fence or comment.
+- A block in an HTML comment that begins a line is left out. An unclosed fence or comment is a mistake.
+- A fence in a block quote is a mistake if it has a marker or a slip in one, wherever the quote is in a list. If it's in a quoted comment, or only shown in a quoted code block, it's a mistake only if it has `<<` or `>>`.
 - A block whose code is in no chapter's program gets a warning, unless its own chapter replaces or deletes it. Warnings don't change the exit code.
 - Changes go from one chapter's end to the next one's, so a first attempt that's replaced within its chapter isn't listed.
 - Deleted files are listed first, and then the others by path. A file's changes run from top to bottom.

@@ -70,6 +70,6 @@ Proved, for every book that builds:
 Only tested:
 - Printing the changes. A simulated reader, who has only the printed text, follows generated books to each chapter's files.
 - That a program has all the right lines in the right order and indentation, and that the map's line numbers are right. Generated books are compared with a simple model.
-- Reading the Markdown, reporting mistakes, and putting each chapter's results in its own folder.
+- Reading the Markdown, reporting mistakes, and putting each chapter's results in its own folder. In generated chapters, with lists, quotes and comments, each fence that names an action has to be a fragment or be reported at its line.
 - That a build leaves the old output or the new one, through kills, power cuts, disk errors and a second build at the same time.
 - Size. A book of 40 chapters whose program has 90,000 lines builds in about a second.

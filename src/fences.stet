@@ -12,8 +12,7 @@ const digits = ascii_set("0123456789")
 
 // Returns the fence that this line opens, which may be indented or begin a list's item.
 pub fn opening(line: Str) -> Fence? {
-  var rest = line.trim_start_chars(spaces)
-  while after_list_marker(rest) is some(item) { rest = item }
+  rest = after_list_markers(line)
   mark = try rest.get(0)
   if mark is not '`' | '~' { return none }
 
@@ -27,6 +26,13 @@ pub fn opening(line: Str) -> Fence? {
   }
 
   Fence { indent, mark, length, info }
+}
+
+// Returns what follows a line's indentation, and the markers of any items that it begins.
+pub fn after_list_markers(line: Str) -> Str {
+  var rest = line.trim_start_chars(spaces)
+  while after_list_marker(rest) is some(item) { rest = item }
+  rest
 }
 
 // Returns what follows a marker such as "- " or "12. ".

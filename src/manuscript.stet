@@ -1,5 +1,6 @@
 // Reads the marked code blocks of a chapter. Prose and unmarked blocks are passed over.
 import ./fences { Fence }
+import ./quotes
 
 pub type Action = file | define | extend | replace | delete
 
@@ -47,6 +48,15 @@ pub fn read(chapter: Size, source: Str, text: Str) -> List<Block> {
     line = at + 1
     match section_at(lines, at) {
       :skipped(next) => at = next
+      :prose(next) => {
+        for index in at..next {
+          if is_quoted_fragment(lines[index], is_shown: index > at) {
+            findings.push(Finding { source, line: index + 1, message: quote_help })
+          }
+        }
+
+        at = next
+      }
       :fenced(fence, closer) => {
         if is_marked(fence.info) {
           if parse_marker(fence.info) is some((action, name)) {
@@ -71,9 +81,14 @@ pub fn read(chapter: Size, source: Str, text: Str) -> List<Block> {
 }
 
 const marker_help = "expected file, define, extend, replace or delete, and then one <<name>>"
+const quote_help = "a fragment can't be inside a block quote"
 
 // What begins at a line. `next` and `closer` are indexes of lines.
-type Section = skipped(next: Size) | fenced(Fence, closer: Size) | broken(message: Text, next: Size)
+type Section =
+  | skipped(next: Size)
+  | prose(next: Size)  // This is one line, or a code block or comment in a block quote.
+  | fenced(Fence, closer: Size)
+  | broken(message: Text, next: Size)
 
 fn section_at(lines: [Str], at: Size) -> Section {
   line = lines[at].trim_start()
@@ -85,12 +100,16 @@ fn section_at(lines: [Str], at: Size) -> Section {
     return :skipped(at + length + 1)
   }
 
-  if fences.opening(line.trim_start_chars(quote_marks)) is some(fence)
-      and has_brackets(fence.info) {
-    return :broken("a fragment can't be inside a block quote", at + 1)
-  }
+  :prose(quotes.section_end(lines, at))
+}
 
-  :skipped(at + 1)
+// A line that's only shown, in a quoted code block or comment, is judged by its brackets alone.
+fn is_quoted_fragment(line: Str, is_shown: Bool) -> Bool {
+  if is_shown {
+    fences.opening(line.trim_start_chars(quote_marks)) is some(fence) and has_brackets(fence.info)
+  } else {
+    fences.opening(quotes.unquote(line).1) is some(fence) and is_marked(fence.info)
+  }
 }
 
 const quote_marks = ascii_set("> \t")
