@@ -34,4 +34,4 @@ SPEC.md is a brief. These are the choices that its owner is likeliest to want ch
 - A listing's context never begins or ends with a blank line, except at a marked top or end of the file.
 - Within replaced code, one or two unchanged lines with no letter or digit are typed again, so as not to split a change in two.
 - A build refuses to replace a `chapters` folder that it didn't make, or one that holds a chapter's file.
-- On a disk that can't swap two names in one step, a crash during a rebuild can leave no `chapters` folder until the next build. That's the one exception to rule 6.
+- On a disk that can't swap two names in one step, a rebuild sets the old output aside and then renames the new one. A crash between the two leaves no `chapters` folder, and so does a disk that refuses both the second rename and its undoing. The next build that reaches the disk first puts the old output back. That's the one exception to rule 6.

@@ -1,6 +1,7 @@
 // These tests run the real main on a simulated machine.
 import server/scenarios {
-  CommandResult, check_all_or_nothing, check_concurrent, read_file, run_command, write_file,
+  CommandResult, check_all_or_nothing, check_concurrent, main_host, read_file, run_command,
+  write_file,
 }
 import ./samples { block }
 
@@ -181,6 +182,15 @@ test "two builds at once act as if one ran after the other" (first: Concurrent, 
     with scenarios {
   set_time_limit(300s)
   with_book(() => check_concurrent(first.arguments, second.arguments))
+}
+
+test "so do two rebuilds, on a disk that can't swap two names" with scenarios {
+  set_time_limit(300s)
+  with_book(() => {
+    main_host().edit_disk(disk => disk.supports_swaps = false)
+    expect run_command("build one.md two.md -o o --context 1") == CommandResult {}
+    check_concurrent(Concurrent.short.arguments, Concurrent.long.arguments)
+  })
 }
 
 test "whatever fails, the output is the old one or the new one" with scenarios {

@@ -12,6 +12,7 @@ const stamp_text = "This folder is generated by listings. Each build replaces al
 
 const work_folder = ".listings-work"
 const draft_folder = "{work_folder}/new"
+const aside_folder = "{work_folder}/old"
 
 pub type Refusal = not_generated(folder: Text) | holds_manuscript(folder: Text, source: Text)
 
@@ -37,7 +38,7 @@ pub fn Draft.add(self, path: Str, contents: Str) {
 pub fn replace_chapters<E>(out: Path, sources: [Path], fill: fn(Draft) fails E | io.Error) {
   folder = io.Folder.open_or_create(out)
   _lock = folder.lock()
-  is_rebuild = folder.exists(chapters_folder)
+  var is_rebuild = folder.exists(chapters_folder)
   if is_rebuild and not folder.exists("{chapters_folder}/{stamp_name}") {
     fail Refusal.not_generated(folder.name_of(chapters_folder))
   }
@@ -50,22 +51,42 @@ pub fn replace_chapters<E>(out: Path, sources: [Path], fill: fn(Draft) fails E |
     }
   }
 
-  folder.remove_tree(work_folder)  // A build that was interrupted leaves this behind.
+  // A build that was interrupted leaves its work behind, which may hold the only output.
+  if put_back_old(folder) { is_rebuild = true }
+  folder.remove_tree(work_folder)
+
+  // In both of these, the first failure is the one to report, and the next build tidies up again.
   write_draft(folder, fill) catch e {
-    // The first failure is the one to report, and the next build tries this again.
     folder.remove_tree(work_folder) catch _ {}
     fail e
   }
 
+  publish_draft(folder, is_rebuild) catch e {
+    _ = put_back_old(folder) catch _ { false }
+    fail e
+  }
+
+  folder.remove_tree(work_folder)
+}
+
+fn publish_draft(folder: io.Folder, is_rebuild: Bool) {
   if not is_rebuild {
     folder.rename_new(draft_folder, chapters_folder)
   } else if not folder.swap(draft_folder, chapters_folder) {
     // This disk can't swap two names in one step.
-    folder.rename_new(chapters_folder, "{work_folder}/old")
+    folder.rename_new(chapters_folder, aside_folder)
     folder.rename_new(draft_folder, chapters_folder)
   }
+}
 
-  folder.remove_tree(work_folder)
+// Undoes a rebuild that stopped between its two renames, and says whether there was one. Once the
+// draft has gone, the old output may be partly removed.
+fn put_back_old(folder: io.Folder) -> Bool {
+  was_stopped = not folder.exists(chapters_folder)
+    and folder.exists(aside_folder)
+    and folder.exists(draft_folder)
+  if was_stopped { folder.rename_new(aside_folder, chapters_folder) }
+  was_stopped
 }
 
 fn write_draft<E>(folder: io.Folder, fill: fn(Draft) fails E | io.Error) {
