@@ -6,7 +6,7 @@ SPEC.md is a brief. These are the choices that its owner is likeliest to want ch
 - **What are manuscripts written in?** It doesn't say. They're taken to be Markdown, one file for each chapter, with a fragment's name on its code fence.
 - **May a fragment include one that a later chapter defines?** Yes. The include stands for no lines until that chapter, so an author can leave room for what's coming. A name that no chapter defines is an error.
 - **In which file does a change's context identify only one place?** In the file as the reader has it at that moment, with the earlier changes made. The lines to delete count as part of what the reader looks for.
-- **Is a slip caught after a block that I forgot to close?** Only if it has `<<` or `>>`. Without them, the line is code that's shown inside the open block, as Markdown has it, and the slip's closing fence ends that block. Reporting it would refuse books that show such a line on purpose.
+- **Is a fragment or a slip caught after a block that I forgot to close?** Yes, if its fence has `<<` or `>>` and its closing fence would end the open block, or if it's indented less than the open block, as it is after that block's item of a list. Any other is code that's shown inside the open block, as Markdown has it: a slip with no double brackets, or a fence that's shorter, of the other mark, four spaces deeper or quoted. It's then lost without a report if a later fence happens to close that block. The same goes for a comment that I forgot to close, up to the next `-->`. Reporting these would refuse books that show or comment out such a fence on purpose.
 
 ## Rules that must always hold
 1. If I follow a chapter's printed changes in order, I get that chapter's files exactly, including indentation.

@@ -49,16 +49,41 @@ fn run_length(text: Str, mark: u8) -> Size {
   text.bytes.find_where(byte => byte != mark) else text.size
 }
 
-// Returns what follows the marks, if the line has enough of them to end this fence's block. Marks
-// that are indented four spaces further are code.
-pub fn Fence.after_closing_marks(self, line: Str) -> Str? {
+pub fn Fence.is_closed_by(self, line: Str) -> Bool {
+  @after_marks(line, line.trim_start_chars(spaces)) is some("")
+}
+
+// Returns the info of a fence whose own closing line would end this one's block.
+pub fn Fence.after_like_marks(self, line: Str) -> Str? {
   from line
 
-  rest = line.trim_start_chars(spaces)
+  @after_marks(line, after_list_markers(line))
+}
+
+// Returns what follows the marks that begin `rest`, the end of this line, if there are enough of
+// them to end this fence's block. Marks that are indented four spaces further are code.
+fn Fence.after_marks(self, line: Str, rest: Str) -> Str? {
+  from rest
+
   length = run_length(rest, @mark)
   if length < @length or line.size - rest.size > @indent.size + 3 { return none }
 
   rest[length..].trim()
+}
+
+// Such a line is outside the list's item that this fence is in.
+pub fn Fence.is_outdented(self, line: Str) -> Bool { width(indent_of(line)) < width(@indent) }
+
+fn indent_of(line: Str) -> Str { line[..line.bytes.skip(0, spaces)] }
+
+// Markdown has a tab stop at every fourth column.
+fn width(indent: Str) -> Size {
+  var columns = 0
+  for byte in indent.bytes {
+    columns += if byte == '\t' { 4 - columns % 4 } else { 1 }
+  }
+
+  columns
 }
 
 pub fn Fence.code_in(self, line: Str) -> Str {
@@ -72,3 +97,8 @@ expect opening(" 12. - ~~~~") == Fence { indent: "       ", mark: '~', length: 4
 expect opening("``c") is none
 expect opening("```inline``` code") is none
 expect opening("-```") is none
+expect opening("-\t```") is some(fence) and fence.indent == " \t" and not fence.is_outdented("\tx")
+
+expect opening("    ```") is some(fence)
+  and fence.is_outdented("   x")
+  and not fence.is_outdented("\tx")

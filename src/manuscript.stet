@@ -108,7 +108,7 @@ fn is_quoted_fragment(line: Str, is_shown: Bool) -> Bool {
   if is_shown {
     fences.opening(line.trim_start_chars(quote_marks)) is some(fence) and has_brackets(fence.info)
   } else {
-    fences.opening(quotes.unquote(line).1) is some(fence) and is_marked(fence.info)
+    opens_marked_block(line)
   }
 }
 
@@ -116,16 +116,25 @@ const quote_marks = ascii_set("> \t")
 
 fn fenced_section(fence: Fence, lines: [Str], opener: Size) -> Section {
   for at in opener + 1..lines.size {
-    rest = fence.after_closing_marks(lines[at]) else continue
-    if rest.is_empty() { return :fenced(fence, at) }
-
-    // Markdown would take this line for code, and the fragment that it begins would be lost.
-    if has_brackets(rest) {
+    if fence.is_closed_by(lines[at]) { return :fenced(fence, at) }
+    if interrupts(fence, lines[at]) {
       return :broken("this code block isn't closed before the fragment on line {at + 1}", at)
     }
   }
 
   :broken("this code block is never closed", lines.size)
+}
+
+// Says whether a line in an open block begins a fragment, which would be lost if it were taken for
+// code. Either its closing fence would end the open block, or it's outside that block's item.
+fn interrupts(open: Fence, line: Str) -> Bool {
+  (open.after_like_marks(line) is some(rest) and has_brackets(rest))
+    or (open.is_outdented(line) and opens_marked_block(line))
+}
+
+// The line may be in a block quote.
+fn opens_marked_block(line: Str) -> Bool {
+  fences.opening(quotes.unquote(line).1) is some(fence) and is_marked(fence.info)
 }
 
 // Says whether an opening fence is meant to begin a fragment. Part of a marker counts too, so that

@@ -282,3 +282,62 @@ test "every marked fence is a fragment or a mistake, and no other is" (chapter: 
   expect mistakes == []
   expect blocks.map(block => block.line) == fragments
 }
+
+test "a block that's left open doesn't hide a fragment in a list's item" {
+  (opener, item) = each(("```sh", "1. "), ("1. ```sh", "2. "), ("- ```sh", "  - "))
+  closer = " ".repeat(item.size) + "```"
+  expect mistakes_in([opener, "", "{item}```c file <<a>>", "", closer])
+    == ["one.md:1: this code block isn't closed before the fragment on line 3"]
+}
+
+test "nor does one that's left open in an item hide any marked fence after that item" {
+  fence = each("~~~c file <<a>>", "2. ```c file <<a>>", "> ~~~c file <<a>>")
+  expect mistakes_in(["1. ````sh", "   ls", fence, "````"])[0]
+    == "one.md:1: this code block isn't closed before the fragment on line 3"
+  expect mistakes_in(["1. ```sh", "   ls", "2. ```c extend a", "   ```"]) == [
+    "one.md:1: this code block isn't closed before the fragment on line 3",
+    "one.md:3: {marker_help}",
+  ]
+}
+
+test "a block can still show a list or a quote of fragments" {
+  shown: List<Text> = ["- ```c file <<a>>", "  ```", "> ```c file <<b>>", "> ```"]
+  lines = shown.map(line => "   {line}")
+  expect pieces_in(["1. ````md file <<a>>", lines.join("\n"), "   ````"])
+    == shown.map(line => Piece.code(line))
+}
+
+// These are the places from which a fence of the same length can close another's block.
+table Nesting | first: Str | rest: Str {
+  margin      | ""         | ""
+  bulleted    | "- "       | "  "
+  numbered    | "1. "      | "   "
+  continued   | "   "      | "   "
+}
+
+type Kind = fragment | ordinary | bare
+data Careless { kind: Kind, nesting: Nesting, is_left_open: Bool }
+
+test "however many blocks are left open, no fragment is lost silently" (chapter: List<Careless>) {
+  var lines = List<Text>(), written = List<(Size, Piece)>()
+  for block in chapter {
+    info = match block.kind {
+      :fragment => "c extend <<a>>"
+      :ordinary => "sh"
+      :bare => ""
+    }
+
+    lines.push("{block.nesting.first}```{info}")
+    code = "step{lines.size}();"
+    if block.kind is :fragment { written.push((lines.size, :code(code))) }
+    lines.push("{block.nesting.rest}{code}")
+    if not block.is_left_open { lines.push("{block.nesting.rest}```") }
+  }
+
+  blocks = read(1, "one.md", lines.join("\n")) catch _ {
+    expect chapter.any(block => block.is_left_open)
+    return
+  }
+
+  expect blocks.map(block => (block.line, block.pieces[0])) == written
+}

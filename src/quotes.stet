@@ -25,7 +25,7 @@ pub fn section_end(lines: [Str], first: Size) -> Size {
   for at in first + 1..lines.size {
     inside = after_marks(lines[at], depth) else return at
     is_last = match fence {
-      some(open) => open.after_closing_marks(inside) is some("")
+      some(open) => open.is_closed_by(inside)
       none => inside.contains("-->")
     }
 
