@@ -41,6 +41,8 @@ An opening fence with no valid marker is reported as a mistake if it has either 
 - `<<` or `>>` anywhere, as in `extnd <<greeting>>` or `extend <<greeting>`.
 - A word that's exactly `file`, `define`, `extend`, `replace` or `delete`, as in `replace <greeting>`, `replace «greeting»`, `extend greeting` or `extend` alone. Words are separated by spaces or tabs. Text between a pair of double quotes, paired from the left, is a caption and doesn't count.
 
+To Markdown, a line of backticks with another backtick on it isn't a fence. If it has a marker or a slip, that's reported too, so use `~~~` for a name that holds a backtick.
+
 A fence with neither an action nor double brackets is taken for an ordinary block. That suits `title="How to define a list"`, `file=notes.txt` and `makefile`, but it also means that `extnd <greeting>` and `Extend greeting` aren't caught.
 
 ## Reading the changes

@@ -12,13 +12,23 @@ const digits = ascii_set("0123456789")
 
 // Returns the fence that this line opens, which may be indented or begin a list's item.
 pub fn opening(line: Str) -> Fence? {
+  fence = try intended(line)
+  if fence.is_spoiled() { none } else { fence }
+}
+
+// To Markdown, a fence of backticks that has another one on its line is only prose.
+pub fn Fence.is_spoiled(self) -> Bool { @mark == '`' and @info.has('`') }
+
+// Like `opening`, but the fence may be spoiled. Marks that come again on the line quote inline
+// code.
+pub fn intended(line: Str) -> Fence? {
   rest = after_list_markers(line)
   mark = try rest.get(0)
   if mark is not '`' | '~' { return none }
 
   length = run_length(rest, mark)
   info = rest[length..].trim()
-  if length < 3 or (mark == '`' and info.has('`')) { return none }
+  if length < 3 or (mark == '`' and info.contains(rest[..length])) { return none }
 
   var indent = ""
   for byte in line.bytes[..line.size - rest.size] {

@@ -58,7 +58,9 @@ pub fn read(chapter: Size, source: Str, text: Str) -> List<Block> {
         at = next
       }
       :fenced(fence, closer) => {
-        if is_marked(fence.info) {
+        if fence.is_spoiled() {
+          findings.push(Finding { source, line, message: backtick_help })
+        } else if is_marked(fence.info) {
           if parse_marker(fence.info) is some((action, name)) {
             pieces = lines[at + 1..closer].map(code => parse_piece(fence.code_in(code)))
             blocks.push(Block { chapter, source, line, action, name, pieces })
@@ -81,6 +83,7 @@ pub fn read(chapter: Size, source: Str, text: Str) -> List<Block> {
 }
 
 const marker_help = "expected file, define, extend, replace or delete, and then one <<name>>"
+const backtick_help = "a fence of backticks can't have another backtick on its line, so use tildes"
 const quote_help = "a fragment can't be inside a block quote"
 
 // What begins at a line. `next` and `closer` are indexes of lines.
@@ -92,7 +95,10 @@ type Section =
 
 fn section_at(lines: [Str], at: Size) -> Section {
   line = lines[at].trim_start()
-  if fences.opening(lines[at]) is some(fence) { return fenced_section(fence, lines, at) }
+  if fences.intended(lines[at]) is some(fence)
+      and (not fence.is_spoiled() or is_marked(fence.info)) {
+    return fenced_section(fence, lines, at)
+  }
 
   if line.starts_with("<!--") {
     length = lines[at..].find_where(later => later.contains("-->"))
@@ -134,7 +140,7 @@ fn interrupts(open: Fence, line: Str) -> Bool {
 
 // The line may be in a block quote.
 fn opens_marked_block(line: Str) -> Bool {
-  fences.opening(quotes.unquote(line).1) is some(fence) and is_marked(fence.info)
+  fences.intended(quotes.unquote(line).1) is some(fence) and is_marked(fence.info)
 }
 
 // Says whether an opening fence is meant to begin a fragment. Part of a marker counts too, so that

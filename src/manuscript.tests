@@ -307,6 +307,22 @@ test "a block can still show a list or a quote of fragments" {
     == shown.map(line => Piece.code(line))
 }
 
+test "a marked fence that another backtick spoils is reported" {
+  info = each("c define <<the `main` loop>>", "c title=\"`x`\" extend <<a>>", "c extend `a`")
+  expect mistakes_in(["```{info}", "x", "```", "```sh", "ls", "```"])
+    == ["one.md:1: {backtick_help}"]
+  expect mistakes_in(["> ```{info}"]) == ["one.md:1: {quote_help}"]
+  if info.contains("<<") {
+    expect mistakes_in(["```sh", "```{info}", "```"])[0]
+      == "one.md:1: this code block isn't closed before the fragment on line 2"
+  }
+}
+
+test "a name can hold backticks after tildes, and inline code isn't a fence" {
+  expect blocks_in(["~~~c define <<`a`>>", "~~~"])[0].name == "`a`"
+  expect blocks_in([each("```extend <<a>>``` adds to a `file`.", "```sh `ls`")]).is_empty()
+}
+
 // These are the places from which a fence of the same length can close another's block.
 table Nesting | first: Str | rest: Str {
   margin      | ""         | ""
@@ -315,7 +331,7 @@ table Nesting | first: Str | rest: Str {
   continued   | "   "      | "   "
 }
 
-type Kind = fragment | ordinary | bare
+type Kind = fragment | backtick_in_name | ordinary | bare
 data Careless { kind: Kind, nesting: Nesting, is_left_open: Bool }
 
 test "however many blocks are left open, no fragment is lost silently" (chapter: List<Careless>) {
@@ -323,19 +339,20 @@ test "however many blocks are left open, no fragment is lost silently" (chapter:
   for block in chapter {
     info = match block.kind {
       :fragment => "c extend <<a>>"
+      :backtick_in_name => "c extend <<`a`>>"
       :ordinary => "sh"
       :bare => ""
     }
 
     lines.push("{block.nesting.first}```{info}")
     code = "step{lines.size}();"
-    if block.kind is :fragment { written.push((lines.size, :code(code))) }
+    if block.kind is :fragment | :backtick_in_name { written.push((lines.size, :code(code))) }
     lines.push("{block.nesting.rest}{code}")
     if not block.is_left_open { lines.push("{block.nesting.rest}```") }
   }
 
   blocks = read(1, "one.md", lines.join("\n")) catch _ {
-    expect chapter.any(block => block.is_left_open)
+    expect chapter.any(block => block.is_left_open or block.kind is :backtick_in_name)
     return
   }
 
