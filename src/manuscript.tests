@@ -1,3 +1,5 @@
+import ./markup_model { Line, Marks, Prefix, reading_of }
+
 fn blocks_in(lines: [Str]) -> List<Block> { read(1, "one.md", lines.join("\n")) }
 
 fn pieces_in(lines: [Str]) -> List<Piece> { blocks_in(lines).flat_map(block => block.pieces) }
@@ -357,4 +359,34 @@ test "however many blocks are left open, no fragment is lost silently" (chapter:
   }
 
   expect blocks.map(block => (block.line, block.pieces[0])) == written
+}
+
+// A chapter with a mistake gives no fragments, so this takes out the first line that's reported and
+// reads the chapter again, until there are none.
+fn expect_modeled(take lines: List<Line>) {
+  loop {
+    expected = reading_of(lines)
+    blocks = read(1, "one.md", lines.map(line => line.text()).join("\n")) catch e {
+      expect e.findings.map(finding => finding.line) == expected.mistakes
+      lines.remove(expected.mistakes[0] - 1)
+      continue
+    }
+
+    expect expected.mistakes == []
+    expect blocks.map(block => (block.line, block.pieces.size)) == expected.fragments
+    return
+  }
+}
+
+test "of any lines, just those that the model names are fragments or mistakes" (lines: List<Line>) {
+  expect_modeled(lines)
+}
+
+// Lines that are drawn at random seldom close a block, so this puts them inside one.
+test "and so it is for any lines in a fragment" (prefix: Prefix, marks: Marks, inside: List<Line>) {
+  expect_modeled(
+    [Line { prefix, stem: :fence(marks, :marker) }]
+      + inside
+      + [Line { prefix: :margin, stem: :fence(marks, :bare) }]
+  )
 }
