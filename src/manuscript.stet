@@ -1,4 +1,6 @@
 // Reads the marked code blocks of a chapter. Prose and unmarked blocks are passed over.
+part manuscript_rules
+
 import ./fences { Fence }
 import ./quotes
 
@@ -42,10 +44,33 @@ pub fn read(chapter: Size, source: Str, text: Str) -> List<Block> {
 
   // In Markdown, a carriage return ends a line even if no line feed follows it.
   unix_text = text.replace("\r\n", "\n").replace("\r", "\n")
-  lines = unix_text.lines()
+  read_lines(chapter, source, unix_text.lines())
+}
+
+fn read_lines(chapter: Size, source: Str, lines: [Str]) -> List<Block> {
+  claim if succeeds {
+    every block in result { block.chapter == chapter and block.source == source }
+  }
+
+  // Unless a mistake is reported, no marked fence is passed over, and no line of its block.
+  claim if succeeds { has_all_before(lines, lines.size, result) }
+  claim if succeeds {
+    every block in result { is_read_from(lines, block) }
+  }
+
+  claim if succeeds { inside(lines, lines.size) is :prose }
+
   var blocks = List<Block>(), findings = List<Finding>(), at = 0
   while at < lines.size {
+    invariant 0 <= at <= lines.size
+    invariant if findings.is_empty() { inside(lines, at) is :prose }
+    invariant if findings.is_empty() { has_all_before(lines, at, blocks) }
+    invariant if findings.is_empty() {
+      every block in blocks { is_read_from(lines, block) }
+    }
+
     line = at + 1
+    spec first = at
     match section_at(lines, at) {
       :skipped(next) => at = next
       :prose(next) => {
@@ -69,6 +94,7 @@ pub fn read(chapter: Size, source: Str, text: Str) -> List<Block> {
           }
         }
 
+        proof if not fence.is_spoiled() { code_is_section(lines, at, closer) }
         at = closer + 1
       }
       :broken(message, next) => {
@@ -76,6 +102,8 @@ pub fn read(chapter: Size, source: Str, text: Str) -> List<Block> {
         at = next
       }
     }
+
+    proof if findings.is_empty() { section_adds_its_fence(lines, first, at) }
   }
 
   if not findings.is_empty() { fail Mistakes { findings } }
@@ -94,20 +122,37 @@ type Section =
   | broken(message: Text, next: Size)
 
 fn section_at(lines: [Str], at: Size) -> Section {
-  line = lines[at].trim_start()
+  claim if result is :skipped(next) | :prose(next) {
+    is_section(lines, at, next) and not is_marked_at(lines, at)
+  }
+
+  claim if result is :fenced(fence, closer) {
+    at < closer < lines.size
+      and fences.intended(lines[at]) == some(fence)
+      and (fence.is_spoiled() or is_code_block(lines, at, closer))
+  }
+
+  claim if result is :broken(_, next) { next <= lines.size }
+
   if fences.intended(lines[at]) is some(fence)
       and (not fence.is_spoiled() or is_marked(fence.info)) {
     return fenced_section(fence, lines, at)
   }
 
-  if line.starts_with("<!--") {
-    length = lines[at..].find_where(later => later.contains("-->"))
+  if opens_comment(lines[at]) {
+    length = lines[at..].find_where(later => ends_comment(later))
       else return :broken("this comment is never closed", lines.size)
+    proof comment_is_section(lines, at, at + length)
     return :skipped(at + length + 1)
   }
 
-  :prose(quotes.section_end(lines, at))
+  next = quotes.section_end(lines, at)
+  proof quote_is_section(lines, at, next)
+  :prose(next)
 }
+
+fn opens_comment(line: Str) -> Bool { line.trim_start().starts_with("<!--") }
+fn ends_comment(line: Str) -> Bool { line.contains("-->") }
 
 // A line that's only shown, in a quoted code block or comment, is judged by its brackets alone.
 fn is_quoted_fragment(line: Str, is_shown: Bool) -> Bool {
@@ -121,6 +166,15 @@ fn is_quoted_fragment(line: Str, is_shown: Bool) -> Bool {
 const quote_marks = ascii_set("> \t")
 
 fn fenced_section(fence: Fence, lines: [Str], opener: Size) -> Section {
+  claim match result {
+    :fenced(same, closer) => same == fence
+      and opener < closer < lines.size
+      and fence.is_closed_by(lines[closer])
+      and every at in opener + 1..closer { not fence.is_closed_by(lines[at]) }
+    :broken(_, next) => next <= lines.size
+    :skipped(_) | :prose(_) => false
+  }
+
   for at in opener + 1..lines.size {
     if fence.is_closed_by(lines[at]) { return :fenced(fence, at) }
     if interrupts(fence, lines[at]) {

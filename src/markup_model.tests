@@ -72,10 +72,9 @@ fn Line.ends(self, opener: Line) -> Bool {
 fn Line.interrupts(self, opener: Line) -> Bool {
   if opener.prefix is :quoted { return @prefix is not :quoted }
 
-  opener.stem is :fence(_, _) and (
-    (@answers(opener) and @has_brackets())
-      or (@is_marked() and @prefix.blanks < opener.prefix.column)
-  )
+  opener.stem is :fence(_, _)
+    and ((@answers(opener) and @has_brackets())
+      or (@is_marked() and @prefix.blanks < opener.prefix.column))
 }
 
 // Lines are counted from 1. A fragment has the line of its fence, and its number of lines of code.

@@ -17,6 +17,9 @@ pub fn unquote(line: Str) -> (Size, Str) {
 // Returns the index of the line after the quoted code block or comment that begins at `first`, or
 // else of the next line. One that's never closed ends with its quote.
 pub fn section_end(lines: [Str], first: Size) -> Size {
+  claim first < result <= lines.size
+  claim every at in first + 1..result { is_quoted(lines[at]) }
+
   (depth, text) = unquote(lines[first])
   fence = fences.opening(text)
   is_open_comment = text.trim_start().starts_with("<!--") and not text.contains("-->")
@@ -35,7 +38,11 @@ pub fn section_end(lines: [Str], first: Size) -> Size {
   lines.size
 }
 
+pub spec fn is_quoted(line: Str) -> Bool { line.trim_start_chars(fences.spaces).starts_with(">") }
+
 fn after_marks(line: Str, count: Size) -> Str? {
+  claim if count > 0 and result is not none { is_quoted(line) }
+
   var rest = line
   for _ in 0..count { rest = try after_mark(rest) }
   rest
