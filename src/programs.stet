@@ -1,5 +1,8 @@
 // Assembles the program as it stands after a chapter.
+part programs_proofs
+
 import ./book { Book }
+import ./copying
 import ./manuscript { Block, Mistakes }
 
 // Names a line of the manuscript, as an index into the book's blocks and one into its pieces.
@@ -48,6 +51,9 @@ spec fn creates(block: Block, chapter: Int, path: Text) -> Bool {
 }
 
 pub fn assemble(book: Book, chapter: Size) -> Program {
+  // No file or line is missing, added, out of order or wrongly indented.
+  claim if succeeds { copying.is_program_of(book, chapter, result) }
+
   // No file and no line comes from a later chapter, and each line is the one that its origin names.
   claim if succeeds {
     every path, _ in result {
@@ -59,8 +65,8 @@ pub fn assemble(book: Book, chapter: Size) -> Program {
     every _, file in result { is_traced(book.blocks, chapter, file) }
   }
 
-  fragments = fragments_after(book.blocks, chapter)
-  files = files_after(book.blocks, chapter)
+  fragments = fragments_after(book, chapter)
+  files = files_after(book, chapter)
   var program = Program()
   for path in files.keys().sorted() {
     if folder_among(path, files) is some(folder) {
@@ -68,34 +74,51 @@ pub fn assemble(book: Book, chapter: Size) -> Program {
       fail Mistakes { findings: [book.blocks[files[path]].finding(message)] }
     }
 
-    program[path] = expand(book.blocks, fragments, path)
+    program[path] = expand(book, proof_only(chapter), fragments, path)
   }
 
   program
 }
 
-fn fragments_after(blocks: [Block], chapter: Size) -> Fragments {
-  claim are_introduced(blocks, chapter, result)
+fn fragments_after(book: Book, chapter: Size) -> Fragments {
+  claim are_introduced(book.blocks, chapter, result)
+  claim has_pieces(book, book.blocks.size, chapter, result) and result.size <= book.blocks.size
+  claim every block in book.blocks { block.chapter > chapter or result.has(block.name) }
 
   var fragments = Fragments()
-  for at, block in blocks {
+  for at, block in book.blocks {
+    invariant has_pieces(book, at, chapter, fragments) and fragments.size <= at
+
     if block.chapter > chapter { continue }
 
     edit pieces = fragments.get_or_insert(block.name, [])
     if block.action is not :extend { pieces.clear() }
     if block.action is :delete { continue }
-    for index in 0..block.pieces.size { pieces.push(Origin { block: at, index }) }
+    spec earlier = pieces
+    for index in 0..block.pieces.size {
+      invariant pieces == earlier + copying.first_pieces(at, index)
+
+      pieces.push(Origin { block: at, index })
+    }
   }
 
   fragments
 }
 
 // Returns the index of the block that created each file.
-fn files_after(blocks: [Block], chapter: Size) -> Map<Text, Size> {
-  claim every path, at in result { at < blocks.size and creates(blocks[at], chapter, path) }
+fn files_after(book: Book, chapter: Size) -> Map<Text, Size> {
+  claim every path, at in result {
+    at < book.blocks.size and creates(book.blocks[at], chapter, path)
+  }
+
+  claim every path: Text {
+    result.has(path) == copying.is_file(book, book.blocks.size, chapter, path)
+  }
 
   var files = Map<Text, Size>()
-  for at, block in blocks {
+  for at, block in book.blocks {
+    invariant every path: Text { files.has(path) == copying.is_file(book, at, chapter, path) }
+
     if block.chapter > chapter { continue }
 
     match block.action {
@@ -121,24 +144,31 @@ fn folder_among(path: Str, files: Map<Text, Size>) -> Text? {
 type Frame { name: Text, indent: Text, next: Size = 0 }
 
 // This keeps its own stack, so that includes can nest to any depth.
-fn expand(blocks: [Block], fragments: Fragments, path: Str) -> File {
-  claim if succeeds {
-    every chapter: Int {
-      if are_introduced(blocks, chapter, fragments) { is_traced(blocks, chapter, result) }
-    }
-  }
+fn expand(book: Book, chapter: ProofOnly<Size>, fragments: Fragments, path: Text) -> File {
+  proved require are_introduced(book.blocks, chapter, fragments)
+  proved require has_pieces(book, book.blocks.size, chapter, fragments)
+  proved require fragments.size <= book.blocks.size and fragments.has(path)
+  claim if succeeds { is_traced(book.blocks, chapter, result) }
+  claim if succeeds { copying.is_copy_of(book, chapter, path, result) }
 
+  spec pieces = copying.pieces_of(book, book.blocks.size, chapter, path)
+  spec whole = copying.copied(book, chapter, pieces, "", book.blocks.size)
   var file = File {}
   var stack: List<Frame> = [Frame { name: path, indent: "" }], open = Set<Text>()
   open.add(path)
   while stack.pop() is some(frame) {
+    invariant are_open(stack, open, fragments)
+    invariant is_traced(book.blocks, chapter, file)
+    invariant copying.lines_in(file) + remaining(book, chapter, stack) == whole
+
+    proof stack_is_short(stack + [frame], open, fragments)
     origin = fragments[frame.name].get(frame.next) else {
       open.swap_remove(frame.name)
       continue
     }
 
     stack.push(Frame { ..frame, next: frame.next + 1 })
-    block = blocks[origin.block]
+    block = book.blocks[origin.block]
     match block.pieces[origin.index] {
       :code(code) => {
         file.lines.push(if code.is_empty() { "" } else { frame.indent + code })
