@@ -1,28 +1,90 @@
 // Prints a chapter's updates as Markdown. Each row of a listing has a mark and a space, and then a
 // line of code exactly as it is in the file.
+part listings_proofs
+
 import ./changes { Change }
+import ./following
+import ./programs { Program }
+import ./reading { Held, Listing, Step, page_of }
 import ./updates { Update }
 
-pub fn text(chapter: Size, updates: Map<Text, Update>) -> Text {
-  var paragraphs: List<Text> = ["# Changes in chapter {chapter}"]
-  if updates.is_empty() { paragraphs.push("The program doesn't change.") }
+type Mark = u8 where it is ' ' | '+' | '-'
 
-  for path, update in updates {
-    paragraphs.push("## {code_span(path)}")
-    match update {
-      :delete => paragraphs.push("Delete this file.")
-      :create([]) => paragraphs.push("Create this file, and leave it empty.")
-      :create(lines) => paragraphs.append(["Create this file:", fenced(marked("+", lines))])
-      :change(changes) => for change in changes {
-        paragraphs.append([instruction(change), fenced(rows_of(change))])
+pub fn text(chapter: Size, updates: Map<Text, Update>) -> Text {
+  // If the updates lead from one program to another, so does the printed text.
+  claim every before: Program {
+    every after: Program {
+      if every path: Text { following.leads_to(before, updates, after, path) } {
+        reading.leads_to(before, result, after)
       }
     }
+  } by {
+    steps_lead_there(before, updates, after)
   }
 
-  paragraphs.join("\n\n") + "\n"
+  joined(lines_of(chapter, updates))
+}
+
+fn joined(lines: [Text]) -> Text {
+  // The manuscript was read line by line, so no code or path can hold a line feed.
+  require every line in lines { not line.has('\n') }
+  claim if not lines.is_empty() { result.parts('\n') == lines + [""] }
+
+  lines.join("\n") + "\n"
+}
+
+fn lines_of(chapter: Size, updates: Map<Text, Update>) -> List<Text> {
+  claim not result.is_empty() and says(result, steps_of(updates.entry_list()))
+
+  var lines: List<Text> = ["# Changes in chapter {chapter}"]
+  if updates.is_empty() { add_paragraph(edit lines, "The program doesn't change.") }
+
+  for path, update in updates {
+    invariant says(lines, steps_of(updates.entry_list()[..updates.size - _rest.size()]))
+
+    add_update(edit lines, path, update)
+  }
+
+  lines
+}
+
+fn add_update(edit lines: List<Text>, path: Str, update: Update) {
+  proved require page_of(lines).is_clear()
+  claim not lines.is_empty()
+  claim says(lines, page_of(old lines).steps + steps_for(path, update))
+
+  add_paragraph(edit lines, "## {code_span(path)}")
+  prove page_of(lines) == reading.Page { ..page_of(old lines), path }
+  match update {
+    :delete => add_paragraph(edit lines, "Delete this file.")
+    :create([]) => add_paragraph(edit lines, "Create this file, and leave it empty.")
+    :create(code) => {
+      add_paragraph(edit lines, "Create this file:")
+      var rows = List<Text>()
+      add_rows(edit rows, '+', code)
+      add_listing(edit lines, rows)
+    }
+    :change(changes) => for at, change in changes {
+      invariant page_of(lines).path == path
+      invariant says(lines, page_of(old lines).steps + edits_for(path, changes[..at]))
+
+      add_paragraph(edit lines, instruction(change))
+      add_listing(edit lines, rows_of(change))
+    }
+  }
+}
+
+fn add_paragraph(edit lines: List<Text>, take paragraph: Text) {
+  proved require page_of(lines).is_clear()
+  claim page_of(lines) == reading.after_prose(page_of(old lines), old paragraph)
+
+  lines.push("")
+  lines.push(paragraph)
 }
 
 fn instruction(change: Change) -> Text {
+  claim result.starts_with("At line ")
+
   removed = change.removed.size.with_noun("line", "lines")
   added = change.added.size.with_noun("line", "lines")
   action = if change.removed.is_empty() {
@@ -37,36 +99,88 @@ fn instruction(change: Change) -> Text {
 }
 
 fn rows_of(change: Change) -> List<Text> {
+  claim reading.listing_of(result) == listing_for(change)
+
   var rows = List<Text>()
   if change.at_top { rows.push("@ top of file") }
-  rows.append(marked(" ", change.above))
-  rows.append(marked("-", change.removed))
-  rows.append(marked("+", change.added))
-  rows.append(marked(" ", change.below))
+  add_rows(edit rows, ' ', change.above)
+  add_rows(edit rows, '-', change.removed)
+  add_rows(edit rows, '+', change.added)
+  add_rows(edit rows, ' ', change.below)
   if change.at_end { rows.push("@ end of file") }
   rows
 }
 
+fn add_rows(edit rows: List<Text>, mark: Mark, lines: [Text]) {
+  claim reading.listing_of(rows) == with_lines(reading.listing_of(old rows), mark, lines)
+
+  for at, line in lines {
+    invariant reading.listing_of(rows)
+      == with_lines(reading.listing_of(old rows), mark, lines[..at])
+
+    rows.push(row_of(mark, line))
+  }
+}
+
 // An empty line's row has no trailing space, which an editor might strip.
-fn marked(mark: Str, lines: [Text]) -> List<Text> {
-  lines.map(line => if line.is_empty() { "{mark.trim()}" } else { "{mark} {line}" })
+fn row_of(mark: Mark, line: Str) -> Text {
+  claim result[min(result.size, 2)..] == line
+  claim if result.size == 0 { mark == ' ' } else { result[0] == mark }
+
+  if not line.is_empty() {
+    "{Char(mark)} {line}"
+  } else if mark == ' ' {
+    ""
+  } else {
+    "{Char(mark)}"
+  }
 }
 
 // The fence is longer than any in the code, which could otherwise end the listing early.
-fn fenced(rows: [Text]) -> Text {
-  body = rows.join("\n")
-  fence = "`".repeat(max(3, most_backticks_in_a_row(body) + 1))
-  "{fence}diff\n{body}\n{fence}"
+fn add_listing(edit lines: List<Text>, take rows: List<Text>) {
+  proved require page_of(lines).is_clear()
+  claim page_of(lines) == page_of(old lines).adding(:edit_by(reading.listing_of(old rows)))
+
+  var length = 3
+  for at, row in rows {
+    invariant length >= 3
+      and every earlier in rows[..at] { not reading.has_backticks(earlier, length) }
+
+    length = max(length, most_backticks_in_a_row(row) + 1)
+  }
+
+  fence = backticks(length)
+  add_paragraph(edit lines, "{fence}diff")
+  prove page_of(lines) == reading.Page { ..page_of(old lines), fence: length }
+  proof rows_are_collected(lines, rows)
+  lines.append(rows)
+  prove reading.has_backticks(fence, length)
+  lines.push(fence)
 }
 
 fn code_span(code: Str) -> Text {
-  quote = "`".repeat(most_backticks_in_a_row(code) + 1)
-  if code.has('`') { "{quote} {code} {quote}" } else { "{quote}{code}{quote}" }
+  claim reading.code_in(result) == code
+
+  if not code.has('`') { return "`{code}`" }
+
+  quote = backticks(most_backticks_in_a_row(code) + 1)
+  "{quote} {code} {quote}"
+}
+
+fn backticks(count: Size) -> Text {
+  claim result.size == count and every byte in result.bytes { byte == '`' }
+
+  "`".repeat(count)
 }
 
 fn most_backticks_in_a_row(text: Str) -> Size {
+  claim not reading.has_backticks(text, result + 1)
+
   var most = 0, run = 0
-  for byte in text.bytes {
+  for at, byte in text.bytes {
+    invariant 0 <= run <= most and run <= at and (run == at or text[at - run - 1] != '`')
+    invariant not reading.has_backticks(text.bytes[..at], most + 1)
+
     run = if byte == '`' { run + 1 } else { 0 }
     most = max(most, run)
   }

@@ -65,7 +65,9 @@ test "each kind of update is printed" {
 }
 
 test "backticks in code or in a path don't end their quotes" {
-  expect fenced(["  ````"]) == "`````diff\n  ````\n`````"
+  var lines = List<Text>()
+  add_listing(edit lines, ["  ````"])
+  expect lines == ["", "`````diff", "  ````", "`````"]
   expect code_span("`a") == "`` `a ``"
 }
 

@@ -1,0 +1,158 @@
+// The steps that the updates stand for, and the lemmas that say where those steps lead.
+part of listings
+
+spec fn steps_of(entries: [MapEntry<Text, Update>]) -> [Step] {
+  last = entries.last() else return []
+  steps_of(entries[..entries.size - 1]) + steps_for(last.key, last.value)
+}
+
+spec fn steps_for(path: [u8], update: Update) -> [Step] {
+  match update {
+    :delete => [Step { path, action: :delete }]
+    :create(lines) => [Step { path, action: :create }]
+      + if lines.is_empty() {
+        []
+      } else {
+        [
+          Step {
+            path,
+            action: :edit_by(Listing {
+              at_top: false,
+              at_end: false,
+              sought: [],
+              replacement: lines,
+            }),
+          },
+        ]
+      }
+    :change(changes) => edits_for(path, changes)
+  }
+}
+
+spec fn edits_for(path: [u8], changes: [Change]) -> [Step] {
+  last = changes.last() else return []
+  edits_for(path, changes[..changes.size - 1])
+    + [Step { path, action: :edit_by(listing_for(last)) }]
+}
+
+spec fn listing_for(change: Change) -> Listing {
+  Listing {
+    at_top: change.at_top,
+    at_end: change.at_end,
+    sought: change.above + change.removed + change.below,
+    replacement: change.above + change.added + change.below,
+  }
+}
+
+spec fn with_lines(listing: Listing, mark: u8, lines: [Text]) -> Listing {
+  Listing {
+    ..listing,
+    sought: if mark == '+' { listing.sought } else { listing.sought + lines },
+    replacement: if mark == '-' { listing.replacement } else { listing.replacement + lines },
+  }
+}
+
+// The text has been read as far as a place between two paragraphs.
+spec fn says(lines: [Text], steps: [Step]) -> Bool {
+  reading.page_of(lines).is_clear() and reading.page_of(lines).steps == steps
+}
+
+proof fn steps_lead_there(before: Program, updates: Map<Text, Update>, after: Program) {
+  require every path: Text { following.leads_to(before, updates, after, path) }
+  claim every path: Text {
+    reading.followed(reading.held(before, path), steps_of(updates.entry_list()), path)
+      == reading.held(after, path)
+  } by {
+    steps_lead_there_at(before, updates, after, path)
+  }
+}
+
+proof fn steps_lead_there_at(
+  before: Program,
+  updates: Map<Text, Update>,
+  after: Program,
+  path: Text,
+) {
+  require following.leads_to(before, updates, after, path)
+  claim reading.followed(reading.held(before, path), steps_of(updates.entry_list()), path)
+    == reading.held(after, path)
+
+  start = reading.held(before, path)
+  only_own_steps_count(start, updates.entry_list(), path)
+  if updates.get(path) is some(:change(changes)) and before.get(path) is some(file) {
+    edits_make_changes(file.lines, changes, path)
+  }
+}
+
+proof fn only_own_steps_count(start: Held, entries: [MapEntry<Text, Update>], path: Text) {
+  require entries.all_distinct(entry => entry.key)
+  claim every entry in entries {
+    if entry.key == path {
+      reading.followed(start, steps_of(entries), path)
+        == reading.followed(start, steps_for(path, entry.value), path)
+    }
+  }
+
+  claim if every entry in entries { entry.key != path } {
+    reading.followed(start, steps_of(entries), path) == start
+  }
+
+  if entries.last() is some(last) {
+    earlier = entries[..entries.size - 1]
+    only_own_steps_count(start, earlier, path)
+    followed_in_turn(start, steps_of(earlier), steps_for(last.key, last.value), path)
+    prove every step in steps_for(last.key, last.value) { step.path == last.key }
+  }
+}
+
+proof fn followed_in_turn(start: Held, first: [Step], second: [Step], path: [u8]) {
+  claim reading.followed(start, first + second, path)
+    == reading.followed(reading.followed(start, first, path), second, path)
+  claim if every step in second { step.path != path } {
+    reading.followed(start, first + second, path) == reading.followed(start, first, path)
+  }
+}
+
+proof fn edits_make_changes(file: [Text], changes: [Change], path: [u8]) {
+  claim if following.followed(file, changes) is some(lines) {
+    reading.followed(:file(file), edits_for(path, changes), path) == :file(lines)
+  }
+
+  if changes.last() is some(last) {
+    earlier = changes[..changes.size - 1]
+    edits_make_changes(file, earlier, path)
+    if following.followed(file, earlier) is some(lines) { edit_makes_change(lines, last) }
+  }
+}
+
+proof fn edit_makes_change(file: [Text], change: Change) {
+  claim if following.made(file, change) is some(lines) {
+    reading.edited(file, listing_for(change)) == :file(lines)
+  }
+
+  if following.has_one_place(file, change) {
+    listing = listing_for(change)
+    prove every at in 0..=file.size { reading.fits(file, listing, at) == (at == change.start) } by {
+      prove reading.fits(file, listing, at) == following.looks_right_at(file, change, at)
+    }
+
+    prove range_list(0, file.size + 1)[change.start] == change.start
+    prove reading.fits(file, listing, change.start)
+    prove range_list(0, file.size + 1).find_where(place => reading.fits(file, listing, place))
+      == some(change.start)
+    end = change.start + listing.sought.size
+    prove reading.edited(file, listing)
+      == :file(file[..change.start] + listing.replacement + file[end..])
+    start = change.start + change.above.size
+    prove file[..start] == file[..change.start] + change.above
+    prove file[start + change.removed.size..] == change.below + file[end..]
+  }
+}
+
+proof fn rows_are_collected(lines: [Text], rows: [Text]) {
+  require page_of(lines).fence > 0
+  require every row in rows { not reading.has_backticks(row, page_of(lines).fence) }
+  claim page_of(lines + rows) == reading.Page { ..page_of(lines), rows: page_of(lines).rows + rows }
+
+  if not rows.is_empty() { rows_are_collected(lines, rows[..rows.size - 1]) }
+}

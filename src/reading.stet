@@ -1,0 +1,127 @@
+// What a reader does who has only the printed text. The claims are stated in these terms, which
+// share nothing with the code that prints it, and none of this is part of the built program.
+import ./programs { Program }
+
+// Following the text turns each of the files in `before` into the one in `after`, and makes and
+// deletes just the right ones. No listing on the way fits any place but one.
+pub spec fn leads_to(before: Program, text: [u8], after: Program) -> Bool {
+  page = page_of(text.parts('\n'))
+  page.is_clear() and every path: Text {
+    followed(held(before, path), page.steps, path) == held(after, path)
+  }
+}
+
+// What the reader has at one path.
+pub spec type Held = nothing | file([[u8]]) | lost
+
+pub spec fn held(program: Program, path: Text) -> Held {
+  if program.get(path) is some(file) { :file(file.lines) } else { :nothing }
+}
+
+pub spec data Step { path: [u8], action: Action }
+pub spec type Action = delete | create | edit_by(Listing)
+pub spec data Listing { at_top: Bool, at_end: Bool, sought: [[u8]], replacement: [[u8]] }
+
+pub spec fn followed(start: Held, steps: [Step], path: [u8]) -> Held {
+  step = steps.last() else return start
+  had = followed(start, steps[..steps.size - 1], path)
+  if step.path == path { done(had, step.action) } else { had }
+}
+
+pub spec fn done(had: Held, action: Action) -> Held {
+  match action {
+    :delete => if had is :file(_) { :nothing } else { :lost }
+    :create => if had is :nothing { :file([]) } else { :lost }
+    :edit_by(listing) => if had is :file(lines) { edited(lines, listing) } else { :lost }
+  }
+}
+
+// The reader is lost unless just one place looks right, and it has exactly the printed lines.
+pub spec fn edited(file: [[u8]], listing: Listing) -> Held {
+  at = range_list(0, file.size + 1).find_where(place => fits(file, listing, place))
+    else return :lost
+  end = at + listing.sought.size
+  is_only_place = every other in at + 1..=file.size { not fits(file, listing, other) }
+  if not is_only_place or file[at..end] != listing.sought { return :lost }
+
+  :file(file[..at] + listing.replacement + file[end..])
+}
+
+// On a page, a reader can't judge the spaces at either end of a line.
+pub spec fn fits(file: [[u8]], listing: Listing, at: Int) -> Bool {
+  0 <= at <= file.size - listing.sought.size
+    and (at == 0 or not listing.at_top)
+    and (at + listing.sought.size == file.size or not listing.at_end)
+    and every index, line in listing.sought { file[at + index].trim() == line.trim() }
+}
+
+// What the reader has understood of some lines.
+pub spec data Page {
+  steps: [Step],
+  path: [u8],        // This is from the latest heading.
+  fence: Int,        // This is the number of backticks that opened a listing, or 0 outside one.
+  rows: [[u8]],      // These are the listing's rows so far.
+  is_garbled: Bool,  // A row has so many backticks that Markdown might end the listing there.
+}
+
+pub spec fn Page.is_clear(self) -> Bool { @fence == 0 and @rows.is_empty() and not @is_garbled }
+
+pub spec fn Page.adding(self, action: Action) -> Page {
+  Page { ..self, steps: @steps + [Step { path: @path, action }] }
+}
+
+pub spec fn page_of(lines: [[u8]]) -> Page {
+  line = lines.last()
+    else return Page { steps: [], path: "", fence: 0, rows: [], is_garbled: false }
+  page = page_of(lines[..lines.size - 1])
+  if page.fence == 0 { after_prose(page, line) } else { after_row(page, line) }
+}
+
+pub spec fn after_prose(page: Page, line: [u8]) -> Page {
+  if line.starts_with("## ") { return Page { ..page, path: code_in(line[3..]) } }
+  if line.starts_with("```") { return Page { ..page, fence: leading_backticks(line) } }
+  if line == "Delete this file." { return page.adding(:delete) }
+  if line.starts_with("Create this file") { page.adding(:create) } else { page }
+}
+
+pub spec fn after_row(page: Page, row: [u8]) -> Page {
+  if not has_backticks(row, page.fence) { return Page { ..page, rows: page.rows + [row] } }
+  if row.size != page.fence { return Page { ..page, is_garbled: true } }
+
+  Page { ..page.adding(:edit_by(listing_of(page.rows))), fence: 0, rows: [] }
+}
+
+pub spec fn listing_of(rows: [[u8]]) -> Listing {
+  Listing {
+    at_top: rows.has("@ top of file"),
+    at_end: rows.has("@ end of file"),
+    sought: lines_in(rows, '+'),
+    replacement: lines_in(rows, '-'),
+  }
+}
+
+// Returns the rows of code without their margins, leaving out those with this mark.
+pub spec fn lines_in(rows: [[u8]], mark: u8) -> [[u8]] {
+  rows.flat_map(row => {
+    if row.size > 0 and (row[0] == '@' or row[0] == mark) { [] } else { [row[min(row.size, 2)..]] }
+  })
+}
+
+// Returns what's between the backticks of a span. Code that has one of its own is also padded.
+pub spec fn code_in(span: [u8]) -> [u8] {
+  if span.size < 2 { return "" }
+
+  margin = if span[1..span.size - 1].has('`') { leading_backticks(span) + 1 } else { 1 }
+  if 2 * margin <= span.size { span[margin..span.size - margin] } else { "" }
+}
+
+pub spec fn leading_backticks(line: [u8]) -> Int {
+  line.find_where(byte => byte != '`') else line.size
+}
+
+// Says whether the line has this many backticks in a row.
+pub spec fn has_backticks(line: [u8], count: Int) -> Bool {
+  any start in 0..=line.size - count {
+    every at in start..start + count { line[at] == '`' }
+  }
+}
