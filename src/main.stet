@@ -4,13 +4,10 @@ import io
 import system
 import ./book { Book }
 import ./changes
-import ./listings
+import ./folders
 import ./manuscript { Block, Finding, Mistakes }
 import ./output
-import ./programs { Program }
 import ./review
-import ./source_map
-import ./updates
 
 // Assembles a book's code fragments into the program as it stands after each chapter.
 type Command =
@@ -31,6 +28,24 @@ Build is cli.Cli { out as "-o --out FOLDER", context as "--context N" }
 type RepeatedChapter { source: Text }
 
 fn read_book(chapters: Chapters) -> Book {
+  // The nth file that's given is read as chapter n, and the book has all that was read, in order.
+  claim before manuscript.read(chapter, source, text) {
+    chapter == manuscript.read.calls.size + 1
+      and chapters.get(chapter - 1) is some(file)
+      and source == file.text()
+      and last io.read_text(path) returned contents
+      and path == file.path()
+      and text == contents
+  }
+
+  claim if succeeds {
+    manuscript.read.calls.size == chapters.size and manuscript.read never failed
+  }
+
+  claim if succeeds {
+    result.blocks == manuscript.read.calls.flat_map(call => call.result else [])
+  }
+
   var blocks = List<Block>(), findings = List<Finding>()
   for index, file in chapters {
     text = io.read_text(file.path())
@@ -51,30 +66,29 @@ fn read_book(chapters: Chapters) -> Book {
 // Some mistakes only show when a chapter is assembled, and they're found before anything is
 // written.
 fn checked_book(chapters: Chapters) -> Book {
+  claim if succeeds {
+    last read_book(given) returned book and identical(given, chapters) and identical(result, book)
+  }
+
   whole = read_book(chapters)
   print_findings(review.warnings(whole, chapters.size))
   whole
 }
 
 fn build(chapters: Chapters, options: Build) {
+  claim before folders.write_all(_, written, count, _) {
+    count == chapters.size
+      and last checked_book(given) returned checked
+      and identical(given, chapters)
+      and identical(written, checked)
+  }
+
+  claim if succeeds { folders.write_all returned _ }
+
   whole = checked_book(chapters)
   output.replace_chapters(options.out.path(), chapters.map(file => file.path()), draft => {
-    var previous = Program()
-    for chapter in 1..=chapters.size {
-      program = programs.assemble(whole, chapter)
-      folder = chapter.zero_pad(2)
-      add_program(draft, "{folder}/program", program)
-      draft.add("{folder}/map.tsv", source_map.text(whole, program))
-      to_type = updates.between(previous, program, options.context)
-      draft.add("{folder}/changes.md", listings.text(chapter, to_type))
-      previous = program
-    }
+    folders.write_all(draft, whole, chapters.size, options.context)
   })
-}
-
-fn add_program(draft: output.Draft, folder: Str, program: Program) {
-  draft.make_folder(folder)
-  for path, file in program { draft.add("{folder}/{path}", file.text()) }
 }
 
 fn run(command: Command) {

@@ -38,6 +38,7 @@ pub fn Block.finding_at(self, index: Size, take message: Text) -> Finding {
 }
 
 pub fn read(chapter: Size, source: Str, text: Str) -> List<Block> {
+  claim if fails Mistakes(mistakes) { not mistakes.findings.is_empty() }
   claim if succeeds {
     every block in result { block.chapter == chapter and block.source == source }
   }

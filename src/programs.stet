@@ -11,7 +11,18 @@ pub data Origin { block: Size, index: Size }
 // There's an origin for each line.
 pub data File { lines: List<Text> = [], origins: List<Origin> = [] }
 
-pub fn File.text(self) -> Text { @lines.map(line => "{line}\n").join("") }
+pub fn File.text(self) -> Text {
+  claim @is_text(result)
+
+  var text = ""
+  for line in @lines { text.add("{line}\n") }
+  text
+}
+
+// A line feed ends every line, including the last.
+pub spec fn File.is_text(self, text: [u8]) -> Bool {
+  text == @lines.flat_map(line => line.bytes + "\n")
+}
 
 // A program's files by their paths, in the order of those paths.
 pub type Program = Map<Text, File>
