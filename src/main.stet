@@ -9,6 +9,18 @@ import ./manuscript { Block, Finding, Mistakes }
 import ./output
 import ./review
 
+// Nothing on disk changes until the whole book has passed its checks, and then only the output
+// does.
+claim never uses files except [
+  files.read,
+  output.replace_chapters,
+  output.Draft.add,
+  output.Draft.make_folder,
+]
+
+claim never uses output.Draft.add except [folders.write_all, output.add_stamp]
+claim before output.replace_chapters(_, _, _) { checked_book returned _ }
+
 // Assembles a book's code fragments into the program as it stands after each chapter.
 type Command =
   | build(chapters: Chapters, Build)  // write each chapter's program, changes and map
@@ -92,6 +104,8 @@ fn build(chapters: Chapters, options: Build) {
 }
 
 fn run(command: Command) {
+  claim if command is :check(_) { output.replace_chapters never called }
+
   match command {
     :build(chapters, options) => build(chapters, options)
     :check(chapters) => _ = checked_book(chapters)

@@ -36,6 +36,11 @@ pub fn Draft.add(self, path: Str, contents: Str) {
 
 // `sources` are the manuscript's files, which mustn't be among what's replaced.
 pub fn replace_chapters<E>(out: Path, sources: [Path], fill: fn(Draft) fails E | io.Error) {
+  // Only a complete draft is put in place, and nothing but the work folder is ever removed.
+  claim before publish_draft(_, _) { write_draft returned _ }
+  claim before io.Folder.remove_tree(_, path) { path == work_folder }
+  claim if succeeds { publish_draft returned _ }
+
   folder = io.Folder.open_or_create(out)
   _lock = folder.lock()
   var is_rebuild = folder.exists(chapters_folder)
@@ -92,7 +97,9 @@ fn put_back_old(folder: io.Folder) -> Bool {
 fn write_draft<E>(folder: io.Folder, fill: fn(Draft) fails E | io.Error) {
   folder.make_folders(draft_folder)
   draft = Draft { folder: folder.subfolder(draft_folder) }
-  draft.add(stamp_name, stamp_text)
+  add_stamp(draft)
   fill(draft)
   folder.sync_tree(draft_folder)
 }
+
+fn add_stamp(draft: Draft) { draft.add(stamp_name, stamp_text) }
