@@ -1,6 +1,6 @@
 import ./programs
 import ./reader { Files, follow }
-import ./samples { Code, Draft, block, book_of, sample_of }
+import ./samples { Code, ShortDraft, block, book_of, sample_of }
 
 type SmallContext = Int where 1 <= it <= 3
 
@@ -72,7 +72,7 @@ test "backticks in code or in a path don't end their quotes" {
 }
 
 // Nested includes multiply, so a longer book can have a file of over 100,000 lines.
-type ShortBook = List<Draft> where it.size <= 20
+type ShortBook = List<ShortDraft> where it.size <= 20
 
 test "a reader can follow any book" (drafts: ShortBook, context: SmallContext) {
   chapters = sample_of(drafts).chapters

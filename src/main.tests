@@ -3,7 +3,8 @@ import server/scenarios {
   CommandResult, check_all_or_nothing, check_concurrent, main_host, read_file, run_command,
   write_file,
 }
-import ./samples { block }
+import ./reader
+import ./samples { Name, block, copy_out, long_book, sample_of }
 
 const one = """
   # Hello
@@ -97,6 +98,50 @@ test "build writes each chapter's changes, with the context that's asked for" wi
     expect read_file("o/chapters/02/changes.md") == heading + ending
     expect run_command("build one.md two.md -o o --context 0").exit_code == 2
   })
+}
+
+type SmallContext = Int where 1 <= it <= 3
+
+test "each folder of a long book has its own program, map and changes" (
+  seed: u64,
+  context: SmallContext,
+) with scenarios {
+  set_time_limit(120s)
+  sample = sample_of(long_book(seed))
+  with_book(() => {
+    sources = List.filled_by(sample.chapters.size, index => "{index + 1}.md")
+    for index, text in sample.chapters { write_file(sources[index], text) }
+    expect run_command("build {sources.join(" ")} -o o --context {context}").exit_code == 0
+
+    var typed = reader.Files()
+    for index, notebook in sample.notebooks {
+      folder = "o/chapters/{(index + 1).zero_pad(2)}"
+      reader.follow(edit typed, read_file("{folder}/changes.md") else panic("it has no changes"))
+      expect_folder_holds(folder, notebook, typed)
+    }
+  })
+}
+
+// `typed` is what a reader has after following the changes up to this folder's.
+fn expect_folder_holds(folder: Str, notebook: samples.Notebook, typed: reader.Files) {
+  var map = "file\tline\tmanuscript\tmanuscript_line\tfragment\n", files = reader.Files()
+  for name in Name.all.sorted_by(name => name.path) {
+    built = read_file("{folder}/program/{name.path}")
+    if not (name.is_file() and notebook.has(name)) {
+      expect built is none
+      continue
+    }
+
+    lines = copy_out(notebook, name)
+    expect built == lines.map(line => "{line.0}\n").join("")
+    files[name.path] = lines.map(line => line.0)
+    for index, (_, place, owner) in lines {
+      map.add("{name.path}\t{index + 1}\t{place.replace(":", "\t")}\t{owner.path}\n")
+    }
+  }
+
+  expect read_file("{folder}/map.tsv") == map
+  expect typed == files
 }
 
 test "a file that moves to a later chapter doesn't linger in the earlier one" with scenarios {

@@ -1,4 +1,4 @@
-import ./samples { Draft, Name, block, book_of, copy_out, sample_of }
+import ./samples { ShortDraft, Name, block, book_of, copy_out, sample_of }
 
 // Returns each file of a chapter's program, with a | between its lines.
 fn files_in(chapters: [Text], chapter: Size) -> List<Text> {
@@ -46,7 +46,7 @@ test "a name can't be a file and a folder in one chapter" {
   expect files_in(chapters, 3) == ["a/b/c: "]
 }
 
-test "every chapter's lines and their places match a reader's notebook" (drafts: List<Draft>) {
+test "every chapter's lines and their places match a reader's notebook" (drafts: List<ShortDraft>) {
   sample = sample_of(drafts)
   whole = book_of(sample.chapters)
   for index, notebook in sample.notebooks {

@@ -1,4 +1,5 @@
 // Helpers that write small books for tests.
+import random
 import ./book { Book }
 import ./manuscript { Block }
 
@@ -42,8 +43,8 @@ pub table Code | text: Str {
 
 pub type Entry = code(Code) | include(is_indented: Bool, Name)
 pub type Verb = extend | replace | delete
-pub type Entries = List<Entry> where it.size <= 6  // Nested includes multiply.
-pub data Draft { name: Name, verb: Verb, entries: Entries, ends_chapter: Bool }
+pub data Draft { name: Name, verb: Verb, entries: List<Entry>, ends_chapter: Bool }
+pub type ShortDraft = Draft where it.entries.size <= 6  // Nested includes multiply.
 
 // A line of a fragment in the model, and where it's printed.
 pub data Printed { entry: Entry, place: Text }
@@ -104,17 +105,62 @@ fn action_for(draft: Draft, is_defined: Bool) -> Text {
   if draft.verb is :delete and not draft.name.is_file() { "replace" } else { draft.verb.name }
 }
 
-// Returns each line of a fragment, with its place in the manuscript.
-pub fn copy_out(notebook: Notebook, name: Name) -> List<(Text, Text)> {
-  var lines = List<(Text, Text)>()
+// Returns each line of a fragment, with its place in the manuscript and the fragment it's from.
+pub fn copy_out(notebook: Notebook, name: Name) -> List<(Text, Text, Name)> {
+  var lines = List<(Text, Text, Name)>()
   for printed in notebook.get(name) else return [] {
     match printed.entry {
-      :code(code) => lines.push((code.text, printed.place))
-      :include(is_indented, inner) => for (text, place) in copy_out(notebook, inner) {
-        lines.push((if is_indented and text != "" { "  {text}" } else { text }, place))
+      :code(code) => lines.push((code.text, printed.place, name))
+      :include(is_indented, inner) => for (text, place, owner) in copy_out(notebook, inner) {
+        lines.push((if is_indented and text != "" { "  {text}" } else { text }, place, owner))
       }
     }
   }
 
   lines
+}
+
+const long_book_blocks = 150
+const most_block_lines = 30
+
+// Nested includes multiply, so these bound a fragment, which keeps a file under 2,000 lines.
+const most_fragment_lines = 60
+const most_fragment_includes = 2
+
+// Returns a far longer book than a test's parameter would hold.
+pub fn long_book(seed: u64) -> List<Draft> {
+  var rng = random.new(seed), drafts = List<Draft>(), fragments = Map<Name, List<Entry>>()
+  for _ in 0..long_book_blocks {
+    name = Name.all[rng.below(Name.all.size)]
+    edit held = fragments.get_or_insert(name, [])
+    size = rng.below(most_block_lines + 1)
+    has_room = held.size + size <= most_fragment_lines
+    verb: Verb = match rng.below(10) {
+      0 => :delete
+      1..=6 if has_room => :extend
+      else => :replace
+    }
+
+    // Most of a replacement is the old lines, so that its changes are small and have lookalikes.
+    revised = if verb is :extend { [] } else { replace(edit held, []) }
+    var entries = List<Entry>()
+    for index in 0..size {
+      var entry = random_entry(edit rng)
+      if revised.get(index) is some(earlier) and rng.below(8) > 0 { entry = earlier }
+      includes = held.count(other => other is :include(_, _))
+      if entry is :include(_, _) and includes == most_fragment_includes { continue }
+      entries.push(entry)
+      held.push(entry)
+    }
+
+    drafts.push(Draft { name, verb, entries, ends_chapter: rng.below(12) == 0 })
+  }
+
+  drafts
+}
+
+fn random_entry(edit rng: random.Rng) -> Entry {
+  if rng.below(8) > 0 { return :code(Code.all[rng.below(Code.all.size)]) }
+
+  :include(rng.below(2) == 0, Name.all[rng.below(Name.all.size)])
 }

@@ -21,6 +21,14 @@ test "$(cat long/chapters/40/program/src/*.c | wc -l)" -eq 90000
 test "$(wc -l < long/chapters/40/map.tsv)" -eq 90001
 test "$(grep -c '^+   work(40);$' long/chapters/40/changes.md)" -eq 50
 
+# Each row of its map names a line of the manuscript that has that line's code.
+awk -F '\t' '
+  FILENAME !~ /map.tsv$/ { code = $0; sub(/^ +/, "", code); line[FILENAME, FNR] = code; next }
+  FNR == 1 { next }
+  { built = "long/chapters/40/program/" $1 }
+  !((built, $2) in line && ($3, $4) in line && line[built, $2] == line[$3, $4]) { print; exit 1 }
+' long-*.md long/chapters/40/program/src/*.c long/chapters/40/map.tsv
+
 # A line goes into the middle of 20,000 equal ones.
 zeros() { awk 'BEGIN { for (n = 0; n < 10000; n++) print "0," }'; }
 { echo '```file <<table>>'; zeros; echo '<<middle>>'; zeros; echo '```'; } > equal-1.md

@@ -37,6 +37,20 @@ test "$(ls out/chapters)" = "$(printf '01\n02')"
 test "$(ls out/chapters/01/program)" = tally.py
 test "$(cat precious/file)" = mine
 
+# A link in the place of the work folder or of the output fails the build, and isn't followed.
+ln -s "$PWD/precious" out/.listings-work
+code=0
+"$PROGRAM" build example/*.md --out out 2> err || code=$?
+test "$code" = 2
+rm out/.listings-work
+mkdir linked
+ln -s "$PWD/out/chapters" linked/chapters
+code=0
+"$PROGRAM" build example/*.md --out linked 2> err || code=$?
+test "$code" = 2
+test "$(ls out/chapters)" = "$(printf '01\n02')"
+test "$(ls -A precious)" = file
+
 # A name that's too long for the disk fails the build, which leaves the old output and nothing else.
 printf '```file <<%0300d>>\n```\n' 0 > long-name.md
 code=0
