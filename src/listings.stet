@@ -114,12 +114,7 @@ fn rows_of(change: Change) -> List<Text> {
 fn add_rows(edit rows: List<Text>, mark: Mark, lines: [Text]) {
   claim reading.listing_of(rows) == with_lines(reading.listing_of(old rows), mark, lines)
 
-  for at, line in lines {
-    invariant reading.listing_of(rows)
-      == with_lines(reading.listing_of(old rows), mark, lines[..at])
-
-    rows.push(row_of(mark, line))
-  }
+  for line in lines { rows.push(row_of(mark, line)) }
 }
 
 // An empty line's row has no trailing space, which an editor might strip.
@@ -179,7 +174,6 @@ fn most_backticks_in_a_row(text: Str) -> Size {
   var most = 0, run = 0
   for at, byte in text.bytes {
     invariant 0 <= run <= most and run <= at and (run == at or text[at - run - 1] != '`')
-    invariant not reading.has_backticks(text.bytes[..at], most + 1)
 
     run = if byte == '`' { run + 1 } else { 0 }
     most = max(most, run)

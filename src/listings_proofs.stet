@@ -132,20 +132,9 @@ proof fn edit_makes_change(file: [Text], change: Change) {
 
   if following.has_one_place(file, change) {
     listing = listing_for(change)
-    prove every at in 0..=file.size { reading.fits(file, listing, at) == (at == change.start) } by {
-      prove reading.fits(file, listing, at) == following.looks_right_at(file, change, at)
-    }
+    prove every at in 0..=file.size { reading.fits(file, listing, at) == (at == change.start) }
 
     prove range_list(0, file.size + 1)[change.start] == change.start
-    prove reading.fits(file, listing, change.start)
-    prove range_list(0, file.size + 1).find_where(place => reading.fits(file, listing, place))
-      == some(change.start)
-    end = change.start + listing.sought.size
-    prove reading.edited(file, listing)
-      == :file(file[..change.start] + listing.replacement + file[end..])
-    start = change.start + change.above.size
-    prove file[..start] == file[..change.start] + change.above
-    prove file[start + change.removed.size..] == change.below + file[end..]
   }
 }
 

@@ -106,10 +106,6 @@ proof fn quote_is_section(lines: [Str], first: Int, end: Int) {
   } by {
     quoted_line_opens_nothing(lines[at])
   }
-
-  if inside(lines, first) is :prose {
-    prove every at in first + 1..=end { inside(lines, at) is :prose }
-  }
 }
 
 proof fn quoted_line_opens_nothing(line: Str) {

@@ -128,8 +128,6 @@ fn files_after(book: Book, chapter: Size) -> Map<Text, Size> {
 
   var files = Map<Text, Size>()
   for at, block in book.blocks {
-    invariant every path: Text { files.has(path) == copying.is_file(book, at, chapter, path) }
-
     if block.chapter > chapter { continue }
 
     match block.action {
