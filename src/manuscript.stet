@@ -43,6 +43,8 @@ pub fn read(chapter: Size, source: Str, text: Str) -> List<Block> {
     every block in result { block.chapter == chapter and block.source == source }
   }
 
+  claim if succeeds { last read_lines returned blocks and result == blocks }
+
   // In Markdown, a carriage return ends a line even if no line feed follows it.
   unix_text = text.replace("\r\n", "\n").replace("\r", "\n")
   read_lines(chapter, source, unix_text.lines())
