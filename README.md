@@ -63,15 +63,18 @@ This is from the example's chapter 3:
 Each row has a two-character margin. Find the unmarked and `-` lines, delete the `-` lines and type the `+` lines. Make the changes in order, since each shows the file as the earlier ones left it. There are at least two lines of context on each side where the file has them, or N with `--context N`, and more if it takes more to fit only one place.
 
 ## What's proved, and what's only tested
-Proved, for every book that builds:
-- The changes worked out between two chapters' programs turn the first into the second exactly, including indentation, new files and deleted files.
-- The lines that locate each change, with its top and end marks, fit exactly one place in the file as the reader then has it. That holds even if they ignore indentation and trailing spaces.
-- Every file and line of an assembled chapter comes from a block of that chapter or an earlier one.
-- Every assembled line records a line of a block, and ends with that line's code.
+The proofs are about builds that succeed. That a sound book is accepted, and that a build ends, are only tested.
 
-Only tested:
-- Printing the changes. A simulated reader, who has only the printed text, follows generated books to each chapter's files.
-- That a program has all the right lines in the right order and indentation, and that the map's line numbers are right. Generated books are compared with a simple model.
-- Reading the Markdown, reporting mistakes, and putting each chapter's results in its own folder. In generated chapters, with lists, quotes and comments, each fence that names an action has to be a fragment or be reported at its line.
-- That a build leaves the old output or the new one, through kills, power cuts, disk errors and a second build at the same time.
-- Size. A book of 40 chapters whose program has 90,000 lines builds in about a second.
+| Proved | Where the proof stops |
+|-|-|
+| **No marked fence is passed over.** If a chapter is read with no mistake, each marked fence outside a code block or comment gives one block, in order, with a piece for each line up to its closing fence. No block or comment is left open (src/manuscript_rules.stet). | Splitting the text into lines, and what one line means, are only tested: whether it's a fence, a marker, a comment or an include, and how much of its indentation is the fence's. So are fences in block quotes. |
+| **Each chapter's program is exactly what the blocks up to that chapter add up to:** the same files, with the same lines, order and indentation. Nothing comes from a later chapter, and each line records the piece that it's copied from (src/copying.stet). | Turning those records into map.tsv's rows and line numbers is only tested. |
+| **A reader who has only changes.md gets from one chapter's files to the next one's exactly,** including indentation, new files and deleted files. Each listing fits just one place in the file as they then have it, even if they ignore the spaces at the ends of lines (src/reading.stet). | The "At line 3, add 1 line" sentences, the amount of context and the order of the files are only tested. That no code or path holds a line feed is checked as each changes.md is written. |
+| **The nth file that's given is chapter n,** and folder n gets all of that chapter's files, its map and its changes, and no other file (src/main.stet, src/folders.stet). | It ends at the call that adds a file to the draft of the output. Writing it to the disk is only tested. |
+| **`check` changes no file,** and `build` changes none until the whole book has been read with no mistake. The draft is only put in place once it has been written without a failure (src/main.stet, src/output.stet). | Which names it then renames, and what a crash leaves, are only tested. The runtime refuses any write outside `--out`. |
+
+How the rest is tested:
+- **Reading the Markdown and reporting mistakes.** Generated chapters have fences, lists, quotes and comments in any order, closed or not. Their fragments and the lines of their mistakes have to be just those of a separate model. The mistakes in names, paths and includes have examples.
+- **Whole books.** Generated books of 150 blocks go through the command. Each folder's program and map are compared with a simple model, and a simulated reader follows its changes.
+- **The old output or the new one.** A build is tried with kills, power cuts, disk errors and a second build at the same time. A rebuild is also stopped at each change that it makes to a disk that can't swap two names, where NOTES.md gives the one exception.
+- **Size.** A book of 40 chapters whose program has 90,000 lines builds in about a second, and every row of its last map is checked.
