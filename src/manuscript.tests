@@ -390,3 +390,15 @@ test "and so it is for any lines in a fragment" (prefix: Prefix, marks: Marks, i
       + [Line { prefix: :margin, stem: :fence(marks, :bare) }]
   )
 }
+
+test "marks that are indented by a tab are code, as in a docstring" {
+  expect pieces_in(["```py file <<a>>", "def f():", "\t```", "\tf()", "\t```", "\treturn 1", "```"])
+    == [:code("def f():"), :code("\t```"), :code("\tf()"), :code("\t```"), :code("\treturn 1")]
+}
+
+test "a list's indentation isn't part of the code, even if it's made of tabs" {
+  opener = each("1.\t", "-\t", "\t", "    ")
+  margin = each("\t", "    ")
+  expect pieces_in(["{opener}```py file <<a>>", "{margin}if x:", "{margin}\ty", "{margin}```"])
+    == [:code("if x:"), :code("\ty")]
+}
