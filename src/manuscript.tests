@@ -402,3 +402,42 @@ test "a list's indentation isn't part of the code, even if it's made of tabs" {
   expect pieces_in(["{opener}```py file <<a>>", "{margin}if x:", "{margin}\ty", "{margin}```"])
     == [:code("if x:"), :code("\ty")]
 }
+
+// Ways to reach Markdown's next tab stop.
+table Stop | text: Str {
+  spaces   | "    "
+  tab      | "\t"
+  mixed    | "  \t"
+}
+
+table Item | text: Str {
+  spaced   | "1.  "
+  bulleted | "-\t"
+  numbered | "10.\t"
+}
+
+// A line of a fragment that's up to two lists deep. `own` is the indentation of the code itself.
+data Typed { margin: (Stop, Stop), own: Stop?, looks_like_fence: Bool }
+
+fn Typed.code(self) -> Text {
+  own = @own else return "x"
+  own.text + if @looks_like_fence { "```" } else { "x" }
+}
+
+fn margin_of(stops: (Stop, Stop), depth: Size) -> Text {
+  [stops.0.text, stops.1.text][..depth].join("")
+}
+
+test "a fragment's code comes back exactly, however its margin is typed" (
+  outer: Stop,
+  item: Item?,
+  body: List<Typed>,
+  closer: (Stop, Stop),
+) {
+  depth = each(0..=2)
+  opener = [outer.text, item?.text else outer.text][2 - depth..].join("")
+  var lines: List<Text> = ["{opener}```file <<a>>"]
+  for typed in body { lines.push(margin_of(typed.margin, depth) + typed.code()) }
+  lines.push(margin_of(closer, depth) + "```")
+  expect pieces_in([lines.join("\n")]) == body.map(typed => Piece.code(typed.code()))
+}
