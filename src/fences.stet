@@ -1,7 +1,7 @@
 // Recognizes the lines that open and close a fenced code block in Markdown.
 
 pub data Fence {
-  indent: Text,  // This is the fence's own indentation, which isn't part of the code.
+  column: Size,  // This is where the marks begin. Indentation up to here isn't part of the code.
   mark: u8,      // This is a backtick or a tilde.
   length: Size,
   info: Text,  // This is what follows the marks, such as a language's name.
@@ -30,12 +30,7 @@ pub fn intended(line: Str) -> Fence? {
   info = rest[length..].trim()
   if length < 3 or (mark == '`' and info.contains(rest[..length])) { return none }
 
-  var indent = ""
-  for byte in line.bytes[..line.size - rest.size] {
-    indent.push(if byte == '\t' { '\t' } else { ' ' })
-  }
-
-  Fence { indent, mark, length, info }
+  Fence { column: width(line.bytes[..line.size - rest.size]), mark, length, info }
 }
 
 // Returns what follows a line's indentation, and the markers of any items that it begins.
@@ -71,43 +66,55 @@ pub fn Fence.after_like_marks(self, line: Str) -> Str? {
 }
 
 // Returns what follows the marks that begin `rest`, the end of this line, if there are enough of
-// them to end this fence's block. Marks that are indented four spaces further are code.
+// them to end this fence's block. Marks that are indented four columns further are code.
 fn Fence.after_marks(self, line: Str, rest: Str) -> Str? {
   from rest
 
   length = run_length(rest, @mark)
-  if length < @length or line.size - rest.size > @indent.size + 3 { return none }
+  if length < @length or width(line.bytes[..line.size - rest.size]) > @column + 3 { return none }
 
   rest[length..].trim()
 }
 
 // Such a line is outside the list's item that this fence is in.
-pub fn Fence.is_outdented(self, line: Str) -> Bool { width(indent_of(line)) < width(@indent) }
+pub fn Fence.is_outdented(self, line: Str) -> Bool { width(indent_of(line)) < @column }
 
 fn indent_of(line: Str) -> Str { line[..line.bytes.skip(0, spaces)] }
 
-// Markdown has a tab stop at every fourth column.
-fn width(indent: Str) -> Size {
-  var columns = 0
-  for byte in indent.bytes {
-    columns += if byte == '\t' { 4 - columns % 4 } else { 1 }
-  }
-
-  columns
+fn width(prefix: [u8]) -> Size {
+  var column: Size = 0
+  for byte in prefix { column = column_after(column, byte) }
+  column
 }
 
+// Markdown has a tab stop at every fourth column.
+const tab_width = 4
+
+fn column_after(column: Size, byte: u8) -> Size {
+  column + if byte == '\t' { tab_width - column % tab_width } else { 1 }
+}
+
+// A tab that reaches past the fence's column is kept whole, since a makefile needs it.
 pub fn Fence.code_in(self, line: Str) -> Str {
   from line
 
-  line[line.common_prefix(@indent).size..]
+  indent = indent_of(line)
+  var column: Size = 0
+  for at, byte in indent.bytes {
+    column = column_after(column, byte)
+    if column > @column { return line[at..] }
+  }
+
+  line[indent.size..]
 }
 
-expect opening("```c x ") == Fence { indent: "", mark: '`', length: 3, info: "c x" }
-expect opening(" 12. - ~~~~") == Fence { indent: "       ", mark: '~', length: 4, info: "" }
+expect opening("```c x ") == Fence { column: 0, mark: '`', length: 3, info: "c x" }
+expect opening(" 12. - ~~~~") == Fence { column: 7, mark: '~', length: 4, info: "" }
 expect opening("``c") is none
 expect opening("```inline``` code") is none
 expect opening("-```") is none
-expect opening("-\t```") is some(fence) and fence.indent == " \t" and not fence.is_outdented("\tx")
+expect opening("-\t```") is some(fence) and fence.column == 4 and not fence.is_outdented("\tx")
+expect opening("1. ```") is some(fence) and fence.code_in("\tcc a.c") == "\tcc a.c"
 
 expect opening("    ```") is some(fence)
   and fence.is_outdented("   x")
