@@ -441,3 +441,14 @@ test "a fragment's code comes back exactly, however its margin is typed" (
   lines.push(margin_of(closer, depth) + "```")
   expect pieces_in([lines.join("\n")]) == body.map(typed => Piece.code(typed.code()))
 }
+
+test "a fragment that's left open in an item doesn't take in the prose after it" {
+  opener = each("1. ```c file <<a>>", "   ```c file <<a>>")
+  expect mistakes_in([opener, "   x", "", "2. Run it:", "", "   ```sh", "   ls", "   ```"])
+    == ["one.md:1: line 4 is indented less than this fence, so indent it or close the block first"]
+}
+
+test "blank lines, closing fences and ordinary code needn't be indented like their fence" {
+  expect pieces_in([" ```sh", "ls", " ```", "1. ```c file <<a>>", " ", "   x", "```"])
+    == [:code(""), :code("x")]
+}
