@@ -333,20 +333,19 @@ table Nesting | first: Str | rest: Str {
   continued   | "   "      | "   "
 }
 
-type Kind = fragment | backtick_in_name | ordinary | bare
+table Kind         | info: Str {
+  fragment         | "c extend <<a>>"
+  backtick_in_name | "c extend <<`a`>>"
+  ordinary         | "sh"
+  bare             | ""
+}
+
 data Careless { kind: Kind, nesting: Nesting, is_left_open: Bool }
 
 test "however many blocks are left open, no fragment is lost silently" (chapter: List<Careless>) {
   var lines = List<Text>(), written = List<(Size, Piece)>()
   for block in chapter {
-    info = match block.kind {
-      :fragment => "c extend <<a>>"
-      :backtick_in_name => "c extend <<`a`>>"
-      :ordinary => "sh"
-      :bare => ""
-    }
-
-    lines.push("{block.nesting.first}```{info}")
+    lines.push("{block.nesting.first}```{block.kind.info}")
     code = "step{lines.size}();"
     if block.kind is :fragment | :backtick_in_name { written.push((lines.size, :code(code))) }
     lines.push("{block.nesting.rest}{code}")
@@ -451,4 +450,29 @@ test "a fragment that's left open in an item doesn't take in the prose after it"
 test "blank lines, closing fences and ordinary code needn't be indented like their fence" {
   expect pieces_in([" ```sh", "ls", " ```", "1. ```c file <<a>>", " ", "   x", "```"])
     == [:code(""), :code("x")]
+}
+
+// This tries every pair of blocks, since a longer chapter is nearly always refused for something.
+test "a fragment in a list has only its own lines, closed or not" {
+  chapter = List.filled_by(2, _ => {
+    Careless { kind: each(Kind.all), nesting: each(Nesting.all), is_left_open: each(false, true) }
+  })
+
+  var lines = List<Text>(), listed = Set<Size>()
+  for block in chapter {
+    lines.push("{block.nesting.first}```{block.kind.info}")
+    if block.nesting is not :margin { listed.add(lines.size) }
+    lines.push("{block.nesting.rest}step();")
+    if not block.is_left_open { lines.push("{block.nesting.rest}```") }
+    lines.append(["", "1. Prose."])
+  }
+
+  blocks = read(1, "one.md", lines.join("\n")) catch _ {
+    expect chapter.any(block => block.is_left_open or block.kind is :backtick_in_name)
+    return
+  }
+
+  for block in blocks {
+    if listed.has(block.line) { expect block.pieces == [:code("step();")] }
+  }
 }
