@@ -77,7 +77,9 @@ fn Fence.after_marks(self, line: Str, rest: Str) -> Str? {
 }
 
 // Such a line is outside the list's item that this fence is in.
-pub fn Fence.is_outdented(self, line: Str) -> Bool { width(indent_of(line)) < @column }
+pub fn Fence.is_outdented(self, line: Str) -> Bool {
+  not line.is_blank() and width(indent_of(line)) < @column
+}
 
 fn indent_of(line: Str) -> Str { line[..line.bytes.skip(0, spaces)] }
 

@@ -92,6 +92,9 @@ fn read_lines(chapter: Size, source: Str, lines: [Str]) -> List<Block> {
           if parse_marker(fence.info) is some((action, name)) {
             pieces = lines[at + 1..closer].map(code => parse_piece(fence.code_in(code)))
             blocks.push(Block { chapter, source, line, action, name, pieces })
+            if lines[at + 1..closer].find_where(code => fence.is_outdented(code)) is some(index) {
+              findings.push(Finding { source, line, message: outdent_help(line + 1 + index) })
+            }
           } else {
             findings.push(Finding { source, line, message: marker_help })
           }
@@ -116,6 +119,10 @@ fn read_lines(chapter: Size, source: Str, lines: [Str]) -> List<Block> {
 const marker_help = "expected file, define, extend, replace or delete, and then one <<name>>"
 const backtick_help = "a fence of backticks can't have another backtick on its line, so use tildes"
 const quote_help = "a fragment can't be inside a block quote"
+
+fn outdent_help(line: Int) -> Text {
+  "line {line} is indented less than this fence, so indent it or close the block first"
+}
 
 // What begins at a line. `next` and `closer` are indexes of lines.
 type Section =

@@ -92,7 +92,8 @@ pub fn reading_of(lines: [Line]) -> Reading {
       if lines[first].prefix is :quoted {
         if line.has_brackets() and not line.is_spoiled() { reading.mistakes.push(at + 1) }
       } else if line.ends(lines[first]) and lines[first].is_marked() {
-        if lines[first].stem is :fence(_, :marker) | :fence(:tildes, :backtick) {
+        if lines[first].stem is :fence(_, :marker) | :fence(:tildes, :backtick)
+            and lines[first + 1..at].all(code => code.prefix.blanks >= lines[first].prefix.column) {
           reading.fragments.push((first + 1, at - first - 1))
         } else {
           reading.mistakes.push(first + 1)
