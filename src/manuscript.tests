@@ -476,3 +476,20 @@ test "a fragment in a list has only its own lines, closed or not" {
     if listed.has(block.line) { expect block.pieces == [:code("step();")] }
   }
 }
+
+test "a marker on a line that isn't quite a fence is reported" {
+  front = each("a. ```", ":   ```", "\u{a0}```", "Add `x`: ```", "``", "```title=\"a ``` mark\" ")
+  expect mistakes_in(["{front}c extend <<a>>", "x", "```", "```sh", "ls", "```"])
+    == ["one.md:1: this marker's line isn't a fence, so begin it with ``` or ~~~"]
+}
+
+test "prose can still mention a marker" {
+  line = each(
+    "Now we extend <<a>>",
+    "With ``x`` and ~~y~~ we extend <<a>>",
+    "Type `~~~` and then extend <<a>>",
+    "Type ```` ```c extend <<a>> ````",
+    "Type ``` to begin a file",
+  )
+  expect blocks_in([line]).is_empty()
+}
