@@ -493,3 +493,39 @@ test "prose can still mention a marker" {
   )
   expect blocks_in([line]).is_empty()
 }
+
+// What may come in front of a fence's marks.
+table Front        | text: Str {
+  space            | " "
+  no_break_space   | "\u{a0}"
+  byte_order_mark  | "\u{feff}"
+  bullet           | "- "
+  tight_number     | "1."
+  letter           | "a. "
+  footnote         | "[^1]: "
+  quote            | "> "
+  words            | "Add this: "
+  inline_code      | "`x` "
+  long_inline_code | "``x`` "
+  struck_out       | "~~x~~ "
+  tag              | "<figure>"
+  note             | "<!-- note -->"
+}
+
+test "whatever is in front of a marker's marks, it's a fragment or it's reported" {
+  front = each(Front.all).text + each(Front.all).text
+  (marks, closer) = each(("```", "```"), ("``", "```"), ("~~~", "~~~"), ("~~", "~~~"))
+  lines: List<Text> = [
+    "{front}{marks}c extend <<a>>",
+    "{" ".repeat(front.size)}x",
+    closer,
+    "{closer}sh",
+    closer,
+  ]
+  blocks = read(1, "one.md", lines.join("\n")) catch e {
+    expect e.findings[0].line == 1
+    return
+  }
+
+  expect blocks.map(block => block.line) == [1]
+}
