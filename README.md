@@ -43,6 +43,8 @@ An opening fence with no valid marker is reported as a mistake if it has either 
 
 To Markdown, a line of backticks with another backtick on it isn't a fence. If it has a marker or a slip, that's reported too, so use `~~~` for a name that holds a backtick.
 
+A line that isn't a fence is reported if it ends like one, with two or more marks that have no partner and then a whole marker. That catches a missing mark, and anything in front of the marks, such as `a.` or a no-break space.
+
 A fence with neither an action nor double brackets is taken for an ordinary block. That suits `title="How to define a list"`, `file=notes.txt` and `makefile`, but it also means that `extnd <greeting>` and `Extend greeting` aren't caught.
 
 ## Reading the changes

@@ -75,11 +75,19 @@ fn read_lines(chapter: Size, source: Str, lines: [Str]) -> List<Block> {
     line = at + 1
     spec first = at
     match section_at(lines, at) {
-      :skipped(next) => at = next
+      :skipped(next) => {
+        if lines[next - 1].cut_text("-->") is (_, some(rest)) and has_stray_marker(rest) {
+          findings.push(Finding { source, line: next, message: stray_help })
+        }
+
+        at = next
+      }
       :prose(next) => {
         for index in at..next {
           if is_quoted_fragment(lines[index], is_shown: index > at) {
             findings.push(Finding { source, line: index + 1, message: quote_help })
+          } else if index == at and has_stray_marker(lines[at]) {
+            findings.push(Finding { source, line, message: stray_help })
           }
         }
 
@@ -119,6 +127,7 @@ fn read_lines(chapter: Size, source: Str, lines: [Str]) -> List<Block> {
 const marker_help = "expected file, define, extend, replace or delete, and then one <<name>>"
 const backtick_help = "a fence of backticks can't have another backtick on its line, so use tildes"
 const quote_help = "a fragment can't be inside a block quote"
+const stray_help = "this marker's line isn't a fence, so begin it with ``` or ~~~"
 
 fn outdent_help(line: Int) -> Text {
   "line {line} is indented less than this fence, so indent it or close the block first"
@@ -175,6 +184,22 @@ fn is_quoted_fragment(line: Str, is_shown: Bool) -> Bool {
 
 const quote_marks = ascii_set("> \t")
 
+// Says whether prose ends like a fragment's fence, with marks that have no partner and then a whole
+// marker. Marks that have a partner are inline code, or strike words out.
+fn has_stray_marker(prose: Str) -> Bool {
+  text = without_quoted(prose, '"')
+  ends_like_fence(text, "``") or ends_like_fence(without_quoted(text, '`'), "~~")
+}
+
+fn ends_like_fence(text: Str, marks: Str) -> Bool {
+  runs = text.bytes.split_where(byte => byte != marks[0]).count(run => run.size >= marks.size)
+  runs % 2 == 1
+    and text.split_text(marks).last() is some(info)
+    and parse_marker(info.trim_start_chars(fence_marks).trim()) is not none
+}
+
+const fence_marks = ascii_set("`~")
+
 fn fenced_section(fence: Fence, lines: [Str], opener: Size) -> Section {
   claim match result {
     :fenced(same, closer) => same == fence
@@ -214,14 +239,17 @@ fn is_marked(info: Str) -> Bool { has_brackets(info) or names_action(info) }
 fn has_brackets(text: Str) -> Bool { text.contains("<<") or text.contains(">>") }
 
 fn names_action(info: Str) -> Bool {
-  without_captions(info).split_in(fences.spaces).any(word => Action.from_name(word) is not none)
+  without_quoted(info, '"').split_in(fences.spaces).any(word => Action.from_name(word) is not none)
 }
 
-// Empties each pair of double quotes. The quotes stay, so that the words beside them don't change.
-fn without_captions(info: Str) -> Text {
-  var kept = "", rest = info
-  while rest.cut('"') is (before, some(inside)) and inside.cut('"') is (_, some(after)) {
-    kept.add("{before}\"\"")
+// These go around a caption and around inline code.
+type Quote = u8 where it is '"' | '`'
+
+// Empties each pair of quotes. The quotes stay, so that the words beside them don't change.
+fn without_quoted(text: Str, quote: Quote) -> Text {
+  var kept = "", rest = text
+  while rest.cut(quote) is (before, some(inside)) and inside.cut(quote) is (_, some(after)) {
+    kept.add("{before}{Char(quote)}{Char(quote)}")
     rest = after
   }
 
