@@ -529,3 +529,17 @@ test "whatever is in front of a marker's marks, it's a fragment or it's reported
 
   expect blocks.map(block => block.line) == [1]
 }
+
+test "a block in a comment that begins a list's item isn't part of the book" {
+  expect blocks_in(["2. <!-- cut", "   ```extend <<a>>", "   dropped", "   ```", "   -->"])
+    .is_empty()
+}
+
+test "an indented comment doesn't hide a fragment that's outside it" {
+  expect mistakes_in(["    <!--", "", "```file <<a>>", "x", "```", "", "    -->"])
+    == ["one.md:1: this comment isn't closed before the fragment on line 3"]
+}
+
+test "a comment with a stray space in front still hides a fragment" {
+  expect blocks_in([" <!--", "```file <<a>>", "x", "```", "-->"]).is_empty()
+}
