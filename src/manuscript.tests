@@ -239,14 +239,20 @@ table Wrapper | opener: Str | closer: Str {
   shown       | "````text"  | "````"
 }
 
-data Drawn { info: Info, placement: Placement, wrapper: Wrapper?, has_tildes: Bool }
+data Drawn {
+  info: Info,
+  placement: Placement,
+  wrapper: Wrapper?,
+  follows_prose: Bool,
+  has_tildes: Bool,
+}
 
 fn Drawn.lines(self) -> List<Text> {
   marks = if @has_tildes { "~~~" } else { "```" }
   var lines: List<Text> = ["{marks}{@info.text()}", "code", marks]
   if @wrapper is some(wrapper) {
     lines.insert(0, wrapper.opener)
-    if wrapper is :comment { lines.insert(0, "Prose.") }  // A comment has to begin its line.
+    if @follows_prose { lines.insert(0, "Prose.") }
     lines.push(wrapper.closer)
   }
 

@@ -51,7 +51,7 @@ fn Line.has_brackets(self) -> Bool { @stem is :fence(_, label) and label.has_bra
 fn Line.begins_section(self) -> Bool {
   match @stem {
     :fence(_, _) => @prefix is not :quoted or not @is_spoiled()
-    :other(other) => other.opens_comment and not @is_item()
+    :other(other) => other.opens_comment
   }
 }
 
@@ -71,10 +71,9 @@ fn Line.ends(self, opener: Line) -> Bool {
 
 fn Line.interrupts(self, opener: Line) -> Bool {
   if opener.prefix is :quoted { return @prefix is not :quoted }
+  if opener.prefix is :spaced and opener.stem is :other(_) { return false }
 
-  opener.stem is :fence(_, _)
-    and ((@answers(opener) and @has_brackets())
-      or (@is_marked() and @prefix.blanks < opener.prefix.column))
+  (@answers(opener) and @has_brackets()) or (@is_marked() and @prefix.blanks < opener.prefix.column)
 }
 
 // Lines are counted from 1. A fragment has the line of its fence, and its number of lines of code.
