@@ -28,7 +28,8 @@ SPEC.md is a brief. These are the choices that its owner is likeliest to want ch
 - A fence counts at any indentation and in a list's item, and its own indentation isn't part of the code. Marks that are four or more columns deeper are code, and don't close it.
 - A fragment's line that isn't blank can't be indented less than its fence, even outside a list.
 - Indentation is measured with a tab stop at every fourth column. A tab that reaches past its fence's column stays in the code.
-- A block in an HTML comment that begins a line is left out. An unclosed fence or comment is a mistake.
+- A block in an HTML comment that begins a line or a list's item is left out. If the comment begins an item or is four columns deep, a marked fence in it that's indented less is a mistake.
+- A fence or a comment that's still open at the end of its chapter is a mistake.
 - A fence in a block quote is a mistake if it has a marker or a slip in one, wherever the quote is in a list. If it's in a quoted comment, or only shown in a quoted code block, it's a mistake only if it has `<<` or `>>`.
 - A block whose code is in no chapter's program gets a warning, unless its own chapter replaces or deletes it. Warnings don't change the exit code.
 - Changes go from one chapter's end to the next one's, so a first attempt that's replaced within its chapter isn't listed.

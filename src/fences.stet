@@ -30,7 +30,7 @@ pub fn intended(line: Str) -> Fence? {
   info = rest[length..].trim()
   if length < 3 or (mark == '`' and info.contains(rest[..length])) { return none }
 
-  Fence { column: width(line.bytes[..line.size - rest.size]), mark, length, info }
+  Fence { column: text_column(line), mark, length, info }
 }
 
 // Returns what follows a line's indentation, and the markers of any items that it begins.
@@ -78,8 +78,15 @@ fn Fence.after_marks(self, line: Str, rest: Str) -> Str? {
 
 // Such a line is outside the list's item that this fence is in.
 pub fn Fence.is_outdented(self, line: Str) -> Bool {
-  not line.is_blank() and width(indent_of(line)) < @column
+  not line.is_blank() and indent_width(line) < @column
 }
+
+// Returns the column after a line's indentation and its items' markers.
+pub fn text_column(line: Str) -> Size {
+  width(line.bytes[..line.size - after_list_markers(line).size])
+}
+
+pub fn indent_width(line: Str) -> Size { width(indent_of(line)) }
 
 fn indent_of(line: Str) -> Str { line[..line.bytes.skip(0, spaces)] }
 

@@ -1,6 +1,7 @@
 // Reads the marked code blocks of a chapter. Prose and unmarked blocks are passed over.
 part manuscript_rules
 
+import ./comments
 import ./fences { Fence }
 import ./quotes
 
@@ -76,7 +77,7 @@ fn read_lines(chapter: Size, source: Str, lines: [Str]) -> List<Block> {
     spec first = at
     match section_at(lines, at) {
       :skipped(next) => {
-        if lines[next - 1].cut_text("-->") is (_, some(rest)) and has_stray_marker(rest) {
+        if comments.after_end(lines[next - 1]) is some(rest) and has_stray_marker(rest) {
           findings.push(Finding { source, line: next, message: stray_help })
         }
 
@@ -158,20 +159,35 @@ fn section_at(lines: [Str], at: Size) -> Section {
     return fenced_section(fence, lines, at)
   }
 
-  if opens_comment(lines[at]) {
-    length = lines[at..].find_where(later => ends_comment(later))
-      else return :broken("this comment is never closed", lines.size)
-    proof comment_is_section(lines, at, at + length)
-    return :skipped(at + length + 1)
-  }
+  if comments.opens(lines[at]) { return comment_section(lines, at) }
 
   next = quotes.section_end(lines, at)
   proof quote_is_section(lines, at, next)
   :prose(next)
 }
 
-fn opens_comment(line: Str) -> Bool { line.trim_start().starts_with("<!--") }
-fn ends_comment(line: Str) -> Bool { line.contains("-->") }
+fn comment_section(lines: [Str], opener: Size) -> Section {
+  proved require opener < lines.size
+  proved require fences.opening(lines[opener]) is none and comments.opens(lines[opener])
+  claim match result {
+    :skipped(next) => is_section(lines, opener, next)
+    :broken(_, next) => next <= lines.size
+    :fenced(_, _) | :prose(_) => false
+  }
+
+  for at in opener..lines.size {
+    if comments.is_outdented(lines[opener], lines[at]) and opens_marked_block(lines[at]) {
+      return :broken("this comment isn't closed before the fragment on line {at + 1}", at)
+    }
+
+    if comments.ends(lines[at]) {
+      proof comment_is_section(lines, opener, at)
+      return :skipped(at + 1)
+    }
+  }
+
+  :broken("this comment is never closed", lines.size)
+}
 
 // A line that's only shown, in a quoted code block or comment, is judged by its brackets alone.
 fn is_quoted_fragment(line: Str, is_shown: Bool) -> Bool {

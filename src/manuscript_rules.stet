@@ -14,8 +14,8 @@ spec fn inside(lines: [Str], at: Int) -> Inside {
   line = lines[at - 1]
   match inside(lines, at - 1) {
     :prose if fences.opening(line) is not none => :code(at - 1)
-    :prose if not opens_comment(line) => :prose
-    :prose | :comment => if ends_comment(line) { :prose } else { :comment }
+    :prose if not comments.opens(line) => :prose
+    :prose | :comment => if comments.ends(line) { :prose } else { :comment }
     :code(opener) => if closes(lines, opener, at - 1) { :prose } else { :code(opener) }
   }
 }
@@ -86,8 +86,8 @@ proof fn code_is_section(lines: [Str], opener: Int, closer: Int) {
 
 proof fn comment_is_section(lines: [Str], first: Int, last: Int) {
   require 0 <= first <= last < lines.size
-  require fences.opening(lines[first]) is none and opens_comment(lines[first])
-  require ends_comment(lines[last]), every at in first..last { not ends_comment(lines[at]) }
+  require fences.opening(lines[first]) is none and comments.opens(lines[first])
+  require comments.ends(lines[last]), every at in first..last { not comments.ends(lines[at]) }
   claim is_section(lines, first, last + 1)
 
   if inside(lines, first) is :prose {
@@ -97,12 +97,12 @@ proof fn comment_is_section(lines: [Str], first: Int, last: Int) {
 
 proof fn quote_is_section(lines: [Str], first: Int, end: Int) {
   require 0 <= first < end <= lines.size
-  require fences.opening(lines[first]) is none and not opens_comment(lines[first])
+  require fences.opening(lines[first]) is none and not comments.opens(lines[first])
   require every at in first + 1..end { quotes.is_quoted(lines[at]) }
   claim is_section(lines, first, end)
 
   prove every at in first + 1..end {
-    fences.intended(lines[at]) is none and not opens_comment(lines[at])
+    fences.intended(lines[at]) is none and not comments.opens(lines[at])
   } by {
     quoted_line_opens_nothing(lines[at])
   }
@@ -111,5 +111,5 @@ proof fn quote_is_section(lines: [Str], first: Int, end: Int) {
 proof fn quoted_line_opens_nothing(line: Str) {
   require quotes.is_quoted(line)
   claim fences.intended(line) is none
-  claim not opens_comment(line)
+  claim not comments.opens(line)
 }

@@ -1,5 +1,6 @@
 // Reads Markdown's block quotes, far enough to tell a fence that opens a block from one that's only
 // shown as code or is in a comment.
+import ./comments
 import ./fences
 
 // Returns how many quotes deep a line is, and the text inside them. A quote may begin a list's
@@ -22,14 +23,14 @@ pub fn section_end(lines: [Str], first: Size) -> Size {
 
   (depth, text) = unquote(lines[first])
   fence = fences.opening(text)
-  is_open_comment = text.trim_start().starts_with("<!--") and not text.contains("-->")
+  is_open_comment = comments.opens(text) and not comments.ends(text)
   if depth == 0 or (fence is none and not is_open_comment) { return first + 1 }
 
   for at in first + 1..lines.size {
     inside = after_marks(lines[at], depth) else return at
     is_last = match fence {
       some(open) => open.is_closed_by(inside)
-      none => inside.contains("-->")
+      none => comments.ends(inside)
     }
 
     if is_last { return at + 1 }
