@@ -549,3 +549,8 @@ test "an indented comment doesn't hide a fragment that's outside it" {
 test "a comment with a stray space in front still hides a fragment" {
   expect blocks_in([" <!--", "```file <<a>>", "x", "```", "-->"]).is_empty()
 }
+
+test "a caption can hold double brackets" {
+  name = each("print", "<head> tags", `say "hi"`)
+  expect blocks_in(["```cpp title=\"operator<<\" define <<{name}>>", "```"])[0].name == name
+}
