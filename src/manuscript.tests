@@ -189,14 +189,21 @@ table Lookalike | text: Str {
   curly         | "«a»"
 }
 
-type Word = action(Action) | lookalike(Lookalike) | caption(Action)
+table Subject | text: Str {
+  word        | "it"
+  opening     | "<<"
+  closing     | ">>"
+  fragment    | "<<b>>"
+}
+
+type Word = action(Action) | lookalike(Lookalike) | caption(Action, Subject)
 type Words = List<Word> where it.size <= 4
 
 fn Word.text(self) -> Text {
   match self {
     :action(action) => action.name
     :lookalike(lookalike) => lookalike.text
-    :caption(action) => "title=\"to {action.name} it\""
+    :caption(action, subject) => "title=\"to {action.name} {subject.text}\""
   }
 }
 
@@ -214,8 +221,12 @@ fn Info.text(self) -> Text {
   parts.join(if @has_tabs { "\t" } else { " " })
 }
 
+fn Info.has_brackets(self) -> Bool {
+  @has_name or @words.any(word => word is :caption(_, subject) and subject is not :word)
+}
+
 fn Info.is_marked(self) -> Bool {
-  @has_name or @after_lone_quote is not none or @words.any(word => word is :action(_))
+  @has_brackets() or @after_lone_quote is not none or @words.any(word => word is :action(_))
 }
 
 fn Info.is_valid(self) -> Bool {
@@ -277,7 +288,7 @@ test "every marked fence is a fragment or a mistake, and no other is" (chapter: 
       } else {
         mistakes.push(line)
       }
-    } else if is_quoted and drawn.info.has_name {
+    } else if is_quoted and drawn.info.has_brackets() {
       mistakes.push(lines.size - 3)  // In a quote, no wrapper excuses double brackets.
     }
   }
@@ -289,6 +300,7 @@ test "every marked fence is a fragment or a mistake, and no other is" (chapter: 
 
   expect mistakes == []
   expect blocks.map(block => block.line) == fragments
+  expect blocks.all(block => block.name == "a")
 }
 
 test "a block that's left open doesn't hide a fragment in a list's item" {
