@@ -273,11 +273,22 @@ fn without_quoted(text: Str, quote: Quote) -> Text {
 }
 
 // Reads a fence's info, such as "c extend <<main loop>>". Words before the action are left for
-// the typesetter.
+// the typesetter, and only a caption among them may have a << of its own.
 fn parse_marker(info: Str) -> (Action, Text)? {
-  start = try info.bytes.find_bytes("<<")
-  action = try Action.from_name(try info[..start].words().last())
-  (action, try parse_name(info[start..]))
+  var rest = info
+  while rest.cut_text("<<") is (before, some(after)) {
+    if before.words().last() is some(word)
+        and Action.from_name(word) is some(action)
+        and parse_name(rest[before.size..]) is some(name) {
+      return (action, name)
+    }
+
+    is_in_caption = before.count("\"") % 2 == 1
+    if not is_in_caption { break }
+    rest = try after.cut('"').1
+  }
+
+  none
 }
 
 fn parse_name(text: Str) -> Text? {
