@@ -82,6 +82,12 @@ fn checked_book(chapters: Chapters) -> Book {
     last read_book(given) returned book and identical(given, chapters) and identical(result, book)
   }
 
+  claim if succeeds {
+    last review.warnings(reviewed, count) returned _
+      and identical(reviewed, result)
+      and count == chapters.size
+  }
+
   whole = read_book(chapters)
   print_findings(review.warnings(whole, chapters.size))
   whole
@@ -105,6 +111,16 @@ fn build(chapters: Chapters, options: Build) {
 
 fn run(command: Command) {
   claim if command is :check(_) { output.replace_chapters never called }
+
+  // Each command works on just the chapters that it was given, in their order.
+  claim before checked_book(given) {
+    match command {
+      :build(chapters, _) | :check(chapters) => identical(given, chapters)
+    }
+  }
+
+  claim if succeeds { checked_book returned _ }
+  claim if succeeds and command is :build(_, _) { output.replace_chapters returned _ }
 
   match command {
     :build(chapters, options) => build(chapters, options)

@@ -95,6 +95,10 @@ fn put_back_old(folder: io.Folder) -> Bool {
 }
 
 fn write_draft<E>(folder: io.Folder, fill: fn(Draft) fails E | io.Error) {
+  // A draft only counts as written once it has been stamped and synced.
+  claim before io.Folder.sync_tree(_, path) { path == draft_folder and add_stamp returned _ }
+  claim if succeeds { io.Folder.sync_tree returned _ }
+
   folder.make_folders(draft_folder)
   draft = Draft { folder: folder.subfolder(draft_folder) }
   add_stamp(draft)

@@ -6,6 +6,14 @@ import ./programs
 // Fails if a chapter can't be assembled. Otherwise it returns a warning for each block whose code
 // is printed in the book, but is in no chapter's program.
 pub fn warnings(book: Book, chapter_count: Size) -> List<Finding> {
+  claim before programs.assemble(given, chapter) {
+    identical(given, book) and chapter == programs.assemble.calls.size + 1
+  }
+
+  claim if succeeds {
+    programs.assemble.calls.size == chapter_count and programs.assemble never failed
+  }
+
   var is_used = List.filled(book.blocks.size, false)
   for chapter in 1..=chapter_count {
     for _, file in programs.assemble(book, chapter) {
