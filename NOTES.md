@@ -7,6 +7,9 @@ SPEC.md is a brief. These are the choices that its owner is likeliest to want ch
 - **May a fragment include one that a later chapter defines?** Yes. The include stands for no lines until that chapter, so an author can leave room for what's coming. A name that no chapter defines is an error.
 - **In which file does a change's context identify only one place?** In the file as the reader has it at that moment, with the earlier changes made. The lines to delete count as part of what the reader looks for.
 - **Is a fragment or a slip caught after a block that I forgot to close?** Yes, if its fence has `<<` or `>>` and its closing fence would end the open block, or if it's indented less than the open block, as it is after that block's item of a list. Any other is code that's shown inside the open block, as Markdown has it: a slip with no double brackets, or a fence that's shorter, of the other mark, four spaces deeper or quoted. It's then lost without a report if a later fence happens to close that block. The same goes for a comment that I forgot to close, up to the next `-->`. Reporting these would refuse books that show or comment out such a fence on purpose.
+- **Should a fragment that holds an unmarked fence as long as its own be refused?** It's read as Markdown prints it, with no report. So one that's left open at the margin takes in the prose up to the next block's end, and a README.md with code blocks of its own is cut short unless its fence is longer. Refusing would catch most of these, and also books that show an opening fence on purpose.
+- **Should lists and HTML be read exactly as Markdown reads them?** They aren't, so that a fence counts at any indentation. A marked fence that's only shown, as indented code or in `<pre>`, is therefore a fragment, and so is one in a comment that begins in the middle of a line. And if a fence is indented further than it need be, marks up to three columns deeper end its block, even where Markdown prints them as code. None of these is reported.
+- **Should the changes be as short as possible?** They aren't always. A fragment's lines are kept before any others, so moving a one-line include below 200 replaced lines has the reader delete those lines and type them again. Comparing only the text would be shorter, but could split a new fragment oddly.
 
 ## Rules that must always hold
 1. If I follow a chapter's printed changes in order, I get that chapter's files exactly, including indentation.
@@ -24,6 +27,7 @@ SPEC.md is a brief. These are the choices that its owner is likeliest to want ch
 - Names are compared exactly, apart from spaces at their ends, and can't hold control characters.
 - A file's path is relative, and has no backslash and no empty, `.` or `..` part. No name is both a file and a folder in one chapter.
 - A fragment that a file reaches can't include itself.
+- An include of a deleted file stands for no lines. A line with a slip in an include, such as `<<name>>;`, is code.
 - An included line that's empty gets no indentation.
 - A fence counts at any indentation and in a list's item, and its own indentation isn't part of the code. Marks that are four or more columns deeper are code, and don't close it.
 - A fragment's line that isn't blank can't be indented less than its fence, even outside a list.
@@ -37,4 +41,5 @@ SPEC.md is a brief. These are the choices that its owner is likeliest to want ch
 - A listing's context never begins or ends with a blank line, except at a marked top or end of the file.
 - Within replaced code, one or two unchanged lines with no letter or digit are typed again, so as not to split a change in two.
 - A build refuses to replace a `chapters` folder that it didn't make, or one that holds a chapter's file.
+- A build works in `.listings-work`, beside `chapters`, and removes whatever is in it.
 - On a disk that can't swap two names in one step, a rebuild sets the old output aside and then renames the new one. A crash between the two leaves no `chapters` folder, and so does a disk that refuses both the second rename and its undoing. The next build that reaches the disk first puts the old output back. That's the one exception to rule 6.

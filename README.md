@@ -69,14 +69,14 @@ The proofs are about builds that succeed. That a sound book is accepted, and tha
 
 | Proved | Where the proof stops |
 |-|-|
-| **No marked fence is passed over.** If a chapter is read with no mistake, each marked fence outside a code block or comment gives one block, in order, with a piece for each line up to its closing fence. No block or comment is left open (src/manuscript_rules.stet). | Splitting the text into lines, and what one line means, are only tested: whether it's a fence, a marker, a comment or an include, and how much of its indentation is the fence's. So are fences in block quotes. |
+| **No marked fence is passed over.** If a chapter is read with no mistake, each marked fence outside a code block or comment gives one block, in order, with a piece for each line up to its closing fence. No block or comment is left open (src/manuscript_rules.stet). | Splitting the text into lines, and what one line means, are only tested: whether it's a fence, a marker, a comment or an include, and how much of its indentation is the fence's. So are fences in block quotes, and markers on lines that aren't fences. A block or comment that's closed too late can still hide a fragment (NOTES.md). |
 | **Each chapter's program is exactly what the blocks up to that chapter add up to:** the same files, with the same lines, order and indentation. Nothing comes from a later chapter, and each line records the piece that it's copied from (src/copying.stet). | Turning those records into map.tsv's rows and line numbers is only tested. |
-| **A reader who has only changes.md gets from one chapter's files to the next one's exactly,** including indentation, new files and deleted files. Each listing fits just one place in the file as they then have it, even if they ignore the spaces at the ends of lines (src/reading.stet). | The "At line 3, add 1 line" sentences, the amount of context and the order of the files are only tested. That no code or path holds a line feed is checked as each changes.md is written. |
+| **A reader who has only changes.md gets from one chapter's files to the next one's exactly,** including indentation, new files and deleted files. Each listing fits just one place in the file as they then have it, even if they ignore the spaces at the ends of lines (src/reading.stet). | The "At line 3, add 1 line" sentences, how much is retyped, the amount of context and the order of the files are only tested. That no code or path holds a line feed is checked as each changes.md is written. |
 | **The nth file that's given is chapter n,** and folder n gets all of that chapter's files, its map and its changes, and no other file (src/main.stet, src/folders.stet). | It ends at the call that adds a file to the draft of the output. Writing it to the disk is only tested. |
-| **`check` changes no file,** and `build` changes none until the whole book has been read with no mistake. The draft is only put in place once it has been written without a failure (src/main.stet, src/output.stet). | Which names it then renames, and what a crash leaves, are only tested. The runtime refuses any write outside `--out`. |
+| **`check` changes no file,** and `build` changes none until every chapter has been read and assembled with no mistake. The draft is only put in place once it has been written and synced without a failure (src/main.stet, src/review.stet, src/output.stet). | Finding the mistakes in names and paths, which folders a build renames, and what a crash leaves, are only tested. The runtime refuses any write outside `--out`. |
 
 How the rest is tested:
-- **Reading the Markdown and reporting mistakes.** Generated chapters have fences, lists, quotes and comments in any order, closed or not. Their fragments and the lines of their mistakes have to be just those of a separate model. The mistakes in names, paths and includes have examples.
+- **Reading the Markdown and reporting mistakes.** Generated chapters have fences, lists, quotes and comments in any order, closed or not. Their fragments and the lines of their mistakes have to be just those of a separate model. Known code has to come back exactly from margins that mix tabs and spaces. The mistakes in names, paths and includes have examples.
 - **Whole books.** Generated books of 150 blocks go through the command. Each folder's program and map are compared with a simple model, and a simulated reader follows its changes.
 - **The old output or the new one.** A build is tried with kills, power cuts, disk errors and a second build at the same time. A rebuild is also stopped at each change that it makes to a disk that can't swap two names, where NOTES.md gives the one exception.
 - **Size.** A book of 40 chapters whose program has 90,000 lines builds in about a second, and every row of its last map is checked.
