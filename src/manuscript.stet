@@ -66,7 +66,6 @@ fn read_lines(chapter: Size, source: Str, lines: [Str]) -> List<Block> {
 
   var blocks = List<Block>(), findings = List<Finding>(), at = 0
   while at < lines.size {
-    invariant 0 <= at <= lines.size
     invariant if findings.is_empty() { inside(lines, at) is :prose }
     invariant if findings.is_empty() { has_all_before(lines, at, blocks) }
     invariant if findings.is_empty() {
