@@ -566,3 +566,69 @@ test "a caption can hold double brackets" {
   name = each("print", "<head> tags", `say "hi"`)
   expect blocks_in(["```cpp title=\"operator<<\" define <<{name}>>", "```"])[0].name == name
 }
+
+fn holds_fence(opener: Int, inner: Int) -> Text {
+  "one.md:{opener}: this fragment holds an opening fence on line {inner}, "
+    + "so close the block or lengthen its fence"
+}
+
+test "a fragment that's left open at the margin doesn't take in the prose after it" {
+  expect mistakes_in([
+    "```python file <<a.py>>",
+    "print(1)",
+    "",
+    "Run it:",
+    "",
+    "```sh",
+    "python a.py",
+    "```",
+  ]) == [holds_fence(1, 6)]
+  expect mistakes_in([
+    "# One",
+    "",
+    "~~~python file <<a.py>>",
+    "print(1)",
+    "",
+    "1. ~~~~sh",
+    "   python a.py",
+    "   ~~~~",
+  ]) == [holds_fence(3, 6)]
+}
+
+test "a fragment isn't cut short by a code block of its own" {
+  expect mistakes_in([
+    "# One",
+    "",
+    "```md file <<README.md>>",
+    "# Hi",
+    "```sh",
+    "make",
+    "```",
+    "More",
+    "```",
+    "",
+    "Prose",
+    "",
+    "```sh",
+    "ls",
+    "```",
+  ]) == [holds_fence(3, 5)]
+}
+
+test "a fragment can still hold a line that opens no block like its own" {
+  line = each(
+    "```sh",
+    "~~~~sh",
+    "    ````sh",
+    "\t````sh",
+    "10. ````sh",
+    "> ````sh",
+    "````inline```` code",
+    "````sh `ls`",
+  )
+  expect pieces_in(["````md file <<a.md>>", line, "````"]) == [:code(line)]
+}
+
+test "an ordinary block can still show an opening fence" {
+  expect blocks_in(["```text", "```sh", "```"]).is_empty()
+}
