@@ -64,6 +64,13 @@ fn read_lines(chapter: Size, source: Str, lines: [Str]) -> List<Block> {
 
   claim if succeeds { inside(lines, lines.size) is :prose }
 
+  // Nor does a block end at the closing fence of one that was opened inside it.
+  claim if succeeds {
+    every block in result {
+      holds_no_like_fence(lines, block.line - 1, block.line + block.pieces.size)
+    }
+  }
+
   var blocks = List<Block>(), findings = List<Finding>(), at = 0
   while at < lines.size {
     invariant if findings.is_empty() { inside(lines, at) is :prose }

@@ -471,15 +471,14 @@ test "blank lines, closing fences and ordinary code needn't be indented like the
 }
 
 // This tries every pair of blocks, since a longer chapter is nearly always refused for something.
-test "a fragment in a list has only its own lines, closed or not" {
+test "a fragment has only its own lines, closed or not" {
   chapter = List.filled_by(2, _ => {
     Careless { kind: each(Kind.all), nesting: each(Nesting.all), is_left_open: each(false, true) }
   })
 
-  var lines = List<Text>(), listed = Set<Size>()
+  var lines = List<Text>()
   for block in chapter {
     lines.push("{block.nesting.first}```{block.kind.info}")
-    if block.nesting is not :margin { listed.add(lines.size) }
     lines.push("{block.nesting.rest}step();")
     if not block.is_left_open { lines.push("{block.nesting.rest}```") }
     lines.append(["", "1. Prose."])
@@ -490,8 +489,13 @@ test "a fragment in a list has only its own lines, closed or not" {
     return
   }
 
-  for block in blocks {
-    if listed.has(block.line) { expect block.pieces == [:code("step();")] }
+  // A lone bare fence looks just like the one that's missing, so it ends a fragment at the margin.
+  if chapter[0] == Careless { kind: :fragment, nesting: :margin, is_left_open: true }
+      and chapter[1]
+        is Careless { kind: :bare, nesting: :margin | :continued, is_left_open: true } {
+    expect blocks[0].pieces == [:code("step();"), :code(""), :code("1. Prose.")]
+  } else {
+    expect blocks.all(block => block.pieces == [:code("step();")])
   }
 }
 
@@ -631,4 +635,20 @@ test "a fragment can still hold a line that opens no block like its own" {
 
 test "an ordinary block can still show an opening fence" {
   expect blocks_in(["```text", "```sh", "```"]).is_empty()
+}
+
+// The last block pairs up with any closing fence that's left over, so that nothing stays open.
+test "a fragment that holds a code block is read whole, or refused if that block would end it" {
+  (own, inner) = (each(Marks.all).text, each(Marks.all).text)
+  (nesting, placement) = (each(Nesting.all), each(Placement.all))
+  code: List<Text> = ["{placement.first}{inner}sh", "{placement.rest}{inner}", "More"]
+  var lines: List<Text> = ["{nesting.first}{own}md file <<a>>"]
+  for line in code { lines.push(nesting.rest + line) }
+  lines.append(["{nesting.rest}{own}", "{own}sh", own])
+
+  if inner.starts_with(own) and placement is :margin | :listed {
+    expect mistakes_in([lines.join("\n")]) == [holds_fence(1, 2)]
+  } else {
+    expect pieces_in([lines.join("\n")]) == code.map(line => Piece.code(line))
+  }
 }

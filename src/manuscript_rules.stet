@@ -48,6 +48,17 @@ spec fn is_read_from(lines: [Str], block: Block) -> Bool {
     }
 }
 
+// No line between these two fences opens a block whose closing fence would end theirs.
+spec fn holds_no_like_fence(lines: [Str], opener: Int, closer: Int) -> Bool {
+  0 <= opener < closer < lines.size
+    and fences.opening(lines[opener]) is some(own)
+    and every at in opener + 1..closer {
+      if fences.opening(lines[at]) is some(inner) {
+        inner.mark != own.mark or inner.length < own.length or inner.column >= own.column + 4
+      }
+    }
+}
+
 // There's one block for each marked fence before `end`, in order, and no other.
 spec fn has_all_before(lines: [Str], end: Int, blocks: [Block]) -> Bool {
   blocks.map(block => block.line - 1) == marked_before(lines, end)

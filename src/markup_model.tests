@@ -45,6 +45,7 @@ pub fn Line.text(self) -> Text {
 
 fn Line.is_item(self) -> Bool { @prefix is :bulleted | :nested }
 fn Line.is_marked(self) -> Bool { @stem is :fence(_, label) and label.is_marked }
+fn Line.is_fragment(self) -> Bool { @stem is :fence(_, :marker) | :fence(:tildes, :backtick) }
 fn Line.is_spoiled(self) -> Bool { @stem is :fence(:ticks | :long_ticks, :backtick) }
 fn Line.has_brackets(self) -> Bool { @stem is :fence(_, label) and label.has_brackets }
 
@@ -72,6 +73,7 @@ fn Line.ends(self, opener: Line) -> Bool {
 fn Line.interrupts(self, opener: Line) -> Bool {
   if opener.prefix is :quoted { return @prefix is not :quoted }
   if opener.prefix is :spaced and opener.stem is :other(_) { return false }
+  if opener.is_fragment() and @answers(opener) and not @is_spoiled() { return not @ends(opener) }
 
   (@answers(opener) and @has_brackets()) or (@is_marked() and @prefix.blanks < opener.prefix.column)
 }
@@ -91,7 +93,7 @@ pub fn reading_of(lines: [Line]) -> Reading {
       if lines[first].prefix is :quoted {
         if line.has_brackets() and not line.is_spoiled() { reading.mistakes.push(at + 1) }
       } else if line.ends(lines[first]) and lines[first].is_marked() {
-        if lines[first].stem is :fence(_, :marker) | :fence(:tildes, :backtick)
+        if lines[first].is_fragment()
             and lines[first + 1..at].all(code => code.prefix.blanks >= lines[first].prefix.column) {
           reading.fragments.push((first + 1, at - first - 1))
         } else {
