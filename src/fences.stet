@@ -58,6 +58,12 @@ pub fn Fence.is_closed_by(self, line: Str) -> Bool {
   @after_marks(line, line.trim_start_chars(spaces)) is some("")
 }
 
+// Says whether this line would open a block in prose, whose closing fence would end this one's.
+pub fn Fence.is_reopened_by(self, line: Str) -> Bool {
+  inner = opening(line) else return false
+  inner.mark == @mark and inner.length >= @length and inner.column <= @column + 3
+}
+
 // Returns the info of a fence whose own closing line would end this one's block.
 pub fn Fence.after_like_marks(self, line: Str) -> Str? {
   from line

@@ -79,6 +79,10 @@ fn read_lines(chapter: Size, source: Str, lines: [Str]) -> List<Block> {
       every block in blocks { is_read_from(lines, block) }
     }
 
+    invariant every block in blocks {
+      holds_no_like_fence(lines, block.line - 1, block.line + block.pieces.size)
+    }
+
     line = at + 1
     spec first = at
     match section_at(lines, at) {
@@ -140,6 +144,10 @@ fn outdent_help(line: Int) -> Text {
   "line {line} is indented less than this fence, so indent it or close the block first"
 }
 
+fn inner_fence_help(line: Int) -> Text {
+  "this fragment holds an opening fence on line {line}, so close the block or lengthen its fence"
+}
+
 // What begins at a line. `next` and `closer` are indexes of lines.
 type Section =
   | skipped(next: Size)
@@ -156,6 +164,7 @@ fn section_at(lines: [Str], at: Size) -> Section {
     at < closer < lines.size
       and fences.intended(lines[at]) == some(fence)
       and (fence.is_spoiled() or is_code_block(lines, at, closer))
+      and if begins_fragment(fence) { holds_no_like_fence(lines, at, closer) }
   }
 
   claim if result is :broken(_, next) { next <= lines.size }
@@ -232,8 +241,17 @@ fn fenced_section(fence: Fence, lines: [Str], opener: Size) -> Section {
     :skipped(_) | :prose(_) => false
   }
 
+  claim if result is :fenced(_, closer) and begins_fragment(fence) {
+    every at in opener + 1..closer { not fence.is_reopened_by(lines[at]) }
+  }
+
+  is_fragment = begins_fragment(fence)
   for at in opener + 1..lines.size {
     if fence.is_closed_by(lines[at]) { return :fenced(fence, at) }
+    if is_fragment and fence.is_reopened_by(lines[at]) {
+      return :broken(inner_fence_help(at + 1), at)
+    }
+
     if interrupts(fence, lines[at]) {
       return :broken("this code block isn't closed before the fragment on line {at + 1}", at)
     }
@@ -247,6 +265,10 @@ fn fenced_section(fence: Fence, lines: [Str], opener: Size) -> Section {
 fn interrupts(open: Fence, line: Str) -> Bool {
   (open.after_like_marks(line) is some(rest) and has_brackets(rest))
     or (open.is_outdented(line) and opens_marked_block(line))
+}
+
+fn begins_fragment(fence: Fence) -> Bool {
+  not fence.is_spoiled() and parse_marker(fence.info) is not none
 }
 
 // The line may be in a block quote.

@@ -108,7 +108,7 @@ test "an action in a caption or in a longer word begins an ordinary block" {
 test "a slip in a comment, or one that's shown as code, isn't reported" {
   expect blocks_in(["<!--", "```text extend greeting", "cut", "```", "-->"]).is_empty()
   expect blocks_in(["````text", "```text extend greeting", "shown", "```", "````"]).is_empty()
-  expect pieces_in([`~~~text title="We replace it" file <<a>>`, "~~~text extend greeting", "~~~"])
+  expect pieces_in([`~~~~text title="We replace it" file <<a>>`, "~~~text extend greeting", "~~~~"])
     == [:code("~~~text extend greeting")]
 }
 
@@ -462,6 +462,8 @@ test "a fragment's code comes back exactly, however its margin is typed" (
 test "a fragment that's left open in an item doesn't take in the prose after it" {
   opener = each("1. ```c file <<a>>", "   ```c file <<a>>")
   expect mistakes_in([opener, "   x", "", "2. Run it:", "", "   ```sh", "   ls", "   ```"])
+    == [holds_fence(1, 6)]
+  expect mistakes_in([opener, "   x", "", "2. Run it:", "", "   ```"])
     == ["one.md:1: line 4 is indented less than this fence, so indent it or close the block first"]
 }
 
