@@ -197,6 +197,41 @@ test "every marker without its brackets is reported, and the old output stays" w
   })
 }
 
+test "a fragment and a comment that end late are reported, and the old output stays"
+    with scenarios {
+  with_book(() => {
+    write_file(
+      "late.md",
+      """
+        ```python file <<a.py>>
+        print(1)
+
+        Run it:
+
+        ```sh
+        python a.py
+        ```
+
+        <!-- check this
+
+        ```python extend <<a.py>>
+        print(2)
+        ```
+
+        <!-- another note -->
+        """,
+    )
+    stderr = "late.md:1: this fragment holds an opening fence on line 6, "
+      + "so close the block or lengthen its fence\n"
+      + "late.md:10: this comment hides the fragment on line 12 and has a second <!--, "
+      + "so close it with --> first\n"
+    expect run_command("build one.md two.md -o o") == CommandResult {}
+    expect run_command("check one.md late.md") == CommandResult { exit_code: 1, stderr }
+    expect run_command("build one.md late.md -o o") == CommandResult { exit_code: 1, stderr }
+    expect read_file("o/chapters/02/program/src/main.py") == "def main():\n  greet()\n  leave()\n"
+  })
+}
+
 test "an author's own files are never replaced" with scenarios {
   with_book(() => {
     write_file("mine/chapters/draft.md", "precious")

@@ -654,3 +654,33 @@ test "a fragment that holds a code block is read whole, or refused if that block
     expect pieces_in([lines.join("\n")]) == code.map(line => Piece.code(line))
   }
 }
+
+fn hides_fence(opener: Int, hidden: Int) -> Text {
+  "one.md:{opener}: this comment hides the fragment on line {hidden} and has a second <!--, "
+    + "so close it with --> first"
+}
+
+test "a comment that's left open doesn't hide a fragment up to the next comment's end" {
+  (info, note) = each(
+    ("python extend <<a.py>>", "<!-- another note -->"),
+    ("python extend a.py", "That's all. <!-- is it? -->"),
+  )
+  expect mistakes_in([
+    "```python file <<a.py>>\nprint(1)\n```\n",
+    "<!-- check this\n",
+    "```{info}\nprint(2)\n```\n",
+    note,
+  ]) == [hides_fence(5, 7)]
+}
+
+test "a comment can still hide a fragment, or else have a second opener" {
+  expect pieces_in([
+    "```python file <<a.py>>\nprint(1)\n```\n",
+    "<!--\n```python extend <<nowhere>>\nprint(2)\n```\n--> <!-- cut for now -->\n",
+    "<!-- a note\n\n```sh\nls\n```\n\n<!-- another note -->",
+  ]) == [:code("print(1)")]
+}
+
+test "a quoted comment can still do both, to a slip" {
+  expect blocks_in(["> <!--", "> ```extend a", "> ```", "> <!-- note -->"]).is_empty()
+}
