@@ -10,6 +10,9 @@ pub fn ends(line: Str) -> Bool { after_end(line) is not none }
 
 pub fn after_end(line: Str) -> Str? { line.cut_text("-->").1 }
 
+// Counts a line's openers as far as its first -->, which may share their dashes, as in <!-->.
+pub fn opener_count(line: Str) -> Size { line.trim_suffix(after_end(line) else "").count("<!--") }
+
 // Says whether a line is past the item or the indented code that a comment's opener is in. Up to
 // three spaces in front of the opener don't put it in either.
 pub fn is_outdented(opener: Str, line: Str) -> Bool {

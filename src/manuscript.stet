@@ -71,6 +71,11 @@ fn read_lines(chapter: Size, source: Str, lines: [Str]) -> List<Block> {
     }
   }
 
+  // And no marked fence is lost in a comment that a later one closes.
+  claim if succeeds {
+    every first in 0..lines.size { not is_runaway_comment_at(lines, first) }
+  }
+
   var blocks = List<Block>(), findings = List<Finding>(), at = 0
   while at < lines.size {
     invariant if findings.is_empty() { inside(lines, at) is :prose }

@@ -1,4 +1,4 @@
-import ./markup_model { Line, Marks, Prefix, reading_of }
+import ./markup_model { Line, Marks, Other, Prefix, reading_of }
 
 fn blocks_in(lines: [Str]) -> List<Block> { read(1, "one.md", lines.join("\n")) }
 
@@ -408,6 +408,14 @@ test "and so it is for any lines in a fragment" (prefix: Prefix, marks: Marks, i
   )
 }
 
+test "and for any lines in a comment" (prefix: Prefix, inside: List<Line>, last: Other) {
+  expect_modeled(
+    [Line { prefix, stem: :other(each(:comment, :doubled)) }]
+      + inside
+      + [Line { prefix: :margin, stem: :other(last) }]
+  )
+}
+
 test "marks that are indented by a tab are code, as in a docstring" {
   expect pieces_in(["```py file <<a>>", "def f():", "\t```", "\tf()", "\t```", "\treturn 1", "```"])
     == [:code("def f():"), :code("\t```"), :code("\tf()"), :code("\t```"), :code("\treturn 1")]
@@ -683,4 +691,30 @@ test "a comment can still hide a fragment, or else have a second opener" {
 
 test "a quoted comment can still do both, to a slip" {
   expect blocks_in(["> <!--", "> ```extend a", "> ```", "> <!-- note -->"]).is_empty()
+}
+
+// What an author may write. `kept` counts the fragments that are meant for the program.
+table Passage | text: Str                                   | kept: Int | is_left_open: Bool {
+  fragment    | "```c extend <<a>>\nx\n```"                 | 1         | false
+  listed      | "1. ~~~c extend <<a>>\n   x\n   ~~~"        | 1         | false
+  html        | "```html extend <<a>>\n<!-- x -->\n```"     | 1         | false
+  captioned   | "```title=\"<!-- x -->\" extend <<a>>\n```" | 1         | false
+  ordinary    | "```sh\nls\n```"                            | 0         | false
+  cut         | "<!--\n```c extend <<cut>>\n```\n-->"       | 0         | false
+  note        | "<!-- note -->"                             | 0         | false
+  late_note   | "Prose. <!-- note -->"                      | 0         | false
+  empty_note  | "<!--->"                                    | 0         | false
+  open_note   | "<!-- note"                                 | 0         | true
+  open_item   | "- <!-- note"                               | 0         | true
+}
+
+test "however many comments are left open, no fragment is lost silently" {
+  chapter = List.filled_by(4, _ => each(Passage.all))
+  blocks = blocks_in([chapter.map(passage => passage.text).join("\n")]) catch _ {
+    expect chapter.any(passage => passage.is_left_open)
+    return
+  }
+
+  expect blocks.size == chapter.sum(passage => passage.kept)
+  expect blocks.all(block => block.name == "a")
 }

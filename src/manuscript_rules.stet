@@ -59,6 +59,15 @@ spec fn holds_no_like_fence(lines: [Str], opener: Int, closer: Int) -> Bool {
     }
 }
 
+// A comment begins here that hides a marked fence, and has a second opener before its end.
+spec fn is_runaway_comment_at(lines: [Str], first: Int) -> Bool {
+  inside(lines, first) is :prose and any last in first..lines.size {
+    is_comment(lines, first, last)
+      and lines[first..last + 1].any(line => opens_marked_block(line))
+      and lines[first..last + 1].sum(line => comments.opener_count(line)) > 1
+  }
+}
+
 // There's one block for each marked fence before `end`, in order, and no other.
 spec fn has_all_before(lines: [Str], end: Int, blocks: [Block]) -> Bool {
   blocks.map(block => block.line - 1) == marked_before(lines, end)
@@ -80,6 +89,14 @@ spec fn is_code_block(lines: [Str], opener: Int, closer: Int) -> Bool {
   closes(lines, opener, closer) and every at in opener + 1..closer { not closes(lines, opener, at) }
 }
 
+spec fn is_comment(lines: [Str], first: Int, last: Int) -> Bool {
+  0 <= first <= last < lines.size
+    and fences.opening(lines[first]) is none
+    and comments.opens(lines[first])
+    and comments.ends(lines[last])
+    and every at in first..last { not comments.ends(lines[at]) }
+}
+
 proof fn section_adds_its_fence(lines: [Str], first: Int, end: Int) {
   require 0 <= first < end, every at in first + 1..end { not is_marked_at(lines, at) }
   claim marked_before(lines, end)
@@ -96,9 +113,7 @@ proof fn code_is_section(lines: [Str], opener: Int, closer: Int) {
 }
 
 proof fn comment_is_section(lines: [Str], first: Int, last: Int) {
-  require 0 <= first <= last < lines.size
-  require fences.opening(lines[first]) is none and comments.opens(lines[first])
-  require comments.ends(lines[last]), every at in first..last { not comments.ends(lines[at]) }
+  require is_comment(lines, first, last)
   claim is_section(lines, first, last + 1)
 
   if inside(lines, first) is :prose {

@@ -26,11 +26,17 @@ pub table Label | text: Str          | is_marked: Bool | has_brackets: Bool {
   unbracketed   | "c extend a"       | true            | false
 }
 
-pub table Other | text: Str       | opens_comment: Bool | ends_comment: Bool {
-  words         | "x"             | false               | false
-  comment       | "<!--"          | true                | false
-  comment_end   | "x -->"         | false               | true
-  note          | "<!-- note -->" | false               | true
+// `openers` counts each <!-- that begins before the line's first -->.
+pub table Other | text: Str           | opens_comment: Bool | ends_comment: Bool | openers: Int {
+  words         | "x"                 | false               | false              | 0
+  mention       | "x <!--"            | false               | false              | 1
+  comment       | "<!--"              | true                | false              | 1
+  doubled       | "<!-- x <!--"       | true                | false              | 2
+  comment_end   | "x -->"             | false               | true               | 0
+  end_and_note  | "--> <!-- note -->" | false               | true               | 0
+  note          | "<!-- note -->"     | false               | true               | 1
+  late_note     | "x <!-- note -->"   | false               | true               | 1
+  empty_note    | "<!-->"             | false               | true               | 1
 }
 
 pub type Stem = fence(Marks, Label) | other(Other)
@@ -78,6 +84,11 @@ fn Line.interrupts(self, opener: Line) -> Bool {
   (@answers(opener) and @has_brackets()) or (@is_marked() and @prefix.blanks < opener.prefix.column)
 }
 
+fn is_runaway(comment: [Line]) -> Bool {
+  comment.any(line => line.is_marked())
+    and comment.sum(line => if line.stem is :other(other) { other.openers } else { 0 }) >= 2
+}
+
 // Lines are counted from 1. A fragment has the line of its fence, and its number of lines of code.
 pub data Reading { fragments: List<(Size, Int)> = [], mistakes: List<Size> = [] }
 
@@ -99,6 +110,8 @@ pub fn reading_of(lines: [Line]) -> Reading {
         } else {
           reading.mistakes.push(first + 1)
         }
+      } else if line.ends(lines[first]) and lines[first].stem is :other(_) {
+        if is_runaway(lines[first..at + 1]) { reading.mistakes.push(first + 1) }
       }
 
       if line.ends(lines[first]) { open = none }
