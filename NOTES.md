@@ -6,7 +6,7 @@ SPEC.md is a brief. These are the choices that its owner is likeliest to want ch
 - **What are manuscripts written in?** It doesn't say. They're taken to be Markdown, one file for each chapter, with a fragment's name on its code fence.
 - **May a fragment include one that a later chapter defines?** Yes. The include stands for no lines until that chapter, so an author can leave room for what's coming. A name that no chapter defines is an error.
 - **In which file does a change's context identify only one place?** In the file as the reader has it at that moment, with the earlier changes made. The lines to delete count as part of what the reader looks for.
-- **Is a fragment or a slip caught after a block that I forgot to close?** Yes, if its fence has `<<` or `>>` and its closing fence would end the open block, or if it's indented less than the open block, as it is after that block's item of a list. Any other is code that's shown inside the open block, as Markdown has it: a slip with no double brackets, or a fence that's shorter, of the other mark, four spaces deeper or quoted. It's then lost without a report if a later fence happens to close that block. The same goes for a comment that I forgot to close, up to the next `-->`. Reporting these would refuse books that show or comment out such a fence on purpose.
+- **Is a fragment or a slip caught after a block that I forgot to close?** Yes, if its fence has `<<` or `>>` and its closing fence would end the open block, or if it's indented less than the open block, as it is after that block's item of a list. Any other is code that's shown inside the open block, as Markdown has it: a slip with no double brackets, or a fence that's shorter, of the other mark, four spaces deeper or quoted. It's then lost without a report if a later fence happens to close that block. Reporting these would refuse books that show such a fence on purpose.
 - **Should lists and HTML be read exactly as Markdown reads them?** They aren't, so that a fence counts at any indentation. A marked fence that's only shown, as indented code or in `<pre>`, is therefore a fragment, and so is one in a comment that begins in the middle of a line. And if a fence is indented further than it need be, marks up to three columns deeper end its block, even where Markdown prints them as code. None of these is reported.
 - **Should the changes be as short as possible?** They aren't always. A fragment's lines are kept before any others, so moving a one-line include below 200 replaced lines has the reader delete those lines and type them again. Comparing only the text would be shorter, but could split a new fragment oddly.
 
@@ -19,6 +19,7 @@ SPEC.md is a brief. These are the choices that its owner is likeliest to want ch
 6. A build gives me the whole new output or leaves the old one, and never touches files outside it.
 7. If my fence names an action, its block is either taken as a fragment or reported with its place. It's never passed over silently.
 8. If my fragment holds an opening fence whose closing fence would end it, I'm told where, and nothing is built.
+9. If I leave a comment open and a later comment closes it, no fragment between them is lost silently.
 
 ## Other rules
 - Chapters are numbered from 1 in the order given, whatever their files are called. No file may be given twice.
@@ -34,6 +35,7 @@ SPEC.md is a brief. These are the choices that its owner is likeliest to want ch
 - A fragment's line that isn't blank can't be indented less than its fence, even outside a list.
 - Indentation is measured with a tab stop at every fourth column. A tab that reaches past its fence's column stays in the code.
 - A block in an HTML comment that begins a line or a list's item is left out. If the comment begins an item or is four columns deep, a marked fence in it that's indented less is a mistake.
+- A comment outside a block quote is a mistake if it hides a fence with a marker or a slip, and a second `<!--` begins anywhere before its `-->`, even in the hidden code. The report is at the comment's first line and names the first such fence. One that's quoted, or shown in another hidden block, counts too.
 - A fence or a comment that's still open at the end of its chapter is a mistake.
 - A fence in a block quote is a mistake if it has a marker or a slip in one, wherever the quote is in a list. If it's in a quoted comment, or only shown in a quoted code block, it's a mistake only if it has `<<` or `>>`.
 - A block whose code is in no chapter's program gets a warning, unless its own chapter replaces or deletes it. Warnings don't change the exit code.

@@ -88,6 +88,10 @@ fn read_lines(chapter: Size, source: Str, lines: [Str]) -> List<Block> {
       holds_no_like_fence(lines, block.line - 1, block.line + block.pieces.size)
     }
 
+    invariant if findings.is_empty() {
+      every opener in 0..at { not is_runaway_comment_at(lines, opener) }
+    }
+
     line = at + 1
     spec first = at
     match section_at(lines, at) {
@@ -153,6 +157,10 @@ fn inner_fence_help(line: Int) -> Text {
   "this fragment holds an opening fence on line {line}, so close the block or lengthen its fence"
 }
 
+fn hidden_fence_help(line: Int) -> Text {
+  "this comment hides the fragment on line {line} and has a second <!--, so close it with --> first"
+}
+
 // What begins at a line. `next` and `closer` are indexes of lines.
 type Section =
   | skipped(next: Size)
@@ -162,7 +170,9 @@ type Section =
 
 fn section_at(lines: [Str], at: Size) -> Section {
   claim if result is :skipped(next) | :prose(next) {
-    is_section(lines, at, next) and not is_marked_at(lines, at)
+    is_section(lines, at, next)
+      and not is_marked_at(lines, at)
+      and not is_runaway_comment_at(lines, at)
   }
 
   claim if result is :fenced(fence, closer) {
@@ -190,7 +200,7 @@ fn comment_section(lines: [Str], opener: Size) -> Section {
   proved require opener < lines.size
   proved require fences.opening(lines[opener]) is none and comments.opens(lines[opener])
   claim match result {
-    :skipped(next) => is_section(lines, opener, next)
+    :skipped(next) => is_section(lines, opener, next) and not is_runaway_comment_at(lines, opener)
     :broken(_, next) => next <= lines.size
     :fenced(_, _) | :prose(_) => false
   }
@@ -201,6 +211,12 @@ fn comment_section(lines: [Str], opener: Size) -> Section {
     }
 
     if comments.ends(lines[at]) {
+      comment = lines[opener..at + 1]
+      if comment.sum(line => comments.opener_count(line)) > 1
+          and comment.find_where(line => opens_marked_block(line)) is some(index) {
+        return :broken(hidden_fence_help(opener + 1 + index), at + 1)
+      }
+
       proof comment_is_section(lines, opener, at)
       return :skipped(at + 1)
     }

@@ -77,11 +77,14 @@ spec fn marked_before(lines: [Str], end: Int) -> [Int] {
   range_list(0, end).filter(at => is_marked_at(lines, at))
 }
 
-// If `first` is outside any block, so is `end`, and no line between them is a marked fence.
+// If `first` is outside any block, so is `end`, and no line between them is a marked fence or
+// begins a runaway comment.
 spec fn is_section(lines: [Str], first: Int, end: Int) -> Bool {
   first < end <= lines.size
     and if inside(lines, first) is :prose {
-      inside(lines, end) is :prose and every at in first + 1..end { not is_marked_at(lines, at) }
+      inside(lines, end) is :prose and every at in first + 1..end {
+        not is_marked_at(lines, at) and not is_runaway_comment_at(lines, at)
+      }
     }
 }
 
