@@ -23,6 +23,7 @@ SPEC.md is a brief. These are the choices that its owner is likeliest to want ch
 
 ## Other rules
 - Chapters are numbered from 1 in the order given, whatever their files are called. No file may be given twice.
+- A chapter may come from a pipe, as in `<(cat one.md)`. A build can't see which file fed the pipe, so that file doesn't stop its folder from being replaced.
 - Chapters have to be UTF-8. Generated files end every line, including the last, with a line feed, whatever the manuscript uses.
 - Blocks take effect in reading order, so a name has to be defined before it's extended or replaced, and can't be defined twice. A deleted file can be made again.
 - Names are compared exactly, apart from spaces at their ends, and can't hold control characters.

@@ -49,6 +49,8 @@ pub fn replace_chapters<E>(out: Path, sources: [Path], fill: fn(Draft) fails E |
   }
 
   for source in sources {
+    if not is_in_a_folder(source) { continue }
+
     for name in [chapters_folder, work_folder] {
       if io.is_within(source, "{out}/{name}") {
         fail Refusal.holds_manuscript(folder.name_of(name), source.display())
@@ -72,6 +74,12 @@ pub fn replace_chapters<E>(out: Path, sources: [Path], fill: fn(Draft) fails E |
   }
 
   folder.remove_tree(work_folder)
+}
+
+// A path such as /dev/fd/63 may lead to a pipe or a deleted file, which no folder holds.
+fn is_in_a_folder(source: Path) -> Bool {
+  _ = io.real_path(source) catch io.Error { reason: :missing, .. } { return false }
+  true
 }
 
 fn publish_draft(folder: io.Folder, is_rebuild: Bool) {
