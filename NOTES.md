@@ -1,14 +1,7 @@
 # Notes
 
 ## Open questions
-SPEC.md is a brief. These are the choices that its owner is likeliest to want changed.
-
-- **What are manuscripts written in?** It doesn't say. They're taken to be Markdown, one file for each chapter, with a fragment's name on its code fence.
-- **May a fragment include one that a later chapter defines?** Yes. The include stands for no lines until that chapter, so an author can leave room for what's coming. A name that no chapter defines is an error.
-- **In which file does a change's context identify only one place?** In the file as the reader has it at that moment, with the earlier changes made. The lines to delete count as part of what the reader looks for.
-- **Is a fragment or a slip caught after a block that I forgot to close?** Yes, if its fence has `<<` or `>>` and its closing fence would end the open block, or if it's indented less than the open block, as it is after that block's item of a list. Any other is code that's shown inside the open block, as Markdown has it: a slip with no double brackets, or a fence that's shorter, of the other mark, four spaces deeper or quoted. It's then lost without a report if a later fence happens to close that block. Reporting these would refuse books that show such a fence on purpose.
-- **Should lists and HTML be read exactly as Markdown reads them?** They aren't, so that a fence counts at any indentation. A marked fence that's only shown, as indented code or in `<pre>`, is therefore a fragment, and so is one in a comment that begins in the middle of a line. And if a fence is indented further than it need be, marks up to three columns deeper end its block, even where Markdown prints them as code. None of these is reported.
-- **Should the changes be as short as possible?** They aren't always. A fragment's lines are kept before any others, so moving a one-line include below 200 replaced lines has the reader delete those lines and type them again. Comparing only the text would be shorter, but could split a new fragment oddly.
+There are none.
 
 ## Rules that must always hold
 1. If I follow a chapter's printed changes in order, I get that chapter's files exactly, including indentation.
@@ -22,6 +15,7 @@ SPEC.md is a brief. These are the choices that its owner is likeliest to want ch
 9. If I leave a comment open and a later comment closes it, no fragment between them is lost silently.
 
 ## Other rules
+- Manuscripts are Markdown, one file for each chapter. Lists and HTML needn't be read exactly as Markdown reads them.
 - Chapters are numbered from 1 in the order given, whatever their files are called. No file may be given twice.
 - A chapter may come from a pipe, as in `<(cat one.md)`. A build can't see which file fed the pipe, so that file doesn't stop its folder from being replaced.
 - Chapters have to be UTF-8. Generated files end every line, including the last, with a line feed, whatever the manuscript uses.
@@ -29,9 +23,12 @@ SPEC.md is a brief. These are the choices that its owner is likeliest to want ch
 - Names are compared exactly, apart from spaces at their ends, and can't hold control characters.
 - A file's path is relative, and has no backslash and no empty, `.` or `..` part. No name is both a file and a folder in one chapter.
 - A fragment that a file reaches can't include itself.
+- An include of a later fragment stands for no lines until that fragment's chapter.
 - An include of a deleted file stands for no lines. A line with a slip in an include, such as `<<name>>;`, is code.
 - An included line that's empty gets no indentation.
 - A fence counts at any indentation and in a list's item, and its own indentation isn't part of the code. Marks that are four or more columns deeper are code, and don't close it.
+- A bare fence that can close a block does so, whatever it was meant for.
+- A block is a mistake if it holds a fence that has `<<` or `>>` and whose closing fence would end it, or a marked fence that's indented less than it. Apart from the next rule, any other fence in an open block is code that's shown there.
 - A fragment is a mistake if one of its lines would open a code block in prose, even after a list's marker, with the fragment's own mark, at least as many of them, and at most three columns deeper. The report is at the fragment's fence and names the first such line, where reading goes on. Inline code, and a fence that's shorter, deeper, quoted or of the other mark, are code.
 - A fragment's line that isn't blank can't be indented less than its fence, even outside a list.
 - Indentation is measured with a tab stop at every fourth column. A tab that reaches past its fence's column stays in the code.
@@ -41,6 +38,8 @@ SPEC.md is a brief. These are the choices that its owner is likeliest to want ch
 - A fence in a block quote is a mistake if it has a marker or a slip in one, wherever the quote is in a list. If it's in a quoted comment, or only shown in a quoted code block, it's a mistake only if it has `<<` or `>>`.
 - A block whose code is in no chapter's program gets a warning, unless its own chapter replaces or deletes it. Warnings don't change the exit code.
 - Changes go from one chapter's end to the next one's, so a first attempt that's replaced within its chapter isn't listed.
+- A change's context is judged in the reader's file at that moment, with the earlier changes made. The lines to delete count as part of what the reader looks for.
+- Changes needn't be the shortest possible. A fragment's lines are kept before any others, so moving an include past replaced lines has the reader type those again.
 - Deleted files are listed first, and then the others by path. A file's changes run from top to bottom.
 - A listing's context never begins or ends with a blank line, except at a marked top or end of the file.
 - Within replaced code, one or two unchanged lines with no letter or digit are typed again, so as not to split a change in two.

@@ -718,3 +718,13 @@ test "however many comments are left open, no fragment is lost silently" {
   expect blocks.size == chapter.sum(passage => passage.kept)
   expect blocks.all(block => block.name == "a")
 }
+
+test "a bare fence that can close a fragment does so, whatever it was meant for" {
+  expect pieces_in(["```file <<a>>", "x", "Run it:", "```", "ls", "```", "```sh", "```"])
+    == [:code("x"), :code("Run it:")]
+}
+
+test "what's taken for shown code after an unclosed block stays so" {
+  shown = each("```c file <<a>>", "~~~~c file <<a>>", "    ````c file <<a>>", "````c file a")
+  expect blocks_in(["````sh", "ls", shown, "x", "````"]).is_empty()
+}
