@@ -8,16 +8,15 @@ There are none.
 2. The lines printed to locate a change fit only one place in my file, even if I can't judge indentation on the page.
 3. A chapter's program never contains a fragment that's introduced later.
 4. Every generated line is mapped to the manuscript line that it came from.
-5. A mistake in my markup is reported with its place, and never silently drops code from the program.
+5. A mistake in my markup is reported with its place, and never silently drops code from the program, apart from the [slips that aren't reported](README.md#slips-that-arent-reported).
 6. A build gives me the whole new output or leaves the old one, and never touches files outside it.
-7. If my fence names an action, its block is either taken as a fragment or reported with its place. It's never passed over silently.
+7. If my fence names an action, its block is either taken as a fragment or reported with its place. It's never passed over silently, apart from the [slips that aren't reported](README.md#slips-that-arent-reported).
 8. If my fragment holds an opening fence whose closing fence would end it, I'm told where, and nothing is built.
 9. If I leave a comment open and a later comment closes it, no fragment between them is lost silently.
 
 ## Other rules
 - Manuscripts are Markdown, one file for each chapter. Lists and HTML needn't be read exactly as Markdown reads them.
 - Chapters are numbered from 1 in the order given, whatever their files are called. No file may be given twice.
-- A chapter may come from a pipe, as in `<(cat one.md)`. A build can't see which file fed the pipe, so that file doesn't stop its folder from being replaced.
 - Chapters have to be UTF-8. Generated files end every line, including the last, with a line feed, whatever the manuscript uses.
 - Blocks take effect in reading order, so a name has to be defined before it's extended or replaced, and can't be defined twice. A deleted file can be made again.
 - Names are compared exactly, apart from spaces at their ends, and can't hold control characters.
@@ -44,5 +43,4 @@ There are none.
 - A listing's context never begins or ends with a blank line, except at a marked top or end of the file.
 - Within replaced code, one or two unchanged lines with no letter or digit are typed again, so as not to split a change in two.
 - A build refuses to replace a `chapters` folder that it didn't make, or one that holds a chapter's file.
-- A build works in `.listings-work`, beside `chapters`, and removes whatever is in it.
 - On a disk that can't swap two names in one step, a rebuild sets the old output aside and then renames the new one. A crash between the two leaves no `chapters` folder, and so does a disk that refuses both the second rename and its undoing. The next build that reaches the disk first puts the old output back. That's the one exception to rule 6.

@@ -16,7 +16,7 @@ Build it with `stet build`, which writes tmp/main. Give it the chapters' files i
 | changes.md | What a reader types to get there from chapter 1 |
 | map.tsv | A row for each generated line: `file`, `line`, `manuscript`, `manuscript_line` and `fragment` |
 
-Each build replaces the whole `chapters` folder, so keep nothing of your own in it. The exit code is 1 for a mistake in the manuscript, and 2 for a wrong command line or a file that can't be read or written.
+Each build replaces the whole `chapters` folder. A chapter may come from a pipe, as in `<(cat one.md)`. The exit code is 1 for a mistake in the manuscript, and 2 for a wrong command line or a file that can't be read or written.
 
 ## Marking fragments
 Chapters are Markdown. A code block is a fragment if its opening fence ends with an action and a name:
@@ -45,7 +45,35 @@ To Markdown, a line of backticks with another backtick on it isn't a fence. If i
 
 A line that isn't a fence is reported if it ends like one, with two or more marks that have no partner and then a whole marker. That catches a missing mark, and anything in front of the marks, such as `a.` or a no-break space.
 
-A fence with neither an action nor double brackets is taken for an ordinary block. That suits `title="How to define a list"`, `file=notes.txt` and `makefile`, but it also means that `extnd <greeting>` and `Extend greeting` aren't caught.
+A fence with neither an action nor double brackets is taken for an ordinary block. That suits `title="How to define a list"`, `file=notes.txt` and `makefile`.
+
+### Fragments and comments that end in the wrong place
+A fragment is reported if it holds an opening fence whose closing fence would end it. Either you forgot to close it, or it has code blocks of its own and needs a longer fence than theirs.
+
+A comment that hides a fence with a marker or a slip is reported if it has a second `<!--` before its `-->`. That usually means that you forgot to close it. To leave out a fragment whose own code has `<!--`, take its marker off.
+
+## What can be lost without a report
+### Files in the output folder
+A build removes `.listings-work` in the output folder, with all that's in it, and replaces `chapters`. Keep nothing of your own in either. It refuses if one of them holds a chapter that you gave it, but it can't see which file fed a pipe.
+
+### Slips that aren't reported
+These can still lose code:
+- **A marker with neither an action nor double brackets,** such as `extnd <greeting>` or `Extend greeting`. Its block is an ordinary one.
+- **A marker on a line that isn't a fence,** if the marker has a slip too, or there aren't two marks in front of it, or a comment hides it.
+- **A bare fence inside a fragment.** If it can close the fragment, it does, even if you meant it to open a block, or to close one whose opening fence is shorter or deeper. The rest of the fragment is prose.
+- **A fragment's fence that's indented further than it need be.** Marks up to three columns deeper still close it, even where Markdown prints them as code.
+- **A block that you left open, and that a later fence happens to close.** A fragment between them is taken for shown code if its fence is shorter, of the other mark, four columns deeper or quoted. After an ordinary block, so is a slip with no double brackets.
+- **A comment that you left open, and that a lone `-->` closes,** such as an arrow in prose or code. With no second `<!--`, it looks as if you meant to hide the fragments in it.
+- **A slip with no double brackets in a block quote,** after a comment or a block that you left open in that quote.
+
+These can still add code:
+- **A fragment that you left open, if the next fence like its own is bare.** It takes in all up to there, including prose and blocks with other kinds of fence.
+- **A marked fence that you only meant to show,** as indented code or in `<pre>`. Put it in a block with a longer fence.
+- **A fragment in a comment that begins in the middle of a line,** or in one that an earlier `-->` has already ended.
+
+These can do either:
+- **A slip in an include,** such as `<<name>>;`. The line is copied as code, and the fragment isn't included. You only get a warning if the fragment is in no chapter's program.
+- **A slip that makes other valid markup,** such as `replace` for `extend`, another fragment's name, or a missing `@` before code that looks like an include.
 
 ## Reading the changes
 This is from the example's chapter 3:
@@ -69,7 +97,8 @@ The proofs are about builds that succeed. That a sound book is accepted, and tha
 
 | Proved | Where the proof stops |
 |-|-|
-| **No marked fence is passed over.** If a chapter is read with no mistake, each marked fence outside a code block or comment gives one block, in order, with a piece for each line up to its closing fence. No block or comment is left open (src/manuscript_rules.stet). | Splitting the text into lines, and what one line means, are only tested: whether it's a fence, a marker, a comment or an include, and how much of its indentation is the fence's. So are fences in block quotes, and markers on lines that aren't fences. A block or comment that's closed too late can still hide a fragment (NOTES.md). |
+| **No marked fence is passed over.** If a chapter is read with no mistake, each marked fence outside a code block or comment gives one block, in order, with a piece for each line up to its closing fence. No block or comment is left open (src/manuscript_rules.stet). | Splitting the text into lines, and what one line means, are only tested: whether it's a fence, a marker, a comment or an include, and how much of its indentation is the fence's. So are fences in block quotes, and markers on lines that aren't fences. [Some slips](#slips-that-arent-reported) still lose or add code. |
+| **No fragment holds an opening fence like its own,** with the same mark, at least as many of them and at most three columns deeper. **No comment that hides a marked fence has a second `<!--`,** outside block quotes. Both hold of any chapter that's read with no mistake (src/manuscript_rules.stet). | Finding a line's fence and counting its `<!--` are only tested, and so are the lines that a report names. |
 | **Each chapter's program is exactly what the blocks up to that chapter add up to:** the same files, with the same lines, order and indentation. Nothing comes from a later chapter, and each line records the piece that it's copied from (src/copying.stet). | Turning those records into map.tsv's rows and line numbers is only tested. |
 | **A reader who has only changes.md gets from one chapter's files to the next one's exactly,** including indentation, new files and deleted files. Each listing fits just one place in the file as they then have it, even if they ignore the spaces at the ends of lines (src/reading.stet). | The "At line 3, add 1 line" sentences, how much is retyped, the amount of context and the order of the files are only tested. That no code or path holds a line feed is checked as each changes.md is written. |
 | **The nth file that's given is chapter n,** and folder n gets all of that chapter's files, its map and its changes, and no other file (src/main.stet, src/folders.stet). | It ends at the call that adds a file to the draft of the output. Writing it to the disk is only tested. |
@@ -79,4 +108,5 @@ How the rest is tested:
 - **Reading the Markdown and reporting mistakes.** Generated chapters have fences, lists, quotes and comments in any order, closed or not. Their fragments and the lines of their mistakes have to be just those of a separate model. Known code has to come back exactly from margins that mix tabs and spaces. The mistakes in names, paths and includes have examples.
 - **Whole books.** Generated books of 150 blocks go through the command. Each folder's program and map are compared with a simple model, and a simulated reader follows its changes.
 - **The old output or the new one.** A build is tried with kills, power cuts, disk errors and a second build at the same time. A rebuild is also stopped at each change that it makes to a disk that can't swap two names, where NOTES.md gives the one exception.
+- **Pipes.** The built program gets its chapters by links, descriptors and pipes, from inside and outside the folders that it replaces.
 - **Size.** A book of 40 chapters whose program has 90,000 lines builds in about a second, and every row of its last map is checked.
