@@ -13,6 +13,9 @@ There are none.
 7. If my fence names an action, its block is either taken as a fragment or reported with its place. It's never passed over silently, apart from the [slips that aren't reported](README.md#slips-that-arent-reported).
 8. If my fragment holds an opening fence whose closing fence would end it, I'm told where, and nothing is built.
 9. If I leave a comment open and a later comment closes it, no fragment between them is lost silently.
+10. If I follow the steps in the book's text in order, then after each one I have exactly the files that the blocks so far add up to, including indentation, and each listing fitted only one place.
+11. No step shows code from a later block, even as context.
+12. Every line that I wrote outside a marked block is in the text, unchanged and in order, and each step stands where its block stood.
 
 ## Other rules
 - Manuscripts are Markdown, one file for each chapter. Lists and HTML needn't be read exactly as Markdown reads them.
@@ -20,9 +23,11 @@ There are none.
 - Chapters have to be UTF-8. Generated files end every line, including the last, with a line feed, whatever the manuscript uses.
 - Blocks take effect in reading order, so a name has to be defined before it's extended or replaced, and can't be defined twice. A deleted file can be made again.
 - Names are compared exactly, apart from spaces at their ends, and can't hold control characters.
-- A file's path is relative, and has no backslash and no empty, `.` or `..` part. No name is both a file and a folder in one chapter.
-- A fragment that a file reaches can't include itself.
-- An include of a later fragment stands for no lines until that fragment's chapter.
+- A file's path is relative, and has no backslash and no empty, `.` or `..` part.
+- After any block, it's a mistake if a name is both a file and a folder, even if a later block mends it. The report is at the fence that made the file inside the folder.
+- After any block, it's a mistake if a fragment that a file reaches includes itself, even if a later block mends it. The report is at the include that closes the circle.
+- Only one mistake of those two kinds is reported at a time. One that lasts to a chapter's end comes before any that's mended sooner.
+- An include of a later fragment stands for no lines until that fragment's block.
 - An include of a deleted file stands for no lines. A line with a slip in an include, such as `<<name>>;`, is code.
 - An included line that's empty gets no indentation.
 - A fence counts at any indentation and in a list's item, and its own indentation isn't part of the code. Marks that are four or more columns deeper are code, and don't close it.
@@ -36,7 +41,11 @@ There are none.
 - A fence or a comment that's still open at the end of its chapter is a mistake.
 - A fence in a block quote is a mistake if it has a marker or a slip in one, wherever the quote is in a list. If it's in a quoted comment, or only shown in a quoted code block, it's a mistake only if it has `<<` or `>>`.
 - A block whose code is in no chapter's program gets a warning, unless its own chapter replaces or deletes it. Warnings don't change the exit code.
-- Changes go from one chapter's end to the next one's, so a first attempt that's replaced within its chapter isn't listed.
+- changes.md goes from one chapter's end to the next one's, so a first attempt that's replaced within its chapter isn't listed there.
+- A step has the listings that changes.md would have if every block were a chapter of its own, so a first attempt has its step.
+- A block that leaves every file's lines as they were has nothing to type, even if it replaces them. It's shown as written if it has any line, even an empty one.
+- A chapter's text ends each line with a line feed, whatever the manuscript uses, and has no byte-order mark. A line of only spaces or tabs is blank, so no empty line goes between it and a step.
+- `text` checks the book before it looks at the chapter's number, so a mistake exits with 1 even if the book has no such chapter.
 - A change's context is judged in the reader's file at that moment, with the earlier changes made. The lines to delete count as part of what the reader looks for.
 - Changes needn't be the shortest possible. A fragment's lines are kept before any others, so moving an include past replaced lines has the reader type those again.
 - Deleted files are listed first, and then the others by path. A file's changes run from top to bottom.
