@@ -7,7 +7,7 @@ import ./programs { File, Origin, Program }
 pub spec fn is_program_of(book: Book, chapter: Int, program: Program) -> Bool {
   (every path: Text {
     program.has(path) == is_file(book, book.blocks.size, chapter, path)
-  }) and every path, file in program { is_copy_of(book, chapter, path, file) }
+  }) and every path, file in program { is_copy_of(book, book.blocks.size, chapter, path, file) }
 }
 
 // Says whether the first `count` blocks, less those of later chapters, leave a file at this path.
@@ -49,10 +49,10 @@ pub spec data Line { text: [u8], origin: Origin }
 
 // The file has these lines and origins, in this order. Includes can't nest deeper than the book has
 // blocks, so the limit on their depth makes no difference.
-pub spec fn is_copy_of(book: Book, chapter: Int, path: Text, file: File) -> Bool {
-  pieces = pieces_of(book, book.blocks.size, chapter, path)
+pub spec fn is_copy_of(book: Book, count: Int, chapter: Int, path: Text, file: File) -> Bool {
+  pieces = pieces_of(book, count, chapter, path)
   file.origins.size == file.lines.size
-    and lines_in(file) == copied(book, chapter, pieces, "", book.blocks.size)
+    and lines_in(file) == copied(book, count, chapter, pieces, "", book.blocks.size)
 }
 
 pub spec fn lines_in(file: File) -> [Line] {
@@ -61,20 +61,27 @@ pub spec fn lines_in(file: File) -> [Line] {
 }
 
 // Copies out the pieces in order, and follows includes to this depth.
-pub spec fn copied(book: Book, chapter: Int, pieces: [Origin], indent: [u8], depth: Int) -> [Line] {
+pub spec fn copied(
+  book: Book,
+  count: Int,
+  chapter: Int,
+  pieces: [Origin],
+  indent: [u8],
+  depth: Int,
+) -> [Line] {
   decreases (depth, pieces.size)
 
   if depth <= 0 { return [] }
 
   origin = pieces.first() else return []
-  rest = copied(book, chapter, pieces[1..], indent, depth)
+  rest = copied(book, count, chapter, pieces[1..], indent, depth)
   block = book.blocks.get(origin.block) else return rest
   piece = block.pieces.get(origin.index) else return rest
   match piece {
     :code(code) => [Line { text: if code.is_empty() { "" } else { indent + code }, origin }] + rest
     :include(more, name) => {
-      included = pieces_of(book, book.blocks.size, chapter, name)
-      copied(book, chapter, included, indent + more, depth - 1) + rest
+      included = pieces_of(book, count, chapter, name)
+      copied(book, count, chapter, included, indent + more, depth - 1) + rest
     }
   }
 }

@@ -1,4 +1,4 @@
-// Assembles the program as it stands after a chapter.
+// Assembles the program as it stands after a chapter or a block.
 part programs_proofs
 
 import ./book { Book }
@@ -76,68 +76,63 @@ pub fn assemble(book: Book, chapter: Size) -> Program {
     every _, file in result { is_traced(book.blocks, chapter, file) }
   }
 
-  fragments = fragments_after(book, chapter)
-  files = files_after(book, chapter)
+  var assembly = Assembly(chapter)
+  while assembly.count < book.blocks.size {
+    invariant assembly.is_of(book) and assembly.chapter == chapter
+
+    assembly.advance(book)
+  }
+
   var program = Program()
-  for path in files.keys().sorted() {
-    if folder_among(path, files) is some(folder) {
+  for path in assembly.files.keys().sorted() {
+    if folder_among(path, assembly.files) is some(folder) {
       message = "<<{folder}>> is a file in chapter {chapter}, so it can't also be a folder"
-      fail Mistakes { findings: [book.blocks[files[path]].finding(message)] }
+      fail Mistakes { findings: [book.blocks[assembly.files[path]].finding(message)] }
     }
 
-    program[path] = expand(book, proof_only(chapter), fragments, path)
+    program[path] = assembly.expand(book, path)
   }
 
   program
 }
 
-fn fragments_after(book: Book, chapter: Size) -> Fragments {
-  claim are_introduced(book.blocks, chapter, result)
-  claim has_pieces(book, book.blocks.size, chapter, result) and result.size <= book.blocks.size
-  claim every block in book.blocks { block.chapter > chapter or result.has(block.name) }
-
-  var fragments = Fragments()
-  for at, block in book.blocks {
-    invariant has_pieces(book, at, chapter, fragments) and fragments.size <= at
-
-    if block.chapter > chapter { continue }
-
-    edit pieces = fragments.get_or_insert(block.name, [])
-    if block.action is not :extend { pieces.clear() }
-    if block.action is :delete { continue }
-    spec earlier = pieces
-    for index in 0..block.pieces.size {
-      invariant pieces == earlier + copying.first_pieces(at, index)
-
-      pieces.push(Origin { block: at, index })
-    }
-  }
-
-  fragments
+// What a book's first `count` blocks add up to, less those of the chapters after this one.
+pub type Assembly {
+  pub readonly chapter: Size,
+  pub readonly count: Size,
+  fragments: Fragments,
+  files: Map<Text, Size>,  // This has the index of the block that created each file.
 }
 
-// Returns the index of the block that created each file.
-fn files_after(book: Book, chapter: Size) -> Map<Text, Size> {
-  claim every path, at in result {
-    at < book.blocks.size and creates(book.blocks[at], chapter, path)
+pub fn Assembly.new(chapter: Size) -> Assembly {
+  Assembly { chapter, count: 0, fragments: Map(), files: Map() }
+}
+
+// Takes in the book's next block.
+pub fn Assembly.advance(edit self, book: Book) {
+  proved require @is_of(book) and @count < book.blocks.size
+  claim @is_of(book) and @count == old @count + 1 and @chapter == old @chapter
+
+  at = @count
+  block = book.blocks[at]
+  @count += 1
+  if block.chapter > @chapter { return }
+
+  match block.action {
+    :file => @files[block.name] = at
+    :delete => @files.swap_remove(block.name)
+    :define | :extend | :replace => {}
   }
 
-  claim every path: Text {
-    result.has(path) == copying.is_file(book, book.blocks.size, chapter, path)
+  edit pieces = @fragments.get_or_insert(block.name, [])
+  if block.action is not :extend { pieces.clear() }
+  if block.action is :delete { return }
+  spec earlier = pieces
+  for index in 0..block.pieces.size {
+    invariant pieces == earlier + copying.first_pieces(at, index)
+
+    pieces.push(Origin { block: at, index })
   }
-
-  var files = Map<Text, Size>()
-  for at, block in book.blocks {
-    if block.chapter > chapter { continue }
-
-    match block.action {
-      :file => files[block.name] = at
-      :delete => files.swap_remove(block.name)
-      :define | :extend | :replace => {}
-    }
-  }
-
-  files
 }
 
 // Returns a folder of the path that's also one of the files.
@@ -153,25 +148,23 @@ fn folder_among(path: Str, files: Map<Text, Size>) -> Text? {
 type Frame { name: Text, indent: Text, next: Size = 0 }
 
 // This keeps its own stack, so that includes can nest to any depth.
-fn expand(book: Book, chapter: ProofOnly<Size>, fragments: Fragments, path: Text) -> File {
-  proved require are_introduced(book.blocks, chapter, fragments)
-  proved require has_pieces(book, book.blocks.size, chapter, fragments)
-  proved require fragments.size <= book.blocks.size and fragments.has(path)
-  claim if succeeds { is_traced(book.blocks, chapter, result) }
-  claim if succeeds { copying.is_copy_of(book, chapter, path, result) }
+fn Assembly.expand(self, book: Book, path: Text) -> File {
+  proved require @is_of(book) and @files.has(path)
+  claim if succeeds { is_traced(book.blocks, @chapter, result) }
+  claim if succeeds { copying.is_copy_of(book, @count, @chapter, path, result) }
 
-  spec pieces = copying.pieces_of(book, book.blocks.size, chapter, path)
-  spec whole = copying.copied(book, chapter, pieces, "", book.blocks.size)
+  spec pieces = copying.pieces_of(book, @count, @chapter, path)
+  spec whole = copying.copied(book, @count, @chapter, pieces, "", book.blocks.size)
   var file = File {}
   var stack: List<Frame> = [Frame { name: path, indent: "" }], open = Set<Text>()
   open.add(path)
   while stack.pop() is some(frame) {
-    invariant are_open(stack, open, fragments)
-    invariant is_traced(book.blocks, chapter, file)
-    invariant copying.lines_in(file) + remaining(book, chapter, stack) == whole
+    invariant are_open(stack, open, @fragments)
+    invariant is_traced(book.blocks, @chapter, file)
+    invariant copying.lines_in(file) + remaining(book, @count, @chapter, stack) == whole
 
-    proof stack_is_short(stack + [frame], open, fragments)
-    origin = fragments[frame.name].get(frame.next) else {
+    proof stack_is_short(stack + [frame], open, @fragments)
+    origin = @fragments[frame.name].get(frame.next) else {
       open.swap_remove(frame.name)
       continue
     }
@@ -188,8 +181,8 @@ fn expand(book: Book, chapter: ProofOnly<Size>, fragments: Fragments, path: Text
           fail Mistakes { findings: [block.finding_at(origin.index, cycle_message(stack, name))] }
         }
 
-        // A fragment that a later chapter defines has no lines yet.
-        if not fragments.has(name) { continue }
+        // A fragment that a later block defines has no lines yet.
+        if not @fragments.has(name) { continue }
         open.add(name)
         stack.push(Frame { name, indent: frame.indent + indent })
       }
