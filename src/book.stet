@@ -1,7 +1,9 @@
 // A whole book's blocks, whose names have been checked against one another.
 import ./manuscript { Block, Finding, Mistakes }
+import ./reach { Reach }
 
-pub type Book { pub readonly blocks: List<Block> }
+pub type Book { pub readonly blocks: List<Block>, pub readonly reach: Reach }
+  claim reach.is_complete(@reach, @blocks)
 
 // The blocks are in reading order.
 pub fn Book.new(take blocks: List<Block>) -> Book {
@@ -30,7 +32,14 @@ pub fn Book.new(take blocks: List<Block>) -> Book {
   }
 
   if not findings.is_empty() { fail Mistakes { findings } }
-  Book { blocks }
+  Book { reach: reach.of(blocks), blocks }
+}
+
+// Returns the sorted paths of the files that may hold this fragment at some point in the book.
+pub fn Book.files_reaching(self, name: Text) -> List<Text> {
+  claim every path: Text { result.has(path) == reach.reaches(@reach, path, name) }
+
+  (@reach.get(name) else return []).keys()
 }
 
 // Says what's wrong with a block, given the one that defined its name, if that's still defined.

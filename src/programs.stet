@@ -3,7 +3,7 @@ part programs_proofs
 
 import ./book { Book }
 import ./copying
-import ./manuscript { Block, Mistakes }
+import ./manuscript { Block, Mistakes, Piece }
 
 // Names a line of the manuscript, as an index into the book's blocks and one into its pieces.
 pub data Origin { block: Size, index: Size }
@@ -85,11 +85,7 @@ pub fn assemble(book: Book, chapter: Size) -> Program {
 
   var program = Program()
   for path in assembly.files.keys().sorted() {
-    if folder_among(path, assembly.files) is some(folder) {
-      message = "<<{folder}>> is a file in chapter {chapter}, so it can't also be a folder"
-      fail Mistakes { findings: [book.blocks[assembly.files[path]].finding(message)] }
-    }
-
+    assembly.check_folders(book, path, chapter)
     program[path] = assembly.expand(book, path)
   }
 
@@ -132,6 +128,43 @@ pub fn Assembly.advance(edit self, book: Book) {
     invariant pieces == earlier + copying.first_pieces(at, index)
 
     pieces.push(Origin { block: at, index })
+  }
+}
+
+// Fails if any block leaves no program, even if a later one mends that. It only looks for what each
+// block could have broken.
+pub fn check_each_block(book: Book, chapter_count: Size) {
+  var assembly = Assembly(chapter_count)
+  for at, block in book.blocks {
+    invariant assembly.is_of(book) and assembly.count == at
+
+    assembly.advance(book)
+    var suspects = List<Text>()
+    if block.action is :file {
+      suspects.append(assembly.files.filter((path, _) => path.starts_with(block.name)).keys())
+    }
+
+    if block.pieces.any(piece => assembly.leads_further(piece)) {
+      suspects.append(book.files_reaching(block.name))
+    }
+
+    for path in suspects.sorted() {
+      if not assembly.files.has(path) { continue }
+      assembly.check_folders(book, path, block.chapter)
+      _ = assembly.expand(book, path)
+    }
+  }
+}
+
+// Says whether the piece includes a fragment that has any pieces yet.
+fn Assembly.leads_further(self, piece: Piece) -> Bool {
+  piece is :include(_, name) and @fragments.get(name) is some(pieces) and not pieces.is_empty()
+}
+
+fn Assembly.check_folders(self, book: Book, path: Text, chapter: Size) {
+  if folder_among(path, @files) is some(folder) {
+    message = "<<{folder}>> is a file in chapter {chapter}, so it can't also be a folder"
+    fail Mistakes { findings: [book.blocks[@files[path]].finding(message)] }
   }
 }
 

@@ -3,8 +3,8 @@ import ./book { Book }
 import ./manuscript { Finding }
 import ./programs
 
-// Fails if a chapter can't be assembled. Otherwise it returns a warning for each block whose code
-// is printed in the book, but is in no chapter's program.
+// Fails if there's no program after some chapter or block. Otherwise it returns a warning for each
+// block whose code is printed in the book, but is in no chapter's program.
 pub fn warnings(book: Book, chapter_count: Size) -> List<Finding> {
   claim before programs.assemble(given, chapter) {
     identical(given, book) and chapter == programs.assemble.calls.size + 1
@@ -14,12 +14,16 @@ pub fn warnings(book: Book, chapter_count: Size) -> List<Finding> {
     programs.assemble.calls.size == chapter_count and programs.assemble never failed
   }
 
+  claim if succeeds { programs.check_each_block returned _ }
+
   var is_used = List.filled(book.blocks.size, false)
   for chapter in 1..=chapter_count {
     for _, file in programs.assemble(book, chapter) {
       for origin in file.origins { is_used[origin.block] = true }
     }
   }
+
+  programs.check_each_block(book, chapter_count)
 
   // An author may show a first attempt, and improve on it before the chapter ends.
   var superseded = Set<(Size, Text)>(), findings = List<Finding>()

@@ -19,6 +19,11 @@ pub fn book_of(chapters: [Text]) -> Book {
   Book(blocks)
 }
 
+// Returns the book as it would be if every block were a chapter of its own.
+pub fn chapter_per_block(whole: Book) -> Book {
+  Book(List.filled_by(whole.blocks.size, at => Block { ..whole.blocks[at], chapter: at + 1 }))
+}
+
 // A generated book has few names and few different lines, so that they often repeat.
 pub table Name | path: Str {
   main         | "main.c"
