@@ -1,5 +1,5 @@
-// Prints a chapter's updates as Markdown. Each row of a listing has a mark and a space, and then a
-// line of code exactly as it is in the file.
+// Prints a chapter's or a block's updates as Markdown. Each row of a listing has a mark and a
+// space, and then a line of code exactly as it is in the file.
 part listings_proofs
 
 import ./changes { Change }
@@ -39,51 +39,100 @@ fn lines_of(chapter: Size, updates: Map<Text, Update>) -> List<Text> {
   var lines: List<Text> = ["# Changes in chapter {chapter}"]
   if updates.is_empty() { add_paragraph(edit lines, "The program doesn't change.") }
 
-  for path, update in updates {
-    invariant says(lines, steps_of(updates.entry_list()[..updates.size - _rest.size()]))
-
-    add_update(edit lines, path, update)
-  }
-
+  add_updates(edit lines, updates, :in_heading)
   lines
 }
 
-fn add_update(edit lines: List<Text>, path: Str, update: Update) {
+// Returns the lines of a step in a chapter's text, which are none if there are no updates.
+pub fn step(updates: Map<Text, Update>) -> List<Text> {
+  claim says(result, steps_of(updates.entry_list()))
+
+  var lines = List<Text>()
+  add_updates(edit lines, updates, :in_sentence)
+  lines
+}
+
+// Where the reader is told which file to work on.
+type Naming = in_heading | in_sentence
+
+fn add_updates(edit lines: List<Text>, updates: Map<Text, Update>, naming: Naming) {
+  proved require says(lines, [])
+  claim lines.size >= (old lines).size
+  claim says(lines, steps_of(updates.entry_list()))
+
+  for path, update in updates {
+    invariant says(lines, steps_of(updates.entry_list()[..updates.size - _rest.size()]))
+
+    add_update(edit lines, path, update, naming)
+  }
+}
+
+fn add_update(edit lines: List<Text>, path: Str, update: Update, naming: Naming) {
   proved require page_of(lines).is_clear()
-  claim not lines.is_empty()
+  claim lines.size >= (old lines).size
   claim says(lines, page_of(old lines).steps + steps_for(path, update))
 
-  add_paragraph(edit lines, "## {code_span(path)}")
-  prove page_of(lines) == reading.Page { ..page_of(old lines), path }
+  if naming is :in_heading {
+    add_paragraph(edit lines, "## {code_span(path)}")
+    prove page_of(lines) == reading.Page { ..page_of(old lines), path }
+  }
+
   match update {
-    :delete => add_paragraph(edit lines, "Delete this file.")
-    :create([]) => add_paragraph(edit lines, "Create this file, and leave it empty.")
+    :delete => add_sentence(edit lines, path, :delete, naming)
+    :create([]) => add_sentence(edit lines, path, :create_empty, naming)
     :create(code) => {
-      add_paragraph(edit lines, "Create this file:")
+      add_sentence(edit lines, path, :create, naming)
       var rows = List<Text>()
       add_rows(edit rows, '+', code)
       add_listing(edit lines, rows)
     }
     :change(changes) => for at, change in changes {
-      invariant page_of(lines).path == path
+      invariant naming is :in_sentence or page_of(lines).path == path
       invariant says(lines, page_of(old lines).steps + edits_for(path, changes[..at]))
 
-      add_paragraph(edit lines, instruction(change))
+      add_instruction(edit lines, path, change, naming)
       add_listing(edit lines, rows_of(change))
     }
   }
+}
+
+// A sentence about a whole file, whose name goes between these.
+table Sentence | verb: Str | ending: Str {
+  delete       | "Delete"  | "."
+  create       | "Create"  | ":"
+  create_empty | "Create"  | ", and leave it empty."
+}
+
+fn add_sentence(edit lines: List<Text>, path: Str, sentence: Sentence, naming: Naming) {
+  proved require page_of(lines).is_clear()
+    and (naming is :in_sentence or page_of(lines).path == path)
+  claim page_of(lines) == reading.Page { ..page_of(old lines), path }.adding(
+    if sentence is :delete { :delete } else { :create }
+  )
+
+  file = if naming is :in_heading { "this file" } else { code_span(path) }
+  add_paragraph(edit lines, "{sentence.verb} {file}{sentence.ending}")
+}
+
+fn add_instruction(edit lines: List<Text>, path: Str, change: Change, naming: Naming) {
+  proved require page_of(lines).is_clear()
+    and (naming is :in_sentence or page_of(lines).path == path)
+  claim page_of(lines) == reading.Page { ..page_of(old lines), path }
+
+  opening = if naming is :in_heading { "At" } else { "In {code_span(path)}, at" }
+  add_paragraph(edit lines, "{opening} {instruction(change)}")
 }
 
 fn add_paragraph(edit lines: List<Text>, take paragraph: Text) {
   proved require page_of(lines).is_clear()
   claim page_of(lines) == reading.after_prose(page_of(old lines), old paragraph)
 
-  lines.push("")
+  if not lines.is_empty() { lines.push("") }
   lines.push(paragraph)
 }
 
 fn instruction(change: Change) -> Text {
-  claim result.starts_with("At line ")
+  claim result.starts_with("line ") and not result.has('`')
 
   removed = change.removed.size.with_noun("line", "lines")
   added = change.added.size.with_noun("line", "lines")
@@ -95,7 +144,7 @@ fn instruction(change: Change) -> Text {
     "replace {removed} with {added}"
   }
 
-  "At line {change.start + change.above.size + 1}, {action}:"
+  "line {change.start + change.above.size + 1}, {action}:"
 }
 
 fn rows_of(change: Change) -> List<Text> {

@@ -64,10 +64,51 @@ test "each kind of update is printed" {
   expect printed[3] == "# Changes in chapter 4\n\nThe program doesn't change.\n"
 }
 
+test "a step has no heading, and each sentence names its file" {
+  whole = book_of([
+    block("file <<a>>", "1|2|3|4|5") + "~~~file <<`old>>\n~~~",
+    block("replace <<a>>", "2|3|four|5")
+      + block("file <<b>>", "x")
+      + block("file <<c>>")
+      + "~~~delete <<`old>>\n~~~",
+  ])
+  to_type = updates.between(programs.assemble(whole, 1), programs.assemble(whole, 2), 1)
+  expect step(to_type).join("\n") == """
+    Delete `` `old ``.
+
+    In `a`, at line 1, delete 1 line:
+
+    ```diff
+    @ top of file
+    - 1
+      2
+    ```
+
+    In `a`, at line 3, replace 1 line with 1 line:
+
+    ```diff
+      3
+    - 4
+    + four
+      5
+    @ end of file
+    ```
+
+    Create `b`:
+
+    ```diff
+    + x
+    ```
+
+    Create `c`, and leave it empty.
+    """
+  expect step(Map()) == []
+}
+
 test "backticks in code or in a path don't end their quotes" {
-  var lines = List<Text>()
+  var lines: List<Text> = ["Type:"]
   add_listing(edit lines, ["  ````"])
-  expect lines == ["", "`````diff", "  ````", "`````"]
+  expect lines == ["Type:", "", "`````diff", "  ````", "`````"]
   expect code_span("`a") == "`` `a ``"
 }
 

@@ -58,7 +58,7 @@ pub spec fn fits(file: [[u8]], listing: Listing, at: Int) -> Bool {
 // What the reader has understood of some lines.
 pub spec data Page {
   steps: [Step],
-  path: [u8],        // This is from the latest heading.
+  path: [u8],        // This is from the latest heading or sentence that names one.
   fence: Int,        // This is the number of backticks that opened a listing, or 0 outside one.
   rows: [[u8]],      // These are the listing's rows so far.
   is_garbled: Bool,  // A row has so many backticks that Markdown might end the listing there.
@@ -80,6 +80,11 @@ pub spec fn page_of(lines: [[u8]]) -> Page {
 pub spec fn after_prose(page: Page, line: [u8]) -> Page {
   if line.starts_with("## ") { return Page { ..page, path: code_in(line[3..]) } }
   if line.starts_with("```") { return Page { ..page, fence: leading_backticks(line) } }
+
+  named = Page { ..page, path: code_in(span_in(line)) }
+  if line.starts_with("In `") { return named }
+  if line.starts_with("Delete `") { return named.adding(:delete) }
+  if line.starts_with("Create `") { return named.adding(:create) }
   if line == "Delete this file." { return page.adding(:delete) }
   if line.starts_with("Create this file") { page.adding(:create) } else { page }
 }
@@ -105,6 +110,15 @@ pub spec fn lines_in(rows: [[u8]], mark: u8) -> [[u8]] {
   rows.flat_map(row => {
     if row.size > 0 and (row[0] == '@' or row[0] == mark) { [] } else { [row[min(row.size, 2)..]] }
   })
+}
+
+// Returns the part of a sentence from its first backtick to its last.
+pub spec fn span_in(line: [u8]) -> [u8] {
+  decreases line.size
+
+  if line.is_empty() { return line }
+  if line[0] != '`' { return span_in(line[1..]) }
+  if line[line.size - 1] != '`' { span_in(line[..line.size - 1]) } else { line }
 }
 
 // Returns what's between the backticks of a span. Code that has one of its own is also padded.
