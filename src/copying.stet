@@ -47,12 +47,15 @@ pub spec fn first_pieces(block: Size, count: Size) -> [Origin] {
 
 pub spec data Line { text: [u8], origin: Origin }
 
-// The file has these lines and origins, in this order. Includes can't nest deeper than the book has
-// blocks, so the limit on their depth makes no difference.
+// The file has these lines and origins, in this order.
 pub spec fn is_copy_of(book: Book, count: Int, chapter: Int, path: Text, file: File) -> Bool {
-  pieces = pieces_of(book, count, chapter, path)
-  file.origins.size == file.lines.size
-    and lines_in(file) == copied(book, count, chapter, pieces, "", book.blocks.size)
+  file.origins.size == file.lines.size and lines_in(file) == copy_of(book, count, chapter, path)
+}
+
+// Includes can't nest deeper than the book has blocks, so the limit on their depth makes no
+// difference.
+pub spec fn copy_of(book: Book, count: Int, chapter: Int, path: Text) -> [Line] {
+  copied(book, count, chapter, pieces_of(book, count, chapter, path), "", book.blocks.size)
 }
 
 pub spec fn lines_in(file: File) -> [Line] {

@@ -161,6 +161,35 @@ fn Assembly.leads_further(self, piece: Piece) -> Bool {
   piece is :include(_, name) and @fragments.get(name) is some(pieces) and not pieces.is_empty()
 }
 
+// Returns the sorted paths of the files that the next block may create, change or delete.
+pub fn Assembly.changed_next(self, book: Book) -> List<Text> {
+  proved require @is_of(book) and @count < book.blocks.size
+  claim every path: Text {
+    result.has(path) or is_left_alone(book, @count, @chapter, path)
+  }
+
+  book.files_reaching(book.blocks[@count].name)
+}
+
+pub spec fn is_left_alone(book: Book, block: Int, chapter: Int, path: Text) -> Bool {
+  copying.is_file(book, block + 1, chapter, path) == copying.is_file(book, block, chapter, path)
+    and copying.copy_of(book, block + 1, chapter, path)
+      == copying.copy_of(book, block, chapter, path)
+}
+
+pub fn Assembly.file(self, book: Book, path: Text) -> File? {
+  proved require @is_of(book)
+  claim if succeeds {
+    (result is not none) == copying.is_file(book, @count, @chapter, path)
+  }
+
+  claim if succeeds and result is some(file) {
+    copying.is_copy_of(book, @count, @chapter, path, file)
+  }
+
+  if @files.has(path) { @expand(book, path) } else { none }
+}
+
 fn Assembly.check_folders(self, book: Book, path: Text, chapter: Size) {
   if folder_among(path, @files) is some(folder) {
     message = "<<{folder}>> is a file in chapter {chapter}, so it can't also be a folder"
@@ -186,8 +215,7 @@ fn Assembly.expand(self, book: Book, path: Text) -> File {
   claim if succeeds { is_traced(book.blocks, @chapter, result) }
   claim if succeeds { copying.is_copy_of(book, @count, @chapter, path, result) }
 
-  spec pieces = copying.pieces_of(book, @count, @chapter, path)
-  spec whole = copying.copied(book, @count, @chapter, pieces, "", book.blocks.size)
+  spec whole = copying.copy_of(book, @count, @chapter, path)
   var file = File {}
   var stack: List<Frame> = [Frame { name: path, indent: "" }], open = Set<Text>()
   open.add(path)
