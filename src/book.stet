@@ -2,11 +2,15 @@
 import ./manuscript { Block, Finding, Mistakes }
 import ./reach { Reach }
 
-pub type Book { pub readonly blocks: List<Block>, pub readonly reach: Reach }
+pub type Book {
+  pub readonly texts: List<Text>,  // This has each chapter's manuscript.
+  pub readonly blocks: List<Block>,
+  pub readonly reach: Reach,
+}
   claim reach.is_complete(@reach, @blocks)
 
 // The blocks are in reading order.
-pub fn Book.new(take blocks: List<Block>) -> Book {
+pub fn Book.new(take texts: List<Text>, take blocks: List<Block>) -> Book {
   var ever_defined = Set<Text>()
   for block in blocks {
     if block.action is :file | :define { ever_defined.add(block.name) }
@@ -32,7 +36,7 @@ pub fn Book.new(take blocks: List<Block>) -> Book {
   }
 
   if not findings.is_empty() { fail Mistakes { findings } }
-  Book { reach: reach.of(blocks), blocks }
+  Book { texts, reach: reach.of(blocks), blocks }
 }
 
 // Returns the sorted paths of the files that may hold this fragment at some point in the book.

@@ -58,7 +58,13 @@ fn read_book(chapters: Chapters) -> Book {
     result.blocks == manuscript.read.calls.flat_map(call => call.result else [])
   }
 
-  var blocks = List<Block>(), findings = List<Finding>()
+  claim if succeeds {
+    every manuscript.read(chapter, _, text) returned _ {
+      result.texts.get(chapter - 1) is some(kept) and kept == text
+    }
+  }
+
+  var texts = List<Text>(), blocks = List<Block>(), findings = List<Finding>()
   for index, file in chapters {
     text = io.read_text(file.path())
     if chapters[..index].any(earlier => io.is_same_file(earlier.path(), file.path())) {
@@ -69,10 +75,12 @@ fn read_book(chapters: Chapters) -> Book {
       findings.extend(e.findings)
       continue
     })
+
+    texts.push(text)
   }
 
   if not findings.is_empty() { fail Mistakes { findings } }
-  Book(blocks)
+  Book(texts, blocks)
 }
 
 // Some mistakes only show when a chapter is assembled, and they're found before anything is

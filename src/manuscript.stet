@@ -38,6 +38,16 @@ pub fn Block.finding_at(self, index: Size, take message: Text) -> Finding {
   Finding { source: @source, line: @line_of(index), message }
 }
 
+// Takes the marker, and the spaces around it, off the end of this block's opening fence.
+pub fn Block.without_marker(self, fence: Str) -> Text {
+  var rest = fence.trim_end()
+  for part in [">>", @name[..], "<<", @action.name] {
+    rest = (rest.strip_suffix(part) else panic("a block's fence ends with its marker")).trim_end()
+  }
+
+  rest
+}
+
 pub fn read(chapter: Size, source: Str, text: Str) -> List<Block> {
   claim if fails Mistakes(mistakes) { not mistakes.findings.is_empty() }
   claim if succeeds {
@@ -46,10 +56,12 @@ pub fn read(chapter: Size, source: Str, text: Str) -> List<Block> {
 
   claim if succeeds { last read_lines returned blocks and result == blocks }
 
-  // In Markdown, a carriage return ends a line even if no line feed follows it.
-  unix_text = text.replace("\r\n", "\n").replace("\r", "\n")
+  unix_text = with_line_feeds(text)
   read_lines(chapter, source, unix_text.lines())
 }
+
+// In Markdown, a carriage return ends a line even if no line feed follows it.
+pub fn with_line_feeds(text: Str) -> Text { text.replace("\r\n", "\n").replace("\r", "\n") }
 
 fn read_lines(chapter: Size, source: Str, lines: [Str]) -> List<Block> {
   claim if succeeds {

@@ -16,12 +16,15 @@ pub fn book_of(chapters: [Text]) -> Book {
     blocks.append(manuscript.read(index + 1, "{index + 1}.md", text))
   }
 
-  Book(blocks)
+  Book(chapters, blocks)
 }
 
 // Returns the book as it would be if every block were a chapter of its own.
 pub fn chapter_per_block(whole: Book) -> Book {
-  Book(List.filled_by(whole.blocks.size, at => Block { ..whole.blocks[at], chapter: at + 1 }))
+  Book(whole.texts, List.filled_by(whole.blocks.size, at => Block {
+    ..whole.blocks[at],
+    chapter: at + 1,
+  }))
 }
 
 // A generated book has few names and few different lines, so that they often repeat.
