@@ -1,6 +1,7 @@
-// Writes each chapter's folder: its program, its map and its changes.
+// Writes each chapter's folder: its program, its map, its changes and its text.
 import ./book { Book }
 import ./changes { Context }
+import ./chapter_text
 import ./copying { is_program_of }
 import ./listings
 import ./output { Draft }
@@ -49,6 +50,10 @@ fn write(
       or (path == in_folder(chapter, "map.tsv") and contents == source_map.text(whole, program))
       or (path == in_folder(chapter, "changes.md")
         and reading.leads_to(previous, contents, program))
+      or (path == in_folder(chapter, "text.md")
+        and any chapter_text.of(book, number, _) returned text {
+          identical(book, whole) and number == chapter and contents == text
+        })
   }
 
   // It leaves none of them out.
@@ -56,6 +61,7 @@ fn write(
     (every name, _ in program { is_written(in_folder(chapter, "program/" + name)) })
       and is_written(in_folder(chapter, "map.tsv"))
       and is_written(in_folder(chapter, "changes.md"))
+      and is_written(in_folder(chapter, "text.md"))
   }
 
   folder = chapter.zero_pad(2)
@@ -71,6 +77,7 @@ fn write(
   draft.add("{folder}/map.tsv", source_map.text(whole, program))
   to_type = updates.between(previous, program, context)
   draft.add("{folder}/changes.md", listings.text(chapter, to_type))
+  draft.add("{folder}/text.md", chapter_text.of(whole, chapter, context))
 }
 
 spec fn in_folder(chapter: Int, name: [u8]) -> [u8] { zero_padded(chapter, 2) + "/" + name }

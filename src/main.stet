@@ -4,6 +4,7 @@ import io
 import system
 import ./book { Book }
 import ./changes
+import ./chapter_text
 import ./folders
 import ./manuscript { Block, Finding, Mistakes }
 import ./output
@@ -23,21 +24,32 @@ claim before output.replace_chapters(_, _, _) { checked_book returned _ }
 
 // Assembles a book's code fragments into the program as it stands after each chapter.
 type Command =
-  | build(chapters: Chapters, Build)  // write each chapter's program, changes and map
+  | build(chapters: Chapters, Build)  // write each chapter's program, changes, text and map
   | check(chapters: Chapters)         // report mistakes in the manuscript, and write nothing
+  | text(chapters: Chapters, Print)   // print a chapter's text, with a step at every block
 
 type Chapters = List<cli.File> where it.size > 0
 
 data Build {
-  out: cli.File,                 // where to write the folder named chapters
-  context: changes.Context = 2,  // show at least N lines on each side of a change
+  out: cli.File,                               // where to write the folder named chapters
+  context: changes.Context = default_context,  // show at least N lines on each side of a change
 }
+
+data Print {
+  chapter: Int?,                               // print chapter N, and not the last
+  context: changes.Context = default_context,  // show at least N lines on each side of a change
+}
+
+const default_context = 2
 
 Command is cli.Cli
 Build is cli.Cli { out as "-o --out FOLDER", context as "--context N" }
+Print is cli.Cli { chapter as "--chapter N", context as "--context N" }
 
 // Overlapping shell patterns can name a chapter twice, which would add its extensions twice.
 type RepeatedChapter { source: Text }
+
+type MissingChapter { chapter: Int, count: Size }
 
 fn read_book(chapters: Chapters) -> Book {
   // The nth file that's given is read as chapter n, and the book has all that was read, in order.
@@ -117,13 +129,35 @@ fn build(chapters: Chapters, options: Build) {
   })
 }
 
+fn print_text(chapters: Chapters, options: Print) {
+  claim before chapter_text.of(book, chapter, _) {
+    chapter == (options.chapter else chapters.size)
+      and last checked_book(given) returned checked
+      and identical(given, chapters)
+      and identical(book, checked)
+  }
+
+  // Nothing is printed until the whole book has passed its checks, and then just the text is.
+  claim before io.with_stdout(_) { checked_book returned _ }
+  claim if succeeds {
+    last chapter_text.of returned text and io.printed() == text.bytes
+  }
+
+  whole = checked_book(chapters)
+  chapter = options.chapter else chapters.size
+  if not (1 <= chapter <= chapters.size) { fail MissingChapter { chapter, count: chapters.size } }
+
+  text = chapter_text.of(whole, chapter, options.context)
+  io.with_stdout(add => add(text))
+}
+
 fn run(command: Command) {
-  claim if command is :check(_) { output.replace_chapters never called }
+  claim if command is :check(_) | :text(_, _) { output.replace_chapters never called }
 
   // Each command works on just the chapters that it was given, in their order.
   claim before checked_book(given) {
     match command {
-      :build(chapters, _) | :check(chapters) => identical(given, chapters)
+      :build(chapters, _) | :check(chapters) | :text(chapters, _) => identical(given, chapters)
     }
   }
 
@@ -133,6 +167,7 @@ fn run(command: Command) {
   match command {
     :build(chapters, options) => build(chapters, options)
     :check(chapters) => _ = checked_book(chapters)
+    :text(chapters, options) => print_text(chapters, options)
   }
 }
 
@@ -149,6 +184,12 @@ fn main() -> u8 {
         return 1
       }
       RepeatedChapter(repeated) => return io.report(2, "listings: {repeated.source} is given twice")
+      MissingChapter(missing) => {
+        return io.report(
+          2,
+          "listings: there's no chapter {missing.chapter}, since the book has {missing.count}",
+        )
+      }
       output.Refusal(refusal) => {
         return io.report(2, "listings: {system.unquoted_line(refusal.message())}")
       }

@@ -50,6 +50,8 @@ test "a warning doesn't stop a build" with scenarios {
     write_file("spare.md", block("define <<spare>>", "x"))
     stderr = "spare.md:1: warning: this code of <<spare>> is in no chapter's program\n"
     expect run_command("check one.md spare.md") == CommandResult { stderr }
+    expect run_command("text one.md spare.md")
+      == CommandResult { stdout: "There's nothing to type here.\n\n```\nx\n```\n", stderr }
     expect run_command("build one.md spare.md -o o") == CommandResult { stderr }
     expect read_file("o/chapters/02/program/src/main.py") == "def main():\n  greet()\n"
   })
@@ -97,6 +99,143 @@ test "build writes each chapter's changes, with the context that's asked for" wi
     expect run_command("build one.md two.md -o o --context 1") == CommandResult {}
     expect read_file("o/chapters/02/changes.md") == heading + ending
     expect run_command("build one.md two.md -o o --context 0").exit_code == 2
+  })
+}
+
+const first_try = """
+  # Start
+
+  Here's the outline.
+
+  ```c file <<a.c>>
+  int main() \{
+    <<body>>
+  \}
+  ```
+
+  A first try:
+
+  ```c define <<body>>
+  one();
+  ```
+
+  That's wrong, so:
+
+  ```c replace <<body>>
+  two();
+  ```
+
+  """
+
+fn with_first_try(scene: fn()) {
+  more = "# More\n\n```c extend <<body>>\nthree();\n```\n\nDone.\n"
+  scenarios.run(main, autostart: false, files: [("one.md", first_try), ("two.md", more)], scene)
+}
+
+test "text prints the chapter that's asked for, and build writes the same" with scenarios {
+  stdout = """
+    # Start
+
+    Here's the outline.
+
+    Create `a.c`:
+
+    ```diff
+    + int main() \{
+    + \}
+    ```
+
+    A first try:
+
+    In `a.c`, at line 2, add 1 line:
+
+    ```diff
+    @ top of file
+      int main() \{
+    +   one();
+      \}
+    @ end of file
+    ```
+
+    That's wrong, so:
+
+    In `a.c`, at line 2, replace 1 line with 1 line:
+
+    ```diff
+    @ top of file
+      int main() \{
+    -   one();
+    +   two();
+      \}
+    @ end of file
+    ```
+
+    """
+  with_first_try(() => {
+    expect run_command("text one.md two.md --chapter 1") == CommandResult { stdout }
+    expect run_command("build one.md two.md -o o") == CommandResult {}
+    expect read_file("o/chapters/01/text.md") == stdout
+  })
+}
+
+test "otherwise it prints the last, and both take the context that's asked for" with scenarios {
+  stdout = "# More\n\nIn `a.c`, at line 3, add 1 line:\n\n"
+    + "```diff\n    two();\n+   three();\n  \}\n@ end of file\n```\n\nDone.\n"
+  with_first_try(() => {
+    expect run_command("text one.md two.md --context 1") == CommandResult { stdout }
+    expect run_command("build one.md two.md -o o --context 1") == CommandResult {}
+    expect read_file("o/chapters/02/text.md") == stdout
+  })
+}
+
+test "a step changes each file that has its fragment, in the order of their paths" with scenarios {
+  with_book(() => {
+    write_file(
+      "one.md",
+      block("c file <<b.c>>", "<<head>>|b();") + block("c file <<a.c>>", "a();|\t<<head>>"),
+    )
+    write_file("two.md", "Both files get it.\n\n" + block("c define <<head>>", "h();"))
+    stdout = "Both files get it.\n\n"
+      + "In `a.c`, at line 2, add 1 line:\n\n"
+      + "```diff\n@ top of file\n  a();\n+ \th();\n@ end of file\n```\n\n"
+      + "In `b.c`, at line 1, add 1 line:\n\n"
+      + "```diff\n@ top of file\n+ h();\n  b();\n@ end of file\n```\n"
+    expect run_command("text one.md two.md --chapter 2") == CommandResult { stdout }
+  })
+}
+
+test "text prints nothing if a later chapter has a mistake" with scenarios {
+  with_first_try(() => {
+    write_file("two.md", "# More\n\n" + block("c extend <<bdy>>", "three();"))
+    expect run_command("text one.md two.md --chapter {each(1, 3)}") == CommandResult {
+      exit_code: 1,
+      stderr: "two.md:3: can't extend <<bdy>>, which isn't defined at this point\n",
+    }
+  })
+}
+
+test "a chapter that the book doesn't have exits with 2" with scenarios {
+  chapter = each(-1, 0, 3, Int.max_value())
+  with_first_try(() => {
+    expect run_command("text one.md two.md --chapter {chapter}") == CommandResult {
+      exit_code: 2,
+      stderr: "listings: there's no chapter {chapter}, since the book has 2\n",
+    }
+  })
+}
+
+test "every command reports a mistake that a later block mends" with scenarios {
+  with_book(() => {
+    write_file(
+      "one.md",
+      block("c file <<util>>", "x();")
+        + block("c file <<util/a.c>>", "x();")
+        + block("delete <<util>>"),
+    )
+    expect run_command(each("check one.md", "text one.md", "build one.md -o o")) == CommandResult {
+      exit_code: 1,
+      stderr: "one.md:4: <<util>> is a file in chapter 1, so it can't also be a folder\n",
+    }
   })
 }
 
