@@ -1,4 +1,5 @@
-import ./samples { book_of }
+import ./reader
+import ./samples { Draft, Name, ShortDraft, book_of, copy_out, sample_of }
 
 fn text_of(lines: [Str]) -> Text { of(book_of([lines.join("\n")]), 1, 2) }
 
@@ -80,4 +81,86 @@ test "only a line of spaces and tabs is blank" {
 test "a chapter with no block is copied" {
   written = each("", "\n", "\n\nProse.  \n\n\n")
   expect text_of([written]) == written
+}
+
+// A block's first line begins with `first`, and its others with `rest`.
+table Nesting | first: Str | rest: Str | column: Size {
+  margin      | ""         | ""        | 0
+  spaced      | "  "       | "  "      | 2
+  numbered    | "10. "     | "\t"      | 4
+  nested      | "- *\t"    | "    "    | 4
+}
+
+table Prose | text: Str {
+  words     | "Words.  "
+  empty     | ""
+  blank     | " \t"
+  ordinary  | "```sh\n<<first>>\n```"
+  cut       | "<!--\n```file <<cut>>\n```\n-->"
+}
+
+data Passage { prose: List<Prose>, nesting: Nesting, draft: ShortDraft }
+type Passages = List<Passage> where it.size <= 20  // Nested includes multiply.
+
+// These go around each block, so that the test can find its step.
+const above_block = "Type:\n"
+const below_block = "Done.\n"
+
+fn nested(block: Str, nesting: Nesting) -> Text {
+  nesting.first + block.replace("\n", "\n{nesting.rest}") + "\n"
+}
+
+fn unnested(step: Str, nesting: Nesting) -> Text {
+  var text = ""
+  for index, line in step.lines() {
+    margin = if index == 0 { nesting.first } else { " ".repeat(nesting.column) }
+    expect line.is_empty() or line.starts_with(margin)
+    text.add("{line.trim_prefix(margin)}\n")
+  }
+
+  text
+}
+
+fn files_in(notebook: samples.Notebook) -> reader.Files {
+  names = Name.all.filter(name => name.is_file() and notebook.has(name))
+  Map.of(names, name => ("{name.path}", copy_out(notebook, name).map(line => line.0)))
+}
+
+test "a reader of the text has the blocks so far after each step, and sees all of the prose" (
+  passages: Passages,
+) {
+  // With a chapter for each block, the sample has a notebook for each too.
+  sample = sample_of(passages.map(passage => Draft { ..passage.draft, ends_chapter: true }))
+  prose = passages.map(passage => passage.prose.map(line => "{line.text}\n").join(""))
+  var chapters: List<Text> = [""]
+  for at, passage in passages {
+    block = nested(sample.chapters[at], passage.nesting)
+    chapters[chapters.size - 1].add("{prose[at]}{above_block}{block}{below_block}")
+    if passage.draft.ends_chapter { chapters.push("") }
+  }
+
+  whole = book_of(chapters + sample.chapters[passages.size..])
+  text = List.filled_by(chapters.size, index => of(whole, index + 1, 1)).join("")
+  var rest = text[..], files = reader.Files()
+  for at, passage in passages {
+    (printed, some(later)) = rest.cut_text("\n{below_block}") else panic("a step is missing")
+    (copied, some(indented_step)) =
+      printed.cut_text("{above_block}\n") else panic("a gap is missing")
+    expect copied == prose[at]
+    rest = later
+
+    wanted = files_in(sample.notebooks[at])
+    expect indented_step.starts_with(passage.nesting.first + nothing_to_type) == (files == wanted)
+    if files == wanted { continue }
+
+    // Every row is a line that the reader has just before this step or just after it.
+    step = unnested(indented_step, passage.nesting)
+    so_far = Set.of((files.values() + wanted.values()).flat_map(lines => lines))
+    for row in step.lines() {
+      if row.get(0) is some(' ' | '+' | '-') { expect so_far.has(row[min(row.size, 2)..]) }
+    }
+
+    reader.follow(edit files, step)
+    expect files == wanted
+  }
 }

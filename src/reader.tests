@@ -25,6 +25,14 @@ pub fn follow(edit files: Files, printed: Str) {
       expect not files.has(path)
       files[path] = []
       instruction = "At line 1,"
+    } else if line.split('`').list() is [verb, name, ending] {
+      path = name
+      instruction = ending.replace(", at line", "At line")
+      if verb == "Delete " { expect files.swap_remove(path) is not none }
+      if verb == "Create " {
+        expect files.put(path, []) is none
+        instruction = "At line 1,"
+      }
     } else if line != "" {
       instruction = line
     }
