@@ -9,8 +9,12 @@ import ./programs { File }
 // is compared next, so that a replaced fragment needn't all be typed again.
 pub fn kept_lines(before: File, after: File) -> List<Kept> {
   var kept = List<Kept>(), start = Kept { before: 0, after: 0 }
-  for anchor in common(sourced_lines(before), sourced_lines(after)) {
-    kept.append(kept_by_text(before.lines[..anchor.before], after.lines[..anchor.after], start))
+  anchors = evident_anchors(before, after) else searched_anchors(before, after)
+  for anchor in anchors {
+    if anchor != start {
+      kept.append(kept_by_text(before.lines[..anchor.before], after.lines[..anchor.after], start))
+    }
+
     kept.push(anchor)
     start = next(anchor)
   }
@@ -18,14 +22,83 @@ pub fn kept_lines(before: File, after: File) -> List<Kept> {
   kept + kept_by_text(before.lines, after.lines, start)
 }
 
+// Comparing a long file whole after every block is too slow, so this function and the next find the
+// same pairs with less work. There's only one way to pair the lines if the two files are alike but
+// for the blocks that just one of them has.
+fn evident_anchors(before: File, after: File) -> List<Kept>? {
+  (old_blocks, new_blocks) = (blocks_in(before), blocks_in(after))
+  var anchors = List<Kept>(), pair = Kept { before: 0, after: 0 }
+  while pair.before < before.lines.size or pair.after < after.lines.size {
+    if is_same_line(before, after, pair) {
+      anchors.push(pair)
+      pair = next(pair)
+    } else if before.origins.get(pair.before) is some(origin) and not new_blocks.has(origin.block) {
+      pair.before += 1
+    } else if after.origins.get(pair.after) is some(origin) and not old_blocks.has(origin.block) {
+      pair.after += 1
+    } else {
+      return none
+    }
+  }
+
+  anchors
+}
+
+// With more changed lines than this, `diff` also goes by which lines are unique in the whole file.
+const most_changed_in_exact_diff = 500
+
+// Leaves the lines that both files begin and end with out of the search.
+fn searched_anchors(before: File, after: File) -> List<Kept> {
+  (old_lines, new_lines) = (sourced_lines(before), sourced_lines(after))
+  (head, tail) = settled_ends(old_lines, new_lines)
+  end = Kept { before: old_lines.size - tail, after: new_lines.size - tail }
+  List.filled_by(head, at => Kept { before: at, after: at })
+    + common_from(old_lines[..end.before], new_lines[..end.after], Kept {
+      before: head,
+      after: head,
+    })
+    + List.filled_by(tail, at => Kept { before: end.before + at, after: end.after + at })
+}
+
+// Counts the items at each end that `diff` would pair, and that don't affect its other pairs.
+fn settled_ends<T: Key + Copy>(before: [T], after: [T]) -> (Size, Size) {
+  most = min(before.size, after.size)
+  var head = 0, tail = 0
+  while head < most and before[head] == after[head] { head += 1 }
+  while head + tail < most and before[before.size - 1 - tail] == after[after.size - 1 - tail] {
+    tail += 1
+  }
+
+  if before.size + after.size - 2 * (head + tail) > most_changed_in_exact_diff { return (0, 0) }
+
+  // It may slide a change past items that are like the change's own.
+  middle = before[head..before.size - tail] + after[head..after.size - tail]
+  while head > 0 and middle.has(before[head - 1]) { head -= 1 }
+  while tail > 0 and middle.has(before[before.size - tail]) { tail -= 1 }
+  (head, tail)
+}
+
+fn blocks_in(file: File) -> Set<Size> {
+  var blocks = Set<Size>()
+  for run in file.origins.chunks_by(origin => origin.block) { blocks.add(run[0].block) }
+  blocks
+}
+
+fn is_same_line(before: File, after: File, pair: Kept) -> Bool {
+  pair.before < before.lines.size
+    and pair.after < after.lines.size
+    and before.origins[pair.before] == after.origins[pair.after]
+    and before.lines[pair.before] == after.lines[pair.after]
+}
+
 fn sourced_lines(file: File) -> List<(programs.Origin, Str)> {
   List.filled_by(file.lines.size, index => (file.origins[index], file.lines[index][..]))
 }
 
-fn common<T: Key>(before: [T], after: [T]) -> List<Kept> {
-  diff.items(before, after).filter_map(item => {
+fn common_from<T: Key>(before: [T], after: [T], start: Kept) -> List<Kept> {
+  diff.items(before[start.before..], after[start.after..]).filter_map(item => {
     :same(old_index, new_index) = item else return none
-    Kept { before: old_index, after: new_index }
+    Kept { before: start.before + old_index, after: start.after + new_index }
   })
 }
 
@@ -38,8 +111,7 @@ const most_retyped = 2
 fn kept_by_text(before: [Text], after: [Text], start: Kept) -> List<Kept> {
   if start.before == before.size or start.after == after.size { return [] }
 
-  pairs = common(before[start.before..], after[start.after..])
-    .map(pair => Kept { before: start.before + pair.before, after: start.after + pair.after })
+  pairs = common_from(before, after, start)
   end = Kept { before: before.size, after: after.size }
   var kept = List<Kept>()
   for run in unbroken_runs(pairs) {
