@@ -60,10 +60,7 @@ fn make(edit file: List<Text>, start: Size, end: Size, added: [Text], context: C
   claim following.made(old file, result) == some(file[..])
 
   change = locate(file, start, end, added, context)
-  rest = file.split_off(end)
-  file.truncate(start)
-  file.extend(added)
-  file.append(rest)
+  file.replace_range(start, end, added)
   change
 }
 

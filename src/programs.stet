@@ -144,7 +144,7 @@ pub fn check_each_block(book: Book, chapter_count: Size) {
       suspects.append(assembly.files.filter((path, _) => path.starts_with(block.name)).keys())
     }
 
-    if block.pieces.any(piece => assembly.leads_further(piece)) {
+    if block.pieces.any(piece => piece is :include(_, name) and assembly.has_any_pieces(name)) {
       suspects.append(book.files_reaching(block.name))
     }
 
@@ -156,9 +156,8 @@ pub fn check_each_block(book: Book, chapter_count: Size) {
   }
 }
 
-// Says whether the piece includes a fragment that has any pieces yet.
-fn Assembly.leads_further(self, piece: Piece) -> Bool {
-  piece is :include(_, name) and @fragments.get(name) is some(pieces) and not pieces.is_empty()
+fn Assembly.has_any_pieces(self, name: Text) -> Bool {
+  @fragments.get(name) is some(pieces) and not pieces.is_empty()
 }
 
 // Returns the sorted paths of the files that the next block may create, change or delete.
@@ -168,7 +167,16 @@ pub fn Assembly.changed_next(self, book: Book) -> List<Text> {
     result.has(path) or is_left_alone(book, @count, @chapter, path)
   }
 
-  book.files_reaching(book.blocks[@count].name)
+  block = book.blocks[@count]
+  if @is_outline(block) { [] } else { book.files_reaching(block.name) }
+}
+
+// Says whether all that the block would do is add includes that stand for nothing yet.
+fn Assembly.is_outline(self, block: Block) -> Bool {
+  (block.action is :extend or (block.action is :define and not @has_any_pieces(block.name)))
+    and block.pieces.all(
+      piece => piece is :include(_, name) and name != block.name and not @has_any_pieces(name)
+    )
 }
 
 pub spec fn is_left_alone(book: Book, block: Int, chapter: Int, path: Text) -> Bool {
@@ -225,32 +233,39 @@ fn Assembly.expand(self, book: Book, path: Text) -> File {
     invariant copying.lines_in(file) + remaining(book, @count, @chapter, stack) == whole
 
     proof stack_is_short(stack + [frame], open, @fragments)
-    origin = @fragments[frame.name].get(frame.next) else {
+    pieces = @fragments[frame.name]
+    at = frame.next + add_code(edit file, book, pieces[frame.next..], frame.indent)
+    origin = pieces.get(at) else {
       open.swap_remove(frame.name)
       continue
     }
 
-    stack.push(Frame { ..frame, next: frame.next + 1 })
+    stack.push(Frame { ..frame, next: at + 1 })
     block = book.blocks[origin.block]
-    match block.pieces[origin.index] {
-      :code(code) => {
-        file.lines.push(if code.is_empty() { "" } else { frame.indent + code })
-        file.origins.push(origin)
-      }
-      :include(indent, name) => {
-        if open.has(name) {
-          fail Mistakes { findings: [block.finding_at(origin.index, cycle_message(stack, name))] }
-        }
+    :include(indent, name) = block.pieces[origin.index] else panic("code ends at an include")
 
-        // A fragment that a later block defines has no lines yet.
-        if not @fragments.has(name) { continue }
-        open.add(name)
-        stack.push(Frame { name, indent: frame.indent + indent })
-      }
+    // A fragment that a later block defines has no lines yet.
+    if not @fragments.has(name) { continue }
+    if open.has(name) {
+      fail Mistakes { findings: [block.finding_at(origin.index, cycle_message(stack, name))] }
     }
+
+    open.add(name)
+    stack.push(Frame { name, indent: frame.indent + indent })
   }
 
   file
+}
+
+// Adds the pieces that come before the first include, and counts them.
+fn add_code(edit file: File, book: Book, pieces: [Origin], indent: Str) -> Size {
+  for at, origin in pieces {
+    :code(code) = book.blocks[origin.block].pieces[origin.index] else return at
+    file.lines.push(if code.is_empty() { "" } else { indent + code })
+    file.origins.push(origin)
+  }
+
+  pieces.size
 }
 
 fn cycle_message(stack: [Frame], name: Str) -> Text {
