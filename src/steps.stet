@@ -1,4 +1,5 @@
 // Works out what a reader types at each of a chapter's blocks.
+import parallel
 import ./book { Book }
 import ./changes { Context }
 import ./copying
@@ -10,23 +11,52 @@ import ./updates
 // `block` is an index into the book's blocks. There are no lines if it changes no file.
 pub data Step { block: Size, lines: List<Text> }
 
+// A long chapter's blocks are shared out among the cores in runs. Each run has to go through the
+// book from its start, so there are only a few.
+const most_runs = 8
+const shortest_run = 16
+
 pub fn in_chapter(book: Book, chapter: Size, context: Context) -> List<Step> {
   claim if succeeds { are_steps_of(book, chapter, result) }
 
+  var blocks = List<Size>()
+  for at, block in book.blocks {
+    invariant blocks == blocks_in(book, at, chapter)
+
+    if block.chapter == chapter { blocks.push(at) }
+  }
+
+  runs = blocks.chunks(max(blocks.size.ceil_div(most_runs), shortest_run)).list()
+  var steps = List<Step>()
+  for run in take parallel.map(runs, run => steps_at(run, book, chapter, context)) {
+    steps.append(run)
+  }
+
+  steps
+}
+
+fn steps_at(blocks: [Size], book: Book, chapter: Size, context: Context) -> List<Step> {
+  require every index in 1..blocks.size { blocks[index - 1] < blocks[index] }
+  require every block in blocks { block < book.blocks.size }
+  claim if succeeds { are_steps_at(book, chapter, blocks, result) }
+
   // A file is kept in `known` from one step that needs it to the next.
   var assembly = Assembly(chapter), known = Program(), steps = List<Step>()
-  for at, block in book.blocks {
-    invariant assembly.is_of(book) and assembly.count == at and assembly.chapter == chapter
-    invariant are_files_of(book, at, chapter, known)
-    invariant steps.map(step => step.block) == blocks_in(book, at, chapter)
-    invariant every step in steps { is_step(book, step.block, chapter, step.lines) }
+  for index, block in blocks {
+    invariant assembly.is_of(book) and assembly.chapter == chapter
+    invariant index == blocks.size or assembly.count <= blocks[index]
+    invariant are_files_of(book, assembly.count, chapter, known)
+    invariant are_steps_at(book, chapter, blocks[..index], steps)
 
-    if block.chapter == chapter {
-      steps.push(Step { block: at, lines: next_step(edit assembly, edit known, book, context) })
-    } else {
+    while assembly.count < block {
+      invariant assembly.is_of(book) and assembly.chapter == chapter and assembly.count <= block
+      invariant are_files_of(book, assembly.count, chapter, known)
+
       assembly.advance(book)
       known.clear()
     }
+
+    steps.push(Step { block, lines: next_step(edit assembly, edit known, book, context) })
   }
 
   steps
@@ -34,7 +64,11 @@ pub fn in_chapter(book: Book, chapter: Size, context: Context) -> List<Step> {
 
 // Each of the chapter's blocks has its step, in order.
 pub spec fn are_steps_of(book: Book, chapter: Int, steps: [Step]) -> Bool {
-  steps.map(step => step.block) == blocks_in(book, book.blocks.size, chapter)
+  are_steps_at(book, chapter, blocks_in(book, book.blocks.size, chapter), steps)
+}
+
+spec fn are_steps_at(book: Book, chapter: Int, blocks: [Int], steps: [Step]) -> Bool {
+  steps.map(step => step.block) == blocks
     and every step in steps { is_step(book, step.block, chapter, step.lines) }
 }
 

@@ -20,6 +20,7 @@ awk 'BEGIN {
 test "$(cat long/chapters/40/program/src/*.c | wc -l)" -eq 90000
 test "$(wc -l < long/chapters/40/map.tsv)" -eq 90001
 test "$(grep -c '^+   work(40);$' long/chapters/40/changes.md)" -eq 50
+test "$(grep -c '^+   work(40);$' long/chapters/40/text.md)" -eq 50
 
 # Each row of its map names a line of the manuscript that has that line's code.
 awk -F '\t' '
@@ -28,6 +29,22 @@ awk -F '\t' '
   { built = "long/chapters/40/program/" $1 }
   !((built, $2) in line && ($3, $4) in line && line[built, $2] == line[$3, $4]) { print; exit 1 }
 ' long-*.md long/chapters/40/program/src/*.c long/chapters/40/map.tsv
+
+# Each of 2,000 blocks adds a function near the top of one file, which ends with 26,000 lines.
+awk 'BEGIN {
+  print "```c file <<a.c>>\n<<f0>>\n```\n```c define <<lock>>\nlock();\n```"
+  for (n = 0; n < 2000; n++) {
+    printf "Step %d:\n```c define <<f%d>>\n<<f%d>>\nint f%d() {\n  <<lock>>\n", n, n, n + 1, n
+    for (line = 0; line < 10; line++) printf "  work(%d);\n", line
+    print "}\n```"
+  }
+  print "```c define <<f2000>>\n```"
+}' > steps.md
+"$PROGRAM" build steps.md --out steps
+test "$(wc -l < steps/chapters/01/program/a.c)" -eq 26000
+test "$(grep -cxF 'In `a.c`, at line 1, add 13 lines:' steps/chapters/01/text.md)" -eq 2000
+"$PROGRAM" text steps.md > printed.md
+cmp printed.md steps/chapters/01/text.md
 
 # A line goes into the middle of 20,000 equal ones.
 zeros() { awk 'BEGIN { for (n = 0; n < 10000; n++) print "0," }'; }
@@ -53,3 +70,4 @@ awk 'BEGIN {
 }' > deep.md
 "$PROGRAM" build deep.md --out deep
 test "$(cat deep/chapters/01/program/deep)" = bottom
+grep -qx '+ bottom' deep/chapters/01/text.md

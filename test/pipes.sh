@@ -10,6 +10,11 @@ for version in old new; do
   test "$(built 01 a) $(built 02 b)" = "$version $version"
 done
 
+# A pipe can only be read once, and the text needs its prose as well as its blocks.
+"$PROGRAM" text <(chapter a new) <(chapter b new) > printed.md
+cmp printed.md out/chapters/02/text.md
+grep -qxF 'Create `b`:' printed.md
+
 # Each of these builds from the chapter in the file $1, or from a pipe or a link beside it.
 by_name() { "$PROGRAM" build "$1" --out out; }
 by_link() { ln -sf "$1" link.md && by_name link.md; }

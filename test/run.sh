@@ -27,6 +27,11 @@ grep -qxF -- '-         print(word, count)' out/chapters/03/changes.md
 grep -qxF "$(printf 'tally.py\t10\texample/3-charts.md\t17\tprint a row')" out/chapters/03/map.tsv
 test ! -e out/chapters/02/program/chart.py
 
+# Text that can't be printed exits with 2.
+code=0
+"$PROGRAM" text example/*.md > /dev/full 2> err || code=$?
+test "$code" = 2
+
 # A rebuild removes a link that's in the old output, and doesn't follow it.
 mkdir precious
 echo mine > precious/file
