@@ -27,7 +27,7 @@ pub fn of(book: Book, chapter: Size, context: Context) -> Text {
 }
 
 // What takes the place of the manuscript's lines from index `first` up to `end`.
-data Insert { first: Size, end: Size, column: Size, lines: List<Text> }
+data Insert { first: Size, end: Size, column: Size, lines: List<Text> } where first <= end
 
 // The insert covers the block from fence to fence. If there's anything to type, it's just the step,
 // with one margin for all of its lines after the first.
@@ -82,17 +82,24 @@ fn indented(front: Str, column: Size, step: [Text]) -> List<Text> {
 fn weave(written: [Str], inserts: [Insert]) -> List<Str> {
   claim result == woven(written, inserts)
 
-  var lines = List<Str>(), done = 0
-  for insert in inserts {
-    lines.extend(written[done..insert.first])
-    if lines.last() is some(above) and not is_blank(above) { lines.push("") }
-    for line in insert.lines { lines.push(line) }
-    if written.get(insert.end) is some(below) and not is_blank(below) { lines.push("") }
-    done = insert.end
+  var lines = copy written[..start_of(written, inserts, 0)]
+  for at, insert in inserts {
+    invariant start_of(written, inserts, at) <= written.size
+    invariant lines == woven(written[..start_of(written, inserts, at)], inserts[..at])
+
+    below = written[insert.end..start_of(written, inserts, at + 1)]
+    if lines.last() is some(line) and not is_blank(line) { lines.push("") }
+    lines.append(insert.lines.map(line => line[..]))
+    if below.first() is some(line) and not is_blank(line) { lines.push("") }
+    lines.extend(below)
   }
 
-  lines.extend(written[done..])
   lines
+}
+
+// After the last insert, this is the end of the manuscript.
+fn start_of(written: [Str], inserts: [Insert], at: Size) -> Size {
+  inserts.get(at)?.first else written.size
 }
 
 // To Markdown, a line that has a no-break space isn't blank.

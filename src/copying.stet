@@ -38,6 +38,8 @@ pub spec fn pieces_of(book: Book, count: Int, chapter: Int, name: Text) -> [Orig
 }
 
 pub spec fn first_pieces(block: Size, count: Size) -> [Origin] {
+  claim every origin in result { origin.block == block }
+
   if count == 0 {
     []
   } else {

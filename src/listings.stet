@@ -45,7 +45,30 @@ fn lines_of(chapter: Size, updates: Map<Text, Update>) -> List<Text> {
 
 // Returns the lines of a step in a chapter's text, which are none if there are no updates.
 pub fn step(updates: Map<Text, Update>) -> List<Text> {
-  claim says(result, steps_of(updates.entry_list()))
+  claim page_of(result).is_clear()
+
+  // If the updates lead from one program to another, so do the printed lines.
+  claim every before: Program {
+    every after: Program {
+      if every path: Text { following.leads_to(before, updates, after, path) } {
+        every path: Text {
+          reading.followed(reading.held(before, path), page_of(result).steps, path)
+            == reading.held(after, path)
+        }
+      }
+    }
+  } by {
+    steps_lead_there(before, updates, after)
+  }
+
+  // They leave any other file alone.
+  claim every path: Text {
+    every had: Held {
+      updates.has(path) or reading.followed(had, page_of(result).steps, path) == had
+    }
+  } by {
+    only_own_steps_count(had, updates.entry_list(), path)
+  }
 
   var lines = List<Text>()
   add_updates(edit lines, updates, :in_sentence)
@@ -111,6 +134,10 @@ fn add_sentence(edit lines: List<Text>, path: Str, sentence: Sentence, naming: N
   )
 
   file = if naming is :in_heading { "this file" } else { code_span(path) }
+  proof if naming is :in_sentence {
+    span_is_found(sentence.verb.bytes + " ", file, sentence.ending)
+  }
+
   add_paragraph(edit lines, "{sentence.verb} {file}{sentence.ending}")
 }
 
@@ -119,8 +146,14 @@ fn add_instruction(edit lines: List<Text>, path: Str, change: Change, naming: Na
     and (naming is :in_sentence or page_of(lines).path == path)
   claim page_of(lines) == reading.Page { ..page_of(old lines), path }
 
-  opening = if naming is :in_heading { "At" } else { "In {code_span(path)}, at" }
-  add_paragraph(edit lines, "{opening} {instruction(change)}")
+  rest = instruction(change)
+  if naming is :in_heading {
+    add_paragraph(edit lines, "At {rest}")
+  } else {
+    file = code_span(path)
+    proof span_is_found("In ", file, ", at ".bytes + rest)
+    add_paragraph(edit lines, "In {file}, at {rest}")
+  }
 }
 
 fn add_paragraph(edit lines: List<Text>, take paragraph: Text) {
@@ -203,7 +236,7 @@ fn add_listing(edit lines: List<Text>, take rows: List<Text>) {
 }
 
 fn code_span(code: Str) -> Text {
-  claim reading.code_in(result) == code
+  claim reading.code_in(result) == code and result.starts_with("`") and result.ends_with("`")
 
   if not code.has('`') { return "`{code}`" }
 

@@ -145,3 +145,15 @@ proof fn rows_are_collected(lines: [Text], rows: [Text]) {
 
   if not rows.is_empty() { rows_are_collected(lines, rows[..rows.size - 1]) }
 }
+
+proof fn span_is_found(front: [u8], span: [u8], back: [u8]) {
+  require not front.has('`') and not back.has('`') and span.starts_with("`") and span.ends_with("`")
+  claim reading.span_in(front + span + back) == span
+  decreases front.size + back.size
+
+  if not front.is_empty() {
+    span_is_found(front[1..], span, back)
+  } else if not back.is_empty() {
+    span_is_found(front, span, back[..back.size - 1])
+  }
+}

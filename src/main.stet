@@ -78,6 +78,12 @@ fn read_book(chapters: Chapters) -> Book {
 
   var texts = List<Text>(), blocks = List<Block>(), findings = List<Finding>()
   for index, file in chapters {
+    invariant if findings.is_empty() {
+      texts.size == index and every manuscript.read(chapter, _, given) returned _ {
+        1 <= chapter <= index and texts[chapter - 1] == given
+      }
+    }
+
     text = io.read_text(file.path())
     if chapters[..index].any(earlier => io.is_same_file(earlier.path(), file.path())) {
       fail RepeatedChapter { source: file.text() }

@@ -3,7 +3,8 @@ part programs_proofs
 
 import ./book { Book }
 import ./copying
-import ./manuscript { Block, Mistakes, Piece }
+import ./manuscript { Block, Mistakes }
+import ./reach { reaches }
 
 // Names a line of the manuscript, as an index into the book's blocks and one into its pieces.
 pub data Origin { block: Size, index: Size }
@@ -168,7 +169,13 @@ pub fn Assembly.changed_next(self, book: Book) -> List<Text> {
   }
 
   block = book.blocks[@count]
-  if @is_outline(block) { [] } else { book.files_reaching(block.name) }
+  if @is_outline(block) {
+    proof outline_changes_no_file(book, @count, @chapter)
+    return []
+  }
+
+  proof only_reaching_files_change(book, @count, @chapter)
+  book.files_reaching(block.name)
 }
 
 // Says whether all that the block would do is add includes that stand for nothing yet.
@@ -177,12 +184,6 @@ fn Assembly.is_outline(self, block: Block) -> Bool {
     and block.pieces.all(
       piece => piece is :include(_, name) and name != block.name and not @has_any_pieces(name)
     )
-}
-
-pub spec fn is_left_alone(book: Book, block: Int, chapter: Int, path: Text) -> Bool {
-  copying.is_file(book, block + 1, chapter, path) == copying.is_file(book, block, chapter, path)
-    and copying.copy_of(book, block + 1, chapter, path)
-      == copying.copy_of(book, block, chapter, path)
 }
 
 pub fn Assembly.file(self, book: Book, path: Text) -> File? {
@@ -234,7 +235,25 @@ fn Assembly.expand(self, book: Book, path: Text) -> File {
 
     proof stack_is_short(stack + [frame], open, @fragments)
     pieces = @fragments[frame.name]
+    spec earlier = file
     at = frame.next + add_code(edit file, book, pieces[frame.next..], frame.indent)
+    proof code_is_traced(
+      book,
+      @chapter,
+      earlier,
+      pieces[frame.next..][..at - frame.next],
+      frame.indent,
+      file,
+    )
+    proof code_is_copied(
+      book,
+      @count,
+      @chapter,
+      pieces[frame.next..],
+      at - frame.next,
+      frame.indent,
+      book.blocks.size - stack.size,
+    )
     origin = pieces.get(at) else {
       open.swap_remove(frame.name)
       continue
@@ -259,7 +278,12 @@ fn Assembly.expand(self, book: Book, path: Text) -> File {
 
 // Adds the pieces that come before the first include, and counts them.
 fn add_code(edit file: File, book: Book, pieces: [Origin], indent: Str) -> Size {
+  proved require file.origins.size == file.lines.size
+  claim result <= pieces.size and has_code_added(book, old file, pieces[..result], indent, file)
+
   for at, origin in pieces {
+    invariant has_code_added(book, old file, pieces[..at], indent, file)
+
     :code(code) = book.blocks[origin.block].pieces[origin.index] else return at
     file.lines.push(if code.is_empty() { "" } else { indent + code })
     file.origins.push(origin)

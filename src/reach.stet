@@ -28,16 +28,62 @@ pub fn of(blocks: [Block]) -> Reach {
   claim is_complete(result, blocks)
 
   includes = includes_in(blocks)
-  var paths = Set<Text>(), reach = Reach()
-  for block in blocks {
-    if block.action is :file { paths.add(block.name) }
-  }
+  paths = file_paths(blocks)
+  var reach = Reach()
+  for at, path in paths {
+    invariant every done in paths[..at] { reaches(reach, done, done) }
+    invariant follows_includes(reach, includes)
 
-  for path in paths.keys().sorted() {
-    for name in reached_from(path, includes) { reach.get_or_insert(name, Set()).add(path) }
+    add_file(edit reach, path, reached_from(path, includes))
   }
 
   reach
+}
+
+spec fn follows_includes(reach: Reach, includes: Includes) -> Bool {
+  every path: Text {
+    every outer: Text {
+      every inner: Text {
+        if reaches(reach, path, outer) and has_include(includes, outer, inner) {
+          reaches(reach, path, inner)
+        }
+      }
+    }
+  }
+}
+
+fn file_paths(blocks: [Block]) -> List<Text> {
+  claim every block in blocks { block.action is not :file or result.has(block.name) }
+
+  var paths = Set<Text>()
+  for at, block in blocks {
+    invariant every done in blocks[..at] { done.action is not :file or paths.has(done.name) }
+
+    if block.action is :file { paths.add(block.name) }
+  }
+
+  paths.keys().sorted()
+}
+
+fn add_file(edit reach: Reach, path: Text, names: Set<Text>) {
+  claim every file: Text {
+    every name: Text {
+      reaches(reach, file, name)
+        == (reaches(old reach, file, name) or (file == path and names.has(name)))
+    }
+  }
+
+  for name in names {
+    invariant every file: Text {
+      every other: Text {
+        reaches(reach, file, other)
+          == (reaches(old reach, file, other)
+            or (file == path and names.has(other) and not _rest.has(other)))
+      }
+    }
+
+    reach.get_or_insert(name, Set()).add(path)
+  }
 }
 
 // The names that any of each fragment's blocks include.
@@ -74,6 +120,15 @@ fn reached_from(path: Text, includes: Includes) -> Set<Text> {
 
   var reached = Set<Text>(), waiting: List<Text> = [path]
   while waiting.pop() is some(name) {
+    invariant reached.has(path) or waiting.has(path)
+    invariant every outer: Text {
+      every inner: Text {
+        if reached.has(outer) and has_include(includes, outer, inner) {
+          reached.has(inner) or waiting.has(inner)
+        }
+      }
+    }
+
     if reached.has(name) { continue }
     if includes.get(name) is some(names) { waiting.append(names.keys()) }
     reached.add(name)

@@ -26,10 +26,21 @@ pub fn in_chapter(book: Book, chapter: Size, context: Context) -> List<Step> {
     if block.chapter == chapter { blocks.push(at) }
   }
 
-  runs = blocks.chunks(max(blocks.size.ceil_div(most_runs), shortest_run)).list()
+  size = max(blocks.size.ceil_div(most_runs), shortest_run)
+  runs = parallel.filled_by(most_runs, run => {
+    steps_at(
+      blocks[min(run * size, blocks.size)..min(run * size + size, blocks.size)],
+      book,
+      chapter,
+      context,
+    )
+  })
+
   var steps = List<Step>()
-  for run in take parallel.map(runs, run => steps_at(run, book, chapter, context)) {
-    steps.append(run)
+  for index, run in runs {
+    invariant are_steps_at(book, chapter, blocks[..min(index * size, blocks.size)], steps)
+
+    steps.extend(run)
   }
 
   steps
@@ -68,8 +79,9 @@ pub spec fn are_steps_of(book: Book, chapter: Int, steps: [Step]) -> Bool {
 }
 
 spec fn are_steps_at(book: Book, chapter: Int, blocks: [Int], steps: [Step]) -> Bool {
-  steps.map(step => step.block) == blocks
-    and every step in steps { is_step(book, step.block, chapter, step.lines) }
+  steps.size == blocks.size and every index, step in steps {
+    step.block == blocks[index] and is_step(book, step.block, chapter, step.lines)
+  }
 }
 
 spec fn blocks_in(book: Book, count: Int, chapter: Int) -> [Int] {
@@ -79,6 +91,8 @@ spec fn blocks_in(book: Book, count: Int, chapter: Int) -> [Int] {
 // A reader who has what the blocks before this one add up to, and follows these lines, has just
 // what they add up to with it. No listing on the way fits any place but one.
 spec fn is_step(book: Book, block: Int, chapter: Int, lines: [Text]) -> Bool {
+  opaque
+
   page = reading.page_of(lines)
   page.is_clear() and every path: Text {
     reading.followed(held_after(book, block, chapter, path), page.steps, path)
@@ -121,8 +135,16 @@ fn next_step(
   assembly.advance(book)
   after = files_at(paths, assembly, edit known, book)
   to_type = updates.between(before, after, context)
+  lines = listings.step(to_type)
+  prove every path: Text {
+    reading.followed(reading.held(before, path), reading.page_of(lines).steps, path)
+      == reading.held(after, path)
+  }
+
+  prove every path: Text { paths.has(path) or not to_type.has(path) }
+  prove is_step(book, old assembly.count, assembly.chapter, lines)
   for (path, file) in take after.into_list() { known[path] = file }
-  listings.step(to_type)
+  lines
 }
 
 // Returns the files that have these paths. Any that are known are moved, and not assembled again.
