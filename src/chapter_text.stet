@@ -84,7 +84,6 @@ fn weave(written: [Str], inserts: [Insert]) -> List<Str> {
 
   var lines = copy written[..start_of(written, inserts, 0)]
   for at, insert in inserts {
-    invariant start_of(written, inserts, at) <= written.size
     invariant lines == woven(written[..start_of(written, inserts, at)], inserts[..at])
 
     below = written[insert.end..start_of(written, inserts, at + 1)]

@@ -83,11 +83,7 @@ fn add_updates(edit lines: List<Text>, updates: Map<Text, Update>, naming: Namin
   claim lines.size >= (old lines).size
   claim says(lines, steps_of(updates.entry_list()))
 
-  for path, update in updates {
-    invariant says(lines, steps_of(updates.entry_list()[..updates.size - _rest.size()]))
-
-    add_update(edit lines, path, update, naming)
-  }
+  for path, update in updates { add_update(edit lines, path, update, naming) }
 }
 
 fn add_update(edit lines: List<Text>, path: Str, update: Update, naming: Naming) {

@@ -78,11 +78,7 @@ pub fn assemble(book: Book, chapter: Size) -> Program {
   }
 
   var assembly = Assembly(chapter)
-  while assembly.count < book.blocks.size {
-    invariant assembly.is_of(book) and assembly.chapter == chapter
-
-    assembly.advance(book)
-  }
+  while assembly.count < book.blocks.size { assembly.advance(book) }
 
   var program = Program()
   for path in assembly.files.keys().sorted() {
@@ -136,9 +132,7 @@ pub fn Assembly.advance(edit self, book: Book) {
 // block could have broken.
 pub fn check_each_block(book: Book, chapter_count: Size) {
   var assembly = Assembly(chapter_count)
-  for at, block in book.blocks {
-    invariant assembly.is_of(book) and assembly.count == at
-
+  for block in book.blocks {
     assembly.advance(book)
     var suspects = List<Text>()
     if block.action is :file {
@@ -282,8 +276,6 @@ fn add_code(edit file: File, book: Book, pieces: [Origin], indent: Str) -> Size 
   claim result <= pieces.size and has_code_added(book, old file, pieces[..result], indent, file)
 
   for at, origin in pieces {
-    invariant has_code_added(book, old file, pieces[..at], indent, file)
-
     :code(code) = book.blocks[origin.block].pieces[origin.index] else return at
     file.lines.push(if code.is_empty() { "" } else { indent + code })
     file.origins.push(origin)

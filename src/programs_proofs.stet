@@ -127,11 +127,8 @@ proof fn only_reaching_files_change(book: Book, at: Size, chapter: Int) {
   claim every path: Text {
     reaches(book.reach, path, book.blocks[at].name) or is_left_alone(book, at, chapter, path)
   } by {
-    file_reaches_itself(book, at, chapter, path)
-    file_reaches_itself(book, at + 1, chapter, path)
     if copying.is_file(book, at, chapter, path)
         and not reaches(book.reach, path, book.blocks[at].name) {
-      pieces_are_own(book, at, chapter, path)
       unreached_block_adds_nothing(
         book,
         at,
@@ -143,20 +140,6 @@ proof fn only_reaching_files_change(book: Book, at: Size, chapter: Int) {
       )
     }
   }
-}
-
-proof fn file_reaches_itself(book: Book, count: Int, chapter: Int, path: Text) {
-  claim if copying.is_file(book, count, chapter, path) { reaches(book.reach, path, path) }
-
-  if count > 0 { file_reaches_itself(book, count - 1, chapter, path) }
-}
-
-proof fn pieces_are_own(book: Book, count: Int, chapter: Int, name: Text) {
-  claim every origin in copying.pieces_of(book, count, chapter, name) {
-    origin.block < book.blocks.size and book.blocks[origin.block].name == name
-  }
-
-  if count > 0 { pieces_are_own(book, count - 1, chapter, name) }
 }
 
 proof fn unreached_block_adds_nothing(
@@ -180,8 +163,6 @@ proof fn unreached_block_adds_nothing(
   if depth > 0 and pieces.first() is some(origin) {
     unreached_block_adds_nothing(book, at, chapter, path, pieces[1..], indent, depth)
     if book.blocks[origin.block].pieces.get(origin.index) is some(:include(more, name)) {
-      prove reaches(book.reach, path, name)
-      pieces_are_own(book, at, chapter, name)
       included = copying.pieces_of(book, at, chapter, name)
       unreached_block_adds_nothing(book, at, chapter, path, included, indent + more, depth - 1)
     }
@@ -240,12 +221,9 @@ proof fn outline_adds_nothing(
 
   if pieces.first() is some(origin) {
     outline_adds_nothing(book, at, chapter, pieces[1..], added, indent, depth)
-    prove (pieces + added)[1..] == pieces[1..] + added
     if book.blocks.get(origin.block) is some(block)
         and block.pieces.get(origin.index) is some(:include(more, name)) {
       included = copying.pieces_of(book, at, chapter, name)
-      prove copying.pieces_of(book, at + 1, chapter, name)
-        == included + pieces_from(book, at, chapter, name)
       outline_adds_nothing(
         book,
         at,

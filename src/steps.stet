@@ -56,13 +56,11 @@ fn steps_at(blocks: [Size], book: Book, chapter: Size, context: Context) -> List
   for index, block in blocks {
     invariant assembly.is_of(book) and assembly.chapter == chapter
     invariant index == blocks.size or assembly.count <= blocks[index]
+
+    // No file that's kept is ever out of date.
     invariant are_files_of(book, assembly.count, chapter, known)
-    invariant are_steps_at(book, chapter, blocks[..index], steps)
 
     while assembly.count < block {
-      invariant assembly.is_of(book) and assembly.chapter == chapter and assembly.count <= block
-      invariant are_files_of(book, assembly.count, chapter, known)
-
       assembly.advance(book)
       known.clear()
     }
