@@ -1,12 +1,13 @@
 # listings
 
-Assembles a programming book's named code fragments into the complete program as it stands after each chapter. It also prints the changes that a reader must type, and maps every generated line back to the manuscript.
+Assembles a programming book's named code fragments into the complete program as it stands after each chapter. It also prints the changes that a reader must type, for a whole chapter or as steps in its text, and maps every generated line back to the manuscript.
 
 ## Running it
 Build it with `stet build`, which writes tmp/main. Give it the chapters' files in reading order:
 
     tmp/main check example/*.md
     tmp/main build example/*.md --out tmp/book
+    tmp/main text example/*.md --chapter 2
 
 `check` only reports mistakes, as `FILE:LINE: message`. `build` also writes a folder for each chapter:
 
@@ -14,9 +15,12 @@ Build it with `stet build`, which writes tmp/main. Give it the chapters' files i
 |-|-|
 | program/ | The program's files after chapter 2 |
 | changes.md | What a reader types to get there from chapter 1 |
+| text.md | Chapter 2 as you wrote it, with [a step in place of each marked block](#a-chapters-text) |
 | map.tsv | A row for each generated line: `file`, `line`, `manuscript`, `manuscript_line` and `fragment` |
 
-Each build replaces the whole `chapters` folder. A chapter may come from a pipe, as in `<(cat one.md)`. The exit code is 1 for a mistake in the manuscript, and 2 for a wrong command line or a file that can't be read or written.
+`text` checks the whole book, and then prints one chapter's text.md and writes no file. Without `--chapter N` it prints the last. It takes `--context N`, as `build` does.
+
+Each build replaces the whole `chapters` folder. A chapter may come from a pipe, as in `<(cat one.md)`. The exit code is 1 for a mistake in the manuscript, and 2 for a wrong command line, a chapter number that the book doesn't have, or a file that can't be read or written.
 
 ## Marking fragments
 Chapters are Markdown. A code block is a fragment if its opening fence ends with an action and a name:
@@ -34,7 +38,9 @@ Chapters are Markdown. A code block is a fragment if its opening fence ends with
 | `replace <<name>>` | Takes the place of all of the fragment's lines so far. It may be empty |
 | `delete <<src/main.c>>` | Removes a file. It has to be empty |
 
-A `<<name>>` that's alone on its line includes that fragment, indented as the line is. If a later chapter defines it, it stands for nothing until then. If none does, that's a mistake, so in an unfinished book, define it with an empty block. Write `@<<name>>` for code that only looks like an include.
+A `<<name>>` that's alone on its line includes that fragment, indented as the line is. If a later block defines it, it stands for nothing until then. If none does, that's a mistake, so in an unfinished book, define it with an empty block. Write `@<<name>>` for code that only looks like an include.
+
+There has to be a program after every block. So it's a mistake if a fragment that a file reaches includes itself, or a name is both a file and a folder, even if a later block mends it.
 
 ### Slips in a marker
 An opening fence with no valid marker is reported as a mistake if it has either of these:
@@ -92,6 +98,18 @@ This is from the example's chapter 3:
 
 Each row has a two-character margin. Find the unmarked and `-` lines, delete the `-` lines and type the `+` lines. Make the changes in order, since each shows the file as the earlier ones left it. There are at least two lines of context on each side where the file has them, or N with `--context N`, and more if it takes more to fit only one place.
 
+## A chapter's text
+The text is your manuscript with each marked block replaced by its step: what a reader types to get from the program before that block to the program after it. Every other line is copied. The listings are those that changes.md would have if the block were a chapter of its own, but there are no headings, so each sentence names its file:
+
+    In `a.c`, at line 3, add 1 line:
+    Create `a.c`:
+    Create `a.c`, and leave it empty.
+    Delete `a.c`.
+
+A block that changes no file, such as a fragment that nothing includes yet, gives "There's nothing to type here." If it has any lines, it's then shown as you wrote it, without its marker. Its code is typed at the step that brings it into a file.
+
+A step stays in its list item, indented as its fence was. An empty line is added where it would touch another step or a line that isn't blank.
+
 ## What's proved, and what's only tested
 The proofs are about builds that succeed. That a sound book is accepted, and that a build ends, are only tested.
 
@@ -101,12 +119,15 @@ The proofs are about builds that succeed. That a sound book is accepted, and tha
 | **No fragment holds an opening fence like its own,** with the same mark, at least as many of them and at most three columns deeper. **No comment that hides a marked fence has a second `<!--`,** outside block quotes. Both hold of any chapter that's read with no mistake (src/manuscript_rules.stet). | Finding a line's fence and counting its `<!--` are only tested, and so are the lines that a report names. |
 | **Each chapter's program is exactly what the blocks up to that chapter add up to:** the same files, with the same lines, order and indentation. Nothing comes from a later chapter, and each line records the piece that it's copied from (src/copying.stet). | Turning those records into map.tsv's rows and line numbers is only tested. |
 | **A reader who has only changes.md gets from one chapter's files to the next one's exactly,** including indentation, new files and deleted files. Each listing fits just one place in the file as they then have it, even if they ignore the spaces at the ends of lines (src/reading.stet). | The "At line 3, add 1 line" sentences, how much is retyped, the amount of context and the order of the files are only tested. That no code or path holds a line feed is checked as each changes.md is written. |
-| **The nth file that's given is chapter n,** and folder n gets all of that chapter's files, its map and its changes, and no other file (src/main.stet, src/folders.stet). | It ends at the call that adds a file to the draft of the output. Writing it to the disk is only tested. |
-| **`check` changes no file,** and `build` changes none until every chapter has been read and assembled with no mistake. The draft is only put in place once it has been written and synced without a failure (src/main.stet, src/review.stet, src/output.stet). | Finding the mistakes in names and paths, which folders a build renames, and what a crash leaves, are only tested. The runtime refuses any write outside `--out`. |
+| **A reader who follows a block's step gets from exactly what the earlier blocks add up to, to what they add up to with that one,** including indentation. Each listing fits just one place, and a block with nothing to type changes no file (src/steps.stet). | It stops where the row above does. That the listings are the very ones that changes.md would have, and that no row shows code from a later block, are only tested. |
+| **A chapter's text has every line outside its marked blocks, unchanged and in order, and each block's step where the block stood.** Nothing else is added but the empty lines beside a step. `text` prints just that, and only once the whole book has passed its checks (src/chapter_text.stet, src/main.stet). | Splitting the manuscript into lines, what goes in front of a step's first line, how far its others are indented, and what's shown for a block with nothing to type, are only tested. |
+| **The nth file that's given is chapter n,** and folder n gets all of that chapter's files, its map, its changes and its text, and no other file (src/main.stet, src/folders.stet). | It ends at the call that adds a file to the draft of the output. Writing it to the disk is only tested. |
+| **`check` and `text` change no file,** and `build` changes none until every chapter has been read and assembled with no mistake. The draft is only put in place once it has been written and synced without a failure (src/main.stet, src/review.stet, src/output.stet). | Finding the mistakes in names and paths, which folders a build renames, and what a crash leaves, are only tested. The runtime refuses any write outside `--out`. |
 
 How the rest is tested:
-- **Reading the Markdown and reporting mistakes.** Generated chapters have fences, lists, quotes and comments in any order, closed or not. Their fragments and the lines of their mistakes have to be just those of a separate model. Known code has to come back exactly from margins that mix tabs and spaces. The mistakes in names, paths and includes have examples.
+- **Reading the Markdown and reporting mistakes.** Generated chapters have fences, lists, quotes and comments in any order, closed or not. Their fragments and the lines of their mistakes have to be just those of a separate model. Known code has to come back exactly from margins that mix tabs and spaces. The mistakes in names, paths and includes have examples. In generated books whose names include each other freely, the first block that leaves no program has to be reported.
 - **Whole books.** Generated books of 150 blocks go through the command. Each folder's program and map are compared with a simple model, and a simulated reader follows its changes.
+- **Steps.** In generated books, each step is compared with the changes of a book that has a chapter for each block. A simulated reader follows the text, in and out of lists, and their files are compared with the model's after every step. The shortcuts that pair a long file's lines are compared with a diff of all of it.
 - **The old output or the new one.** A build is tried with kills, power cuts, disk errors and a second build at the same time. A rebuild is also stopped at each change that it makes to a disk that can't swap two names, where NOTES.md gives the one exception.
 - **Pipes.** The built program gets its chapters by links, descriptors and pipes, from inside and outside the folders that it replaces.
-- **Size.** A book of 40 chapters whose program has 90,000 lines builds in about a second, and every row of its last map is checked.
+- **Size.** On four cores, a book of 2,000 blocks whose program is one file of 26,000 lines builds in about two seconds. A step takes time in proportion to the files that hold its fragment, so a book of 32,000 blocks and 90,000 lines takes about 15 seconds. Every row of its last map is checked.
