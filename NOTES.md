@@ -16,6 +16,8 @@ There are none.
 10. If I follow the steps in the book's text in order, then after each one I have exactly the files that the blocks so far add up to, including indentation, and each listing fitted only one place.
 11. No step shows code from a later block, even as context.
 12. Every line that I wrote outside a marked block is in the text, unchanged and in order, and each step stands where its block stood.
+13. Every line that I have to type is printed in full.
+14. The deleted lines that a listing shows, and those that it counts, add up to the number in its sentence.
 
 ## Other rules
 - Manuscripts are Markdown, one file for each chapter. Lists and HTML needn't be read exactly as Markdown reads them.
@@ -46,7 +48,9 @@ There are none.
 - A block that leaves every file's lines as they were has nothing to type, even if it replaces them. It's shown as written if it has any line, even an empty one.
 - A chapter's text ends each line with a line feed, whatever the manuscript uses, and has no byte-order mark. A line of only spaces or tabs is blank, so no empty line goes between it and a step.
 - `text` checks the book before it looks at the chapter's number, so a mistake exits with 1 even if the book has no such chapter.
-- A change's context is judged in the reader's file at that moment, with the earlier changes made. The lines to delete count as part of what the reader looks for.
+- A change's context is judged in the reader's file at that moment, with the earlier changes made. The lines to delete that are shown count as part of what the reader looks for.
+- A listing that deletes seven or more lines, blank or not, shows the first two and the last two, and counts the rest in one row, whatever `--context` is. Nothing else is shortened.
+- That row stands for exactly its number of lines, whatever they hold. If only they tell two places apart, the listing is still shortened, and its context grows until it fits one.
 - Changes needn't be the shortest possible. A fragment's lines are kept before any others, so moving an include past replaced lines has the reader type those again.
 - Deleted files are listed first, and then the others by path. A file's changes run from top to bottom.
 - A listing's context never begins or ends with a blank line, except at a marked top or end of the file.
