@@ -2,11 +2,15 @@ fn lines_of(text: Str) -> List<Text> {
   if text.is_empty() { [] } else { text.split('|').map(line => "{line}") }
 }
 
-// Returns the change that inserts a line, with ^ and $ for the top and the end of the file.
+// Joins the lines, with ^ and $ for the top and the end of the file.
+fn marked(change: Change, lines: [Text]) -> Text {
+  "{if change.at_top { "^" } else { "" }}{lines.join("|")}{if change.at_end { "$" } else { "" }}"
+}
+
+// Returns the change that inserts a line.
 fn insertion(file: Str, at: Size, context: Context = 1) -> Text {
   change = locate(lines_of(file), at, at, ["NEW"], context)
-  lines = change.above + change.added + change.below
-  "{if change.at_top { "^" } else { "" }}{lines.join("|")}{if change.at_end { "$" } else { "" }}"
+  marked(change, change.above + change.added + change.below)
 }
 
 test "a change has as much context as was asked for" {
@@ -31,6 +35,32 @@ test "the top or the end of the file settles a place among equal lines" {
 
 test "context doesn't end on a line that can't be seen" {
   expect insertion("a|b|| ||c|d", 4) == "b|| |NEW||c"
+}
+
+// Returns the context of the change that deletes these lines, with a * in their place.
+fn deletion(file: Str, start: Size, end: Size) -> Text {
+  change = locate(lines_of(file), start, end, [], 1)
+  marked(change, change.above + ["*"] + change.below)
+}
+
+test "any of six deleted lines tells two places apart" {
+  expect deletion("a|b|x|1|2|3|4|5|6|y|c|x|1|2|other|4|5|6|y|d", 3, 9) == "x|*|y"
+}
+
+test "of seven, only the first two and the last two do" {
+  at = each(0..7)
+  var other = lines_of("1|2|3|4|5|6|7")
+  other[at] = "other"
+  expect deletion("a|b|x|1|2|3|4|5|6|7|y|c|x|{other.join("|")}|y|d", 3, 10)
+    == if at is 2..=4 { "b|x|*|y|c" } else { "x|*|y" }
+}
+
+test "the number of hidden lines tells two places apart" {
+  expect deletion("a|b|x|1|2|3|4|5|6|7|y|c|x|1|2|3|4|5|5|6|7|y|d", 3, 10) == "x|*|y"
+}
+
+test "a long deletion among equal lines may need the top of the file" {
+  expect deletion("x|x|x|x|x|3|4|5|x|x|x|x|x|x|x|x|x|x|x|x|x|x|x|x", 3, 10) == "^x|x|x|*|x|x|x"
 }
 
 test "a later change is located in the file as the earlier ones left it" {

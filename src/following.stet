@@ -1,16 +1,22 @@
 // What it means for a reader to follow a listing. The claims are stated in these terms, and none of
 // this is part of the built program.
-import ./changes { Change }
+import ./changes { Change, Hidden }
 import ./programs { Program }
 import ./updates { Update }
 
 // The lines that the reader looks for.
 pub spec fn sought(change: Change) -> [Text] { change.above + change.removed + change.below }
 
-// On a page, a reader can't judge the spaces at either end of a line.
-pub spec fn look_alike(first: [Text], second: [Text]) -> Bool {
-  first.size == second.size
-    and every index in 0..first.size { first[index].trim() == second[index].trim() }
+// Which of those the listing only counts.
+pub spec fn hidden_in(change: Change) -> Hidden {
+  changes.hidden_among(change.above.size, change.above.size + change.removed.size)
+}
+
+// On a page, a reader can't judge the spaces at either end of a line, or see a hidden line at all.
+pub spec fn look_alike(first: [Text], second: [Text], hidden: Hidden) -> Bool {
+  first.size == second.size and every index in 0..first.size {
+    hidden.start <= index < hidden.end or first[index].trim() == second[index].trim()
+  }
 }
 
 pub spec fn looks_right_at(file: [Text], change: Change, at: Int) -> Bool {
@@ -18,10 +24,10 @@ pub spec fn looks_right_at(file: [Text], change: Change, at: Int) -> Bool {
   0 <= at <= file.size - lines.size
     and (at == 0 or not change.at_top)
     and (at + lines.size == file.size or not change.at_end)
-    and look_alike(file[at..at + lines.size], lines)
+    and look_alike(file[at..at + lines.size], lines, hidden_in(change))
 }
 
-// The listing shows the file's lines exactly, and nowhere else looks like them.
+// The change has the file's lines exactly, and nowhere else looks like those that are shown.
 pub spec fn has_one_place(file: [Text], change: Change) -> Bool {
   looks_right_at(file, change, change.start)
     and file[change.start..change.start + sought(change).size] == sought(change)
