@@ -1,5 +1,5 @@
 // Prints a chapter's or a block's updates as Markdown. Each row of a listing has a mark and a
-// space, and then a line of code exactly as it is in the file.
+// space, and then a line of code exactly as it is in the file, or a note if the mark is @.
 part listings_proofs
 
 import ./changes { Change }
@@ -182,12 +182,21 @@ fn rows_of(change: Change) -> List<Text> {
   var rows = List<Text>()
   if change.at_top { rows.push("@ top of file") }
   add_rows(edit rows, ' ', change.above)
-  add_rows(edit rows, '-', change.removed)
+  add_deleted_rows(edit rows, change.removed)
   add_rows(edit rows, '+', change.added)
   add_rows(edit rows, ' ', change.below)
   if change.at_end { rows.push("@ end of file") }
   rows
 }
+
+fn add_deleted_rows(edit rows: List<Text>, lines: [Text]) {
+  hidden = changes.hidden_among(0, lines.size)
+  add_rows(edit rows, '-', lines[..hidden.start])
+  if hidden.start < hidden.end { rows.push(counting_row(hidden.end - hidden.start)) }
+  add_rows(edit rows, '-', lines[hidden.end..])
+}
+
+fn counting_row(count: Size) -> Text { "@ {count.with_commas()} more lines to delete" }
 
 fn add_rows(edit rows: List<Text>, mark: Mark, lines: [Text]) {
   claim reading.listing_of(rows) == with_lines(reading.listing_of(old rows), mark, lines)

@@ -112,6 +112,15 @@ test "backticks in code or in a path don't end their quotes" {
   expect code_span("`a") == "`` `a ``"
 }
 
+test "a hidden line's backticks don't lengthen the fence, and a long count has commas" {
+  code = "1\n2\n" + "````\n".repeat(1200) + "3\n4\n"
+  printed = followed_listings(["~~~file <<a>>\n{code}~~~", block("replace <<a>>")], 1)
+  expect printed[1].ends_with(
+    "At line 1, delete 1,204 lines:\n\n```diff\n@ top of file\n"
+      + "- 1\n- 2\n@ 1,200 more lines to delete\n- 3\n- 4\n@ end of file\n```\n"
+  )
+}
+
 // Nested includes multiply, so a longer book can have a file of over 100,000 lines.
 type ShortBook = List<ShortDraft> where it.size <= 20
 
@@ -138,3 +147,25 @@ test "a reader can follow any revision of a repetitive file" (
   chapters: List<Text> = ["~~~file <<a>>\n{first}~~~", "~~~replace <<a>>\n{second}~~~"]
   expect followed_listings(chapters, context).size == 2
 }
+
+type LongRun = List<Code> where 5 <= it.size <= 12
+
+test "a reader can tell which of two runs to delete, wherever they differ" (
+  run: LongRun,
+  surroundings: List<Code>,
+  typed: List<Code>,
+  context: SmallContext,
+) {
+  differs_at = each(0..run.size)
+  var twin = run.map(code => "{code.text}\n")
+  twin[differs_at] = "twin();\n"
+  around = "x();\n" + text_of(surroundings)
+  file = "start();\n{around}{twin.join("")}{around}<<run>>\n{around}end();\n"
+  chapters: List<Text> = [
+    "~~~file <<a>>\n{file}~~~\n~~~define <<run>>\n{text_of(run)}~~~",
+    "~~~replace <<run>>\n{text_of(typed)}~~~",
+  ]
+  expect followed_listings(chapters, context).size == 2
+}
+
+fn text_of(lines: [Code]) -> Text { lines.map(code => "{code.text}\n").join("") }

@@ -204,6 +204,139 @@ test "a step changes each file that has its fragment, in the order of their path
   })
 }
 
+// Returns calls such as d1(); and d2(); with a | between them.
+fn calls(name: Str, count: Size) -> Text {
+  List.filled_by(count, index => "{name}{index + 1}();").join("|")
+}
+
+fn with_body(body: Str) -> Text {
+  block("c file <<a.c>>", "a();|b();|c();|<<body>>|x();|y();|z();")
+    + block("c define <<body>>", body)
+}
+
+// Checks what `text` prints for the second chapter, and that a build writes the same listings.
+fn expect_second_text(first: Str, second: Str, stdout: Str, options: Str = "") {
+  scenarios.run(main, autostart: false, files: [("one.md", first), ("two.md", second)], () => {
+    expect run_command("text one.md two.md {options}") == CommandResult { stdout }
+    expect run_command("build one.md two.md -o o {options}") == CommandResult {}
+    expect read_file("o/chapters/02/text.md") == stdout
+    changes_md = read_file("o/chapters/02/changes.md") else panic("it has no changes")
+    expect listings_in(changes_md) == listings_in(stdout)
+  })
+}
+
+fn listings_in(markdown: Str) -> List<Text> {
+  parts =
+    markdown.lines().map(line => line.trim()).join("\n").split_text("```").map(part => "{part}")
+  parts.filter(part => part.starts_with("diff"))
+}
+
+test "a long deletion shows two lines at each end, and counts the rest" with scenarios {
+  stdout = """
+    In `a.c`, at line 4, replace 9 lines with 1 line:
+
+    ```diff
+      b();
+      c();
+    - d1();
+    - d2();
+    @ 5 more lines to delete
+    - d8();
+    - d9();
+    + n();
+      x();
+      y();
+    ```
+
+    """
+  expect_second_text(with_body(calls("d", 9)), block("c replace <<body>>", "n();"), stdout)
+}
+
+test "six deleted lines are all shown, and each listing is counted by itself" with scenarios {
+  stdout = """
+    In `a.c`, at line 4, delete 6 lines:
+
+    ```diff
+      b();
+      c();
+    - d1();
+    - d2();
+    - d3();
+    - d4();
+    - d5();
+    - d6();
+      keep1();
+      keep2();
+    ```
+
+    In `a.c`, at line 6, delete 7 lines:
+
+    ```diff
+      keep1();
+      keep2();
+    - e1();
+    - e2();
+    @ 3 more lines to delete
+    - e6();
+    - e7();
+      x();
+      y();
+    ```
+
+    """
+  first = with_body("{calls("d", 6)}|{calls("keep", 2)}|{calls("e", 7)}")
+  expect_second_text(first, block("c replace <<body>>", calls("keep", 2)), stdout)
+}
+
+test "added lines are never shortened" with scenarios {
+  stdout = "In `a.c`, at line 1, replace 14 lines with 8 lines:\n\n```diff\n@ top of file\n"
+    + "- d1();\n- d2();\n@ 10 more lines to delete\n- d13();\n- d14();\n"
+    + "+ n1();\n+ n2();\n+ n3();\n+ n4();\n+ n5();\n+ n6();\n+ n7();\n+ n8();\n@ end of file\n```\n"
+  first = block("c file <<a.c>>", calls("d", 14))
+  expect_second_text(first, block("c replace <<a.c>>", calls("n", 8)), stdout)
+}
+
+test "nor is context, which doesn't change how many deleted lines are shown" with scenarios {
+  stdout = "In `a.c`, at line 10, replace 7 lines with 1 line:\n\n```diff\n"
+    + "  a2();\n  a3();\n  a4();\n  a5();\n  a6();\n  a7();\n  a8();\n  a9();\n"
+    + "- d1();\n- d2();\n@ 3 more lines to delete\n- d6();\n- d7();\n+ n();\n@ end of file\n```\n"
+  first =
+    block("c file <<a.c>>", "{calls("a", 9)}|<<body>>") + block("c define <<body>>", calls("d", 7))
+  expect_second_text(first, block("c replace <<body>>", "n();"), stdout, "--context 8")
+}
+
+test "nor is a block that's shown as written" with scenarios {
+  patch = calls("- old", 7)
+  stdout = "There's nothing to type here.\n\n{block("c", patch)}\n"
+    + "Create `b.diff`:\n\n{block("diff", calls("+ - old", 7))}"
+  second = block("c define <<patch>>", patch) + block("c file <<b.diff>>", "<<patch>>")
+  expect_second_text(block("c file <<a.c>>", "a();"), second, stdout)
+}
+
+test "blank deleted lines count, and the count is indented in a list's item" with scenarios {
+  stdout = """
+    1. Take it out.
+
+       In `a.c`, at line 4, delete 8 lines:
+
+       ```diff
+         c();
+       - int f() \{
+       -
+       @ 4 more lines to delete
+       - \}
+       -
+         x();
+       ```
+
+    2. Run it.
+
+    """
+  first = with_body("int f() \{||  d1();||  d2();|  d3();|\}|")
+  second = "1. Take it out.\n\n   ```c replace <<body>>\n   ```\n2. Run it.\n"
+  expect_second_text(first, second, stdout, "--context 1")
+}
+
 test "text prints nothing if a later chapter has a mistake" with scenarios {
   with_first_try(() => {
     write_file("two.md", "# More\n\n" + block("c extend <<bdy>>", "three();"))

@@ -4,7 +4,7 @@
 pub type Files = Map<Text, List<Text>>
 
 pub fn follow(edit files: Files, printed: Str) {
-  var path = "", instruction = "", rows = List<Text>(), fence = ""
+  var path = "", instruction: Text? = "", rows = List<Text>(), fence = ""
   for line in printed.lines() {
     if fence != "" {
       // This is Markdown's rule for the end of a block.
@@ -24,14 +24,14 @@ pub fn follow(edit files: Files, printed: Str) {
     } else if line.starts_with("Create this file") {
       expect not files.has(path)
       files[path] = []
-      instruction = "At line 1,"
+      instruction = none
     } else if line.split('`').list() is [verb, name, ending] {
       path = name
       instruction = ending.replace(", at line", "At line")
       if verb == "Delete " { expect files.swap_remove(path) is not none }
       if verb == "Create " {
         expect files.put(path, []) is none
-        instruction = "At line 1,"
+        instruction = none
       }
     } else if line != "" {
       instruction = line
@@ -41,8 +41,9 @@ pub fn follow(edit files: Files, printed: Str) {
   expect fence == ""
 }
 
-fn type_in(edit file: List<Text>, instruction: Str, rows: [Text]) {
-  sought = code_in(rows, without: "+")
+// There's no instruction for the lines of a new file.
+fn type_in(edit file: List<Text>, instruction: Text?, rows: [Text]) {
+  sought = sought_in(rows)
   at_top = rows.has("@ top of file")
   at_end = rows.has("@ end of file")
   places = List.filled_by(max(file.size - sought.size + 1, 0), at => at).filter(at => {
@@ -53,19 +54,61 @@ fn type_in(edit file: List<Text>, instruction: Str, rows: [Text]) {
 
   expect places.size == 1
   at = places[0]
-  expect file[at..at + sought.size] == sought
+  for index, line in sought { expect line is none or line == some(file[at + index]) }
   expect not rows[0].is_blank() and not rows[rows.size - 1].is_blank()
 
   code_rows = rows.filter(row => not row.starts_with("@"))
   first_edit = code_rows.find_where(row => row.starts_with("+") or row.starts_with("-"))
     else panic("a listing changes something")
-  expect instruction.starts_with("At line {at + first_edit + 1},")
+  if instruction is some(sentence) {
+    expect sentence == "At line {at + first_edit + 1}, {action_in(rows)}:"
+  } else {
+    expect file.is_empty()
+  }
+
+  expect_shortened(rows)
   file = file[..at] + code_in(rows, without: "-") + file[at + sought.size..]
 }
 
-fn seems_to_start_with(lines: [Text], sought: [Text]) -> Bool {
+fn counted_by(row: Str) -> Size? {
+  number = try (try row.strip_prefix("@ ")).strip_suffix(" more lines to delete")
+  Size.of(try number.replace(",", "").to_int())
+}
+
+// A line that's only counted could be anything.
+fn sought_in(rows: [Text]) -> List<Text?> {
+  var sought = List<Text?>()
+  for row in rows {
+    if counted_by(row) is some(count) { sought.grow_by(count, none) }
+    for line in code_in([row], without: "+") { sought.push(line) }
+  }
+
+  sought
+}
+
+fn deleted_by(rows: [Text]) -> Int {
+  rows.count(row => row.starts_with("-")) + rows.filter_map(row => counted_by(row)).sum()
+}
+
+// Returns what a sentence has to say of these rows.
+fn action_in(rows: [Text]) -> Text {
+  (deleted, typed) = (deleted_by(rows), rows.count(row => row.starts_with("+")))
+  if deleted == 0 { return "add {typed.with_noun("line")}" }
+  if typed == 0 { return "delete {deleted.with_noun("line")}" }
+
+  "replace {deleted.with_noun("line")} with {typed.with_noun("line")}"
+}
+
+fn expect_shortened(rows: [Text]) {
+  deleted = deleted_by(rows)
+  marks = rows.map(row => if counted_by(row) is none { "{row.first_bytes(1)}" } else { "#" })
+  expect marks.join("").trim_chars(ascii_set("@ +"))
+    == if deleted >= 7 { "--#--" } else { "-".repeat(deleted) }
+}
+
+fn seems_to_start_with(lines: [Text], sought: [Text?]) -> Bool {
   for index, line in sought {
-    if lines[index].trim() != line.trim() { return false }
+    if line is some(shown) and lines[index].trim() != shown.trim() { return false }
   }
 
   true

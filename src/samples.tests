@@ -47,6 +47,7 @@ pub table Code | text: Str {
   ticks        | "```"
   plus         | "+ x"
   edge         | "@ end of file"
+  count        | "@ 3 more lines to delete"
 }
 
 pub type Entry = code(Code) | include(is_indented: Bool, Name)
