@@ -62,6 +62,21 @@ awk 'BEGIN {
 "$PROGRAM" build equal-1.md equal-2.md equal-3.md --out equal
 test "$(grep -c '^+ 2,$' equal/chapters/03/changes.md)" -eq 100
 
+# All of them are deleted.
+printf '```replace <<table>>\n```\n' > equal-4.md
+"$PROGRAM" text equal-1.md equal-2.md equal-4.md > emptied.md
+grep -qx '@ 19,997 more lines to delete' emptied.md
+
+# Each of 100 deletions differs from thousands of other places only in a line that isn't shown.
+awk 'BEGIN {
+  print "```file <<table>>"
+  for (n = 0; n < 20000; n++) print (n % 200 == 100 ? "<<run>>" : "0,")
+  print "```\n```define <<run>>\n0,\n0,\n0,\n1,\n0,\n0,\n0,\n```"
+}' > hidden-1.md
+printf '```replace <<run>>\n```\n' > hidden-2.md
+"$PROGRAM" build hidden-1.md hidden-2.md --out hidden
+test "$(grep -cx '@ 3 more lines to delete' hidden/chapters/02/changes.md)" -eq 100
+
 # Includes nest 100,000 deep.
 awk 'BEGIN {
   print "```file <<deep>>\n<<0>>\n```"
