@@ -190,13 +190,26 @@ fn rows_of(change: Change) -> List<Text> {
 }
 
 fn add_deleted_rows(edit rows: List<Text>, lines: [Text]) {
+  claim reading.listing_of(rows) == Listing {
+    ..reading.listing_of(old rows),
+    sought: reading.listing_of(old rows).sought + shortened(lines),
+  }
+
   hidden = changes.hidden_among(0, lines.size)
   add_rows(edit rows, '-', lines[..hidden.start])
   if hidden.start < hidden.end { rows.push(counting_row(hidden.end - hidden.start)) }
   add_rows(edit rows, '-', lines[hidden.end..])
 }
 
-fn counting_row(count: Size) -> Text { "@ {count.with_commas()} more lines to delete" }
+fn counting_row(count: Size) -> Text {
+  claim result.starts_with("@ ") and result.ends_with("delete")
+  claim reading.counted_by(result) == count by {
+    decimal_without_commas(count)
+    decimal_back(count)
+  }
+
+  "@ {count.with_commas()} more lines to delete"
+}
 
 fn add_rows(edit rows: List<Text>, mark: Mark, lines: [Text]) {
   claim reading.listing_of(rows) == with_lines(reading.listing_of(old rows), mark, lines)

@@ -39,15 +39,22 @@ spec fn listing_for(change: Change) -> Listing {
   Listing {
     at_top: change.at_top,
     at_end: change.at_end,
-    sought: change.above + change.removed + change.below,
+    sought: reading.seen(change.above) + shortened(change.removed) + reading.seen(change.below),
     replacement: change.above + change.added + change.below,
   }
+}
+
+spec fn shortened(removed: [Text]) -> [[u8]?] {
+  hidden = changes.hidden_among(0, removed.size)
+  reading.seen(removed[..hidden.start])
+    + reading.unseen(hidden.end - hidden.start)
+    + reading.seen(removed[hidden.end..])
 }
 
 spec fn with_lines(listing: Listing, mark: u8, lines: [Text]) -> Listing {
   Listing {
     ..listing,
-    sought: if mark == '+' { listing.sought } else { listing.sought + lines },
+    sought: if mark == '+' { listing.sought } else { listing.sought + reading.seen(lines) },
     replacement: if mark == '-' { listing.replacement } else { listing.replacement + lines },
   }
 }

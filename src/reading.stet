@@ -20,7 +20,9 @@ pub spec fn held(program: Program, path: Text) -> Held {
 
 pub spec data Step { path: [u8], action: Action }
 pub spec type Action = delete | create | edit_by(Listing)
-pub spec data Listing { at_top: Bool, at_end: Bool, sought: [[u8]], replacement: [[u8]] }
+
+// A sought line is none if the listing only counts it, so that it could be anything.
+pub spec data Listing { at_top: Bool, at_end: Bool, sought: [[u8]?], replacement: [[u8]] }
 
 pub spec fn followed(start: Held, steps: [Step], path: [u8]) -> Held {
   step = steps.last() else return start
@@ -42,7 +44,8 @@ pub spec fn edited(file: [[u8]], listing: Listing) -> Held {
     else return :lost
   end = at + listing.sought.size
   is_only_place = every other in at + 1..=file.size { not fits(file, listing, other) }
-  if not is_only_place or file[at..end] != listing.sought { return :lost }
+  is_exact = every index, line in listing.sought { line is none or line == some(file[at + index]) }
+  if not is_only_place or not is_exact { return :lost }
 
   :file(file[..at] + listing.replacement + file[end..])
 }
@@ -52,7 +55,9 @@ pub spec fn fits(file: [[u8]], listing: Listing, at: Int) -> Bool {
   0 <= at <= file.size - listing.sought.size
     and (at == 0 or not listing.at_top)
     and (at + listing.sought.size == file.size or not listing.at_end)
-    and every index, line in listing.sought { file[at + index].trim() == line.trim() }
+    and every index, line in listing.sought {
+      if line is some(shown) { file[at + index].trim() == shown.trim() }
+    }
 }
 
 // What the reader has understood of some lines.
@@ -100,17 +105,26 @@ pub spec fn listing_of(rows: [[u8]]) -> Listing {
   Listing {
     at_top: rows.has("@ top of file"),
     at_end: rows.has("@ end of file"),
-    sought: lines_in(rows, '+'),
-    replacement: lines_in(rows, '-'),
+    sought: rows.flat_map(row => seen(code_of(row, '+')) + unseen(counted_by(row))),
+    replacement: rows.flat_map(row => code_of(row, '-')),
   }
 }
 
-// Returns the rows of code without their margins, leaving out those with this mark.
-pub spec fn lines_in(rows: [[u8]], mark: u8) -> [[u8]] {
-  rows.flat_map(row => {
-    if row.size > 0 and (row[0] == '@' or row[0] == mark) { [] } else { [row[min(row.size, 2)..]] }
-  })
+// Returns the row's line of code without its margin, unless it's a note or has this mark.
+pub spec fn code_of(row: [u8], mark: u8) -> [[u8]] {
+  if row.size > 0 and (row[0] == '@' or row[0] == mark) { [] } else { [row[min(row.size, 2)..]] }
 }
+
+// Returns the number of lines that a row says to delete without showing them.
+pub spec fn counted_by(row: [u8]) -> Int {
+  ending = " more lines to delete".bytes
+  if not (row.starts_with("@ ") and row[2..].ends_with(ending)) { return 0 }
+
+  value_of_digits(row[2..row.size - ending.size].filter(byte => byte != ','), 10)
+}
+
+pub spec fn seen(lines: [[u8]]) -> [[u8]?] { lines.map(line => some(line)) }
+pub spec fn unseen(count: Int) -> [[u8]?] { range_list(0, count).map(_ => none) }
 
 // Returns the part of a sentence from its first backtick to its last.
 pub spec fn span_in(line: [u8]) -> [u8] {
