@@ -5,7 +5,7 @@ part listings_proofs
 import ./changes { Change }
 import ./following
 import ./programs { Program }
-import ./reading { Held, Listing, Step, page_of }
+import ./reading { Held, Listing, Step, deleted_by, page_of, typed_by }
 import ./updates { Update }
 
 type Mark = u8 where it is ' ' | '+' | '-'
@@ -125,9 +125,11 @@ table Sentence | verb: Str | ending: Str {
 fn add_sentence(edit lines: List<Text>, path: Str, sentence: Sentence, naming: Naming) {
   proved require page_of(lines).is_clear()
     and (naming is :in_sentence or page_of(lines).path == path)
-  claim page_of(lines) == reading.Page { ..page_of(old lines), path }.adding(
-    if sentence is :delete { :delete } else { :create }
-  )
+  claim page_of(lines)
+    == reading.Page { ..page_of(old lines), path, sentence: page_of(lines).sentence }.adding(
+      if sentence is :delete { :delete } else { :create }
+    )
+  claim sentence is :delete or page_of(lines).sentence.starts_with("Create ")
 
   file = if naming is :in_heading { "this file" } else { code_span(path) }
   proof if naming is :in_sentence {
@@ -140,7 +142,9 @@ fn add_sentence(edit lines: List<Text>, path: Str, sentence: Sentence, naming: N
 fn add_instruction(edit lines: List<Text>, path: Str, change: Change, naming: Naming) {
   proved require page_of(lines).is_clear()
     and (naming is :in_sentence or page_of(lines).path == path)
-  claim page_of(lines) == reading.Page { ..page_of(old lines), path }
+  claim page_of(lines)
+    == reading.Page { ..page_of(old lines), path, sentence: page_of(lines).sentence }
+  claim reading.announces(page_of(lines).sentence, change.removed.size, change.added.size)
 
   rest = instruction(change)
   if naming is :in_heading {
@@ -162,6 +166,7 @@ fn add_paragraph(edit lines: List<Text>, take paragraph: Text) {
 
 fn instruction(change: Change) -> Text {
   claim result.starts_with("line ") and not result.has('`')
+  claim result.ends_with(reading.ending_for(change.removed.size, change.added.size))
 
   removed = change.removed.size.with_noun("line", "lines")
   added = change.added.size.with_noun("line", "lines")
@@ -178,6 +183,7 @@ fn instruction(change: Change) -> Text {
 
 fn rows_of(change: Change) -> List<Text> {
   claim reading.listing_of(result) == listing_for(change)
+  claim deleted_by(result) == change.removed.size and typed_by(result) == change.added.size
 
   var rows = List<Text>()
   if change.at_top { rows.push("@ top of file") }
@@ -194,6 +200,9 @@ fn add_deleted_rows(edit rows: List<Text>, lines: [Text]) {
     ..reading.listing_of(old rows),
     sought: reading.listing_of(old rows).sought + shortened(lines),
   }
+
+  claim deleted_by(rows) == deleted_by(old rows) + lines.size
+  claim typed_by(rows) == typed_by(old rows)
 
   hidden = changes.hidden_among(0, lines.size)
   add_rows(edit rows, '-', lines[..hidden.start])
@@ -213,6 +222,8 @@ fn counting_row(count: Size) -> Text {
 
 fn add_rows(edit rows: List<Text>, mark: Mark, lines: [Text]) {
   claim reading.listing_of(rows) == with_lines(reading.listing_of(old rows), mark, lines)
+  claim deleted_by(rows) == deleted_by(old rows) + if mark == '-' { lines.size } else { 0 }
+  claim typed_by(rows) == typed_by(old rows) + if mark == '+' { lines.size } else { 0 }
 
   for line in lines { rows.push(row_of(mark, line)) }
 }
@@ -234,6 +245,7 @@ fn row_of(mark: Mark, line: Str) -> Text {
 // The fence is longer than any in the code, which could otherwise end the listing early.
 fn add_listing(edit lines: List<Text>, take rows: List<Text>) {
   proved require page_of(lines).is_clear()
+  proved require reading.announces(page_of(lines).sentence, deleted_by(rows), typed_by(rows))
   claim page_of(lines) == page_of(old lines).adding(:edit_by(reading.listing_of(old rows)))
 
   var length = 3

@@ -106,9 +106,9 @@ test "a step has no heading, and each sentence names its file" {
 }
 
 test "backticks in code or in a path don't end their quotes" {
-  var lines: List<Text> = ["Type:"]
+  var lines: List<Text> = ["Create `a`:"]
   add_listing(edit lines, ["  ````"])
-  expect lines == ["Type:", "", "`````diff", "  ````", "`````"]
+  expect lines == ["Create `a`:", "", "`````diff", "  ````", "`````"]
   expect code_span("`a") == "`` `a ``"
 }
 

@@ -64,9 +64,10 @@ pub spec fn fits(file: [[u8]], listing: Listing, at: Int) -> Bool {
 pub spec data Page {
   steps: [Step],
   path: [u8],        // This is from the latest heading or sentence that names one.
+  sentence: [u8],    // This is the latest one, which introduces the next listing.
   fence: Int,        // This is the number of backticks that opened a listing, or 0 outside one.
   rows: [[u8]],      // These are the listing's rows so far.
-  is_garbled: Bool,  // A row has so many backticks that Markdown might end the listing there.
+  is_garbled: Bool,  // A row's backticks might end a listing early, or a sentence miscounts one.
 }
 
 pub spec fn Page.is_clear(self) -> Bool { @fence == 0 and @rows.is_empty() and not @is_garbled }
@@ -77,15 +78,20 @@ pub spec fn Page.adding(self, action: Action) -> Page {
 
 pub spec fn page_of(lines: [[u8]]) -> Page {
   line = lines.last()
-    else return Page { steps: [], path: "", fence: 0, rows: [], is_garbled: false }
+    else return Page { steps: [], path: "", sentence: "", fence: 0, rows: [], is_garbled: false }
   page = page_of(lines[..lines.size - 1])
   if page.fence == 0 { after_prose(page, line) } else { after_row(page, line) }
 }
 
 pub spec fn after_prose(page: Page, line: [u8]) -> Page {
+  if line.is_empty() { return page }
   if line.starts_with("## ") { return Page { ..page, path: code_in(line[3..]) } }
   if line.starts_with("```") { return Page { ..page, fence: leading_backticks(line) } }
 
+  after_sentence(Page { ..page, sentence: line }, line)
+}
+
+pub spec fn after_sentence(page: Page, line: [u8]) -> Page {
   named = Page { ..page, path: code_in(span_in(line)) }
   if line.starts_with("In `") { return named }
   if line.starts_with("Delete `") { return named.adding(:delete) }
@@ -96,10 +102,37 @@ pub spec fn after_prose(page: Page, line: [u8]) -> Page {
 
 pub spec fn after_row(page: Page, row: [u8]) -> Page {
   if not has_backticks(row, page.fence) { return Page { ..page, rows: page.rows + [row] } }
-  if row.size != page.fence { return Page { ..page, is_garbled: true } }
+  if row.size != page.fence
+      or not announces(page.sentence, deleted_by(page.rows), typed_by(page.rows)) {
+    return Page { ..page, is_garbled: true }
+  }
 
   Page { ..page.adding(:edit_by(listing_of(page.rows))), fence: 0, rows: [] }
 }
+
+// Says whether the sentence gives these numbers of lines. One that creates a file gives none.
+pub spec fn announces(sentence: [u8], deleted: Int, typed: Int) -> Bool {
+  (deleted == 0 and sentence.starts_with("Create "))
+    or sentence.ends_with(ending_for(deleted, typed))
+}
+
+pub spec fn ending_for(deleted: Int, typed: Int) -> [u8] {
+  if deleted == 0 { return ", add " + amount(typed) + ":" }
+  if typed == 0 { return ", delete " + amount(deleted) + ":" }
+
+  ", replace " + amount(deleted) + " with " + amount(typed) + ":"
+}
+
+pub spec fn amount(count: Int) -> [u8] {
+  decimal_with_commas(count) + if count == 1 { " line".bytes } else { " lines".bytes }
+}
+
+// Adds up the deleted lines that the rows show and those that they count.
+pub spec fn deleted_by(rows: [[u8]]) -> Int {
+  rows.count(row => row.starts_with("-")) + rows.sum(row => counted_by(row))
+}
+
+pub spec fn typed_by(rows: [[u8]]) -> Int { rows.count(row => row.starts_with("+")) }
 
 pub spec fn listing_of(rows: [[u8]]) -> Listing {
   Listing {
