@@ -3,7 +3,7 @@
 import ./following { followed }
 
 // What a reader sees in one listing. They look for `above`, `removed` and `below` in a row, and
-// type `added` in place of `removed`.
+// type `added` in place of `removed`. The middle of a long `removed` is hidden from them.
 pub data Change {
   start: Size,   // This is the index in the file of the first line that they look for.
   at_top: Bool,  // The listing says that nothing comes before those lines.
@@ -95,8 +95,9 @@ fn locate(file: [Text], start: Size, end: Size, added: [Text], context: Context)
     while top > 0 and file[top].is_blank() { top -= 1 }
     while bottom < file.size and file[bottom - 1].is_blank() { bottom += 1 }
 
-    // Wider context has no new lookalikes, so the search resumes at the last one that was found.
     hidden = hidden_among(start - top, end - top)
+
+    // Wider context has no new lookalikes, so the search resumes at the last one that was found.
     lookalike = find_lookalike(file, top, bottom, hidden, max(resume_at - (start - top), 0))
       else return Change {
         start: top,

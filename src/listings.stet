@@ -212,10 +212,7 @@ fn add_deleted_rows(edit rows: List<Text>, lines: [Text]) {
 
 fn counting_row(count: Size) -> Text {
   claim result.starts_with("@ ") and result.ends_with("delete")
-  claim reading.counted_by(result) == count by {
-    decimal_without_commas(count)
-    decimal_back(count)
-  }
+  claim reading.counted_by(result) == count by { decimal_without_commas(count) }
 
   "@ {count.with_commas()} more lines to delete"
 }
