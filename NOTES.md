@@ -49,7 +49,7 @@ There are none.
 - A chapter's text ends each line with a line feed, whatever the manuscript uses, and has no byte-order mark. A line of only spaces or tabs is blank, so no empty line goes between it and a step.
 - `text` checks the book before it looks at the chapter's number, so a mistake exits with 1 even if the book has no such chapter.
 - A change's context is judged in the reader's file at that moment, with the earlier changes made. The lines to delete that are shown count as part of what the reader looks for.
-- A listing that deletes seven or more lines, blank or not, shows the first two and the last two, and counts the rest in one row, whatever `--context` is. Nothing else is shortened.
+- A listing that deletes seven or more lines, blank or not, shows the first two and the last two, and counts the rest in one row, whatever `--context` is. Nothing else is shortened. From 1,000 up, the row's number has commas, as the sentence's counts do.
 - That row stands for exactly its number of lines, whatever they hold. If only they tell two places apart, the listing is still shortened, and its context grows until it fits one.
 - Changes needn't be the shortest possible. A fragment's lines are kept before any others, so moving an include past replaced lines has the reader type those again.
 - Deleted files are listed first, and then the others by path. A file's changes run from top to bottom.

@@ -98,6 +98,25 @@ This is from the example's chapter 3:
 
 Each row has a two-character margin. Find the unmarked and `-` lines, delete the `-` lines and type the `+` lines. Make the changes in order, since each shows the file as the earlier ones left it. There are at least two lines of context on each side where the file has them, or N with `--context N`, and more if it takes more to fit only one place.
 
+A listing that deletes seven or more lines shows the first two and the last two, and counts the rest:
+
+    At line 4, replace 9 lines with 1 line:
+
+    ```diff
+      b();
+      c();
+    - d1();
+    - d2();
+    @ 5 more lines to delete
+    - d8();
+    - d9();
+    + n();
+      x();
+      y();
+    ```
+
+Delete exactly that many lines between the ones that are shown, counting blank ones too. The sentence counts all of them. If another place differs only in the lines that aren't shown, the listing has more context to tell them apart. Context and the lines to type are never shortened.
+
 ## A chapter's text
 The text is your manuscript with each marked block replaced by its step: what a reader types to get from the program before that block to the program after it. Every other line is copied. The listings are those that changes.md would have if the block were a chapter of its own, but there are no headings, so each sentence names its file:
 
@@ -118,8 +137,8 @@ The proofs are about builds that succeed. That a sound book is accepted, and tha
 | **No marked fence is passed over.** If a chapter is read with no mistake, each marked fence outside a code block or comment gives one block, in order, with a piece for each line up to its closing fence. No block or comment is left open (src/manuscript_rules.stet). | Splitting the text into lines, and what one line means, are only tested: whether it's a fence, a marker, a comment or an include, and how much of its indentation is the fence's. So are fences in block quotes, and markers on lines that aren't fences. [Some slips](#slips-that-arent-reported) still lose or add code. |
 | **No fragment holds an opening fence like its own,** with the same mark, at least as many of them and at most three columns deeper. **No comment that hides a marked fence has a second `<!--`,** outside block quotes. Both hold of any chapter that's read with no mistake (src/manuscript_rules.stet). | Finding a line's fence and counting its `<!--` are only tested, and so are the lines that a report names. |
 | **Each chapter's program is exactly what the blocks up to that chapter add up to:** the same files, with the same lines, order and indentation. Nothing comes from a later chapter, and each line records the piece that it's copied from (src/copying.stet). | Turning those records into map.tsv's rows and line numbers is only tested. |
-| **A reader who has only changes.md gets from one chapter's files to the next one's exactly,** including indentation, new files and deleted files. Each listing fits just one place in the file as they then have it, even if they ignore the spaces at the ends of lines (src/reading.stet). | The "At line 3, add 1 line" sentences, how much is retyped, the amount of context and the order of the files are only tested. That no code or path holds a line feed is checked as each changes.md is written. |
-| **A reader who follows a block's step gets from exactly what the earlier blocks add up to, to what they add up to with that one,** including indentation. Each listing fits just one place, and a block with nothing to type changes no file (src/steps.stet). | It stops where the row above does. That the listings are the very ones that changes.md would have, and that no row shows code from a later block, are only tested. |
+| **A reader who has only changes.md gets from one chapter's files to the next one's exactly,** including indentation, new files and deleted files. Each listing fits just one place in the file as they then have it, even if they ignore the spaces at the ends of lines, and whatever the lines that it only counts may hold. Every line to type is printed in full. The deleted lines that a listing shows and counts add up to the number in its sentence, and so do its added lines (src/reading.stet). | The line number in a sentence, which deletions are shortened and which of their lines are shown, how much is retyped, the amount of context and the order of the files are only tested. That no code or path holds a line feed is checked as each changes.md is written. |
+| **A reader who follows a block's step gets from exactly what the earlier blocks add up to, to what they add up to with that one,** including indentation. Each listing fits just one place and adds up to its sentence's counts, and a block with nothing to type changes no file (src/steps.stet). | It stops where the row above does. That the listings are the very ones that changes.md would have, and that no row shows code from a later block, are only tested. |
 | **A chapter's text has every line outside its marked blocks, unchanged and in order, and each block's step where the block stood.** Nothing else is added but the empty lines beside a step. `text` prints just that, and only once the whole book has passed its checks (src/chapter_text.stet, src/main.stet). | Splitting the manuscript into lines, what goes in front of a step's first line, how far its others are indented, and what's shown for a block with nothing to type, are only tested. |
 | **The nth file that's given is chapter n,** and folder n gets all of that chapter's files, its map, its changes and its text, and no other file (src/main.stet, src/folders.stet). | It ends at the call that adds a file to the draft of the output. Writing it to the disk is only tested. |
 | **`check` and `text` change no file,** and `build` changes none until every chapter has been read and assembled with no mistake. The draft is only put in place once it has been written and synced without a failure (src/main.stet, src/review.stet, src/output.stet). | Finding the mistakes in names and paths, which folders a build renames, and what a crash leaves, are only tested. The runtime refuses any write outside `--out`. |
@@ -127,6 +146,7 @@ The proofs are about builds that succeed. That a sound book is accepted, and tha
 How the rest is tested:
 - **Reading the Markdown and reporting mistakes.** Generated chapters have fences, lists, quotes and comments in any order, closed or not. Their fragments and the lines of their mistakes have to be just those of a separate model. Known code has to come back exactly from margins that mix tabs and spaces. The mistakes in names, paths and includes have examples. In generated books whose names include each other freely, the first block that leaves no program has to be reported.
 - **Whole books.** Generated books of 150 blocks go through the command. Each folder's program and map are compared with a simple model, and a simulated reader follows its changes.
+- **Long deletions.** The simulated reader checks that each listing is shortened just when and as it should be. It's also given files with two runs that differ in one line, wherever that is, and has to find the one to delete.
 - **Steps.** In generated books, each step is compared with the changes of a book that has a chapter for each block. A simulated reader follows the text, in and out of lists, and their files are compared with the model's after every step. The shortcuts that pair a long file's lines are compared with a diff of all of it.
 - **The old output or the new one.** A build is tried with kills, power cuts, disk errors and a second build at the same time. A rebuild is also stopped at each change that it makes to a disk that can't swap two names, where NOTES.md gives the one exception.
 - **Pipes.** The built program gets its chapters by links, descriptors and pipes, from inside and outside the folders that it replaces.
