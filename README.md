@@ -130,18 +130,20 @@ A block that changes no file, such as a fragment that nothing includes yet, give
 A step stays in its list item, indented as its fence was. An empty line is added where it would touch another step or a line that isn't blank.
 
 ## What's proved, and what's only tested
-The proofs are about builds that succeed. That a sound book is accepted, and that a build ends, are only tested.
+The proofs are about builds that succeed. That a sound book is accepted, and that a build ends, are only tested. So are splitting a chapter into lines, and what one line means: whether it's a fence, a marker, a comment or an include, and how much of its indentation is the fence's. Every row below relies on those, and [some slips](#slips-that-arent-reported) still lose or add code.
 
 | Proved | Where the proof stops |
 |-|-|
-| **No marked fence is passed over.** If a chapter is read with no mistake, each marked fence outside a code block or comment gives one block, in order, with a piece for each line up to its closing fence. No block or comment is left open (src/manuscript_rules.stet). | Splitting the text into lines, and what one line means, are only tested: whether it's a fence, a marker, a comment or an include, and how much of its indentation is the fence's. So are fences in block quotes, and markers on lines that aren't fences. [Some slips](#slips-that-arent-reported) still lose or add code. |
-| **No fragment holds an opening fence like its own,** with the same mark, at least as many of them and at most three columns deeper. **No comment that hides a marked fence has a second `<!--`,** outside block quotes. Both hold of any chapter that's read with no mistake (src/manuscript_rules.stet). | Finding a line's fence and counting its `<!--` are only tested, and so are the lines that a report names. |
-| **Each chapter's program is exactly what the blocks up to that chapter add up to:** the same files, with the same lines, order and indentation. Nothing comes from a later chapter, and each line records the piece that it's copied from (src/copying.stet). | Turning those records into map.tsv's rows and line numbers is only tested. |
-| **A reader who has only changes.md gets from one chapter's files to the next one's exactly,** including indentation, new files and deleted files. Each listing fits just one place in the file as they then have it, even if they ignore the spaces at the ends of lines, and whatever the lines that it only counts may hold. Every line to type is printed in full. The deleted lines that a listing shows and counts add up to the number in its sentence, and so do its added lines (src/reading.stet). | The line number in a sentence, which deletions are shortened and which of their lines are shown, how much is retyped, the amount of context and the order of the files are only tested. That no code or path holds a line feed is checked as each changes.md is written. |
-| **A reader who follows a block's step gets from exactly what the earlier blocks add up to, to what they add up to with that one,** including indentation. Each listing fits just one place and adds up to its sentence's counts, and a block with nothing to type changes no file (src/steps.stet). | It stops where the row above does. That the listings are the very ones that changes.md would have, and that no row shows code from a later block, are only tested. |
-| **A chapter's text has every line outside its marked blocks, unchanged and in order, and each block's step where the block stood.** Nothing else is added but the empty lines beside a step. `text` prints just that, and only once the whole book has passed its checks (src/chapter_text.stet, src/main.stet). | Splitting the manuscript into lines, what goes in front of a step's first line, how far its others are indented, and what's shown for a block with nothing to type, are only tested. |
-| **The nth file that's given is chapter n,** and folder n gets all of that chapter's files, its map, its changes and its text, and no other file (src/main.stet, src/folders.stet). | It ends at the call that adds a file to the draft of the output. Writing it to the disk is only tested. |
-| **`check` and `text` change no file,** and `build` changes none until every chapter has been read and assembled with no mistake. The draft is only put in place once it has been written and synced without a failure (src/main.stet, src/review.stet, src/output.stet). | Finding the mistakes in names and paths, which folders a build renames, and what a crash leaves, are only tested. The runtime refuses any write outside `--out`. |
+| **No marked fence is passed over.** Each one outside a code block or comment gives one block, in order, with every line up to its closing fence. No block or comment is left open (src/manuscript_rules.stet). | Reporting a fence in a block quote, or a marker on a line that isn't a fence, is only tested. |
+| **No fragment holds an opening fence like its own,** with the same mark, at least as many of them and at most three columns deeper. **No comment that hides a marked fence has a second `<!--`,** outside block quotes (src/manuscript_rules.stet). | A bare fence counts as closing the fragment, even if you meant it to open a block. Counting a line's `<!--`, and which lines a report names, are only tested. |
+| **Each chapter's program is exactly what the blocks up to that chapter add up to:** the same files, with the same lines, order and indentation. Nothing comes from a later chapter, and each line is traced to the block's line that it's copied from (src/copying.stet). | Printing that trace as map.tsv, with its line numbers, is only tested. |
+| **A reader who has only changes.md gets from one chapter's files to the next one's exactly,** including indentation, new files and deleted files. Every line to type is printed in full. Each listing fits just one place in their file at that moment, even if they ignore indentation and trailing spaces. Its sentence gives the right numbers of lines to delete and to add (src/reading.stet). | The reader has to count exactly: two places may differ only in their blank lines, or in how many lines an `@ 5 more lines to delete` row would cover. These are only tested: a sentence's line number, which lines a long deletion shows, how much is retyped, the amount of context and the order of the files. That no code or path holds a line feed is checked as each changes.md is written. |
+| **A reader who follows a block's step gets from the program before that block to the program after it exactly,** including indentation. Each listing fits just one place, and its sentence gives the right numbers of lines. A block with nothing to type changes no file (src/steps.stet). | It stops where the row above does. That the listings are the very ones that changes.md would have, and that no row shows code from a later block, are only tested. |
+| **A chapter's text has every line outside its marked blocks, unchanged and in order, and each block's step where the block stood.** Nothing else is added but the empty lines beside a step. `text` prints just that, and only once the whole book has passed its checks (src/chapter_text.stet, src/main.stet). | A step's indentation and list marker, and what's shown for a block with nothing to type, are only tested. |
+| **The nth file that's given is chapter n,** and folder n gets all of that chapter's files, its map, its changes and its text, and no other file (src/main.stet, src/folders.stet). | Saving each of those files to the disk is only tested. |
+| **`check` and `text` change no file,** and `build` changes none until the whole book has passed its checks (src/main.stet, src/review.stet). | That the checks find every mistake in names, paths and includes is only tested. |
+
+That a build leaves the whole new output or the old one is only tested. That includes writing and syncing all of the new output before it's put in place. The runtime refuses any write outside `--out`.
 
 How the rest is tested:
 - **Reading the Markdown and reporting mistakes.** Generated chapters have fences, lists, quotes and comments in any order, closed or not. Their fragments and the lines of their mistakes have to be just those of a separate model. Known code has to come back exactly from margins that mix tabs and spaces. The mistakes in names, paths and includes have examples. In generated books whose names include each other freely, the first block that leaves no program has to be reported.
