@@ -337,6 +337,58 @@ test "blank deleted lines count, and the count is indented in a list's item" wit
   expect_second_text(first, second, stdout, "--context 1")
 }
 
+fn with_check(code: Str) -> Text {
+  block("c file <<a.c>>", code) + block("c define <<check>>", "if (err) return;")
+}
+
+test "one more use of a fragment is all that's typed" with scenarios {
+  stdout = """
+    In `a.c`, at line 2, add 1 line:
+
+    ```diff
+    @ top of file
+      open_file();
+    + if (err) return;
+      read_header();
+      if (err) return;
+    ```
+
+    """
+  rest = "read_header();|<<check>>|read_body();|<<check>>|close_file();|<<check>>"
+  second = block("c replace <<a.c>>", "open_file();|<<check>>|{rest}")
+  expect_second_text(with_check("open_file();|{rest}"), second, stdout)
+}
+
+test "one use fewer is only deleted, though another line changes too" with scenarios {
+  stdout = """
+    In `a.c`, at line 2, delete 1 line:
+
+    ```diff
+    @ top of file
+      open_file();
+    - if (err) return;
+      read_header();
+      if (err) return;
+    ```
+
+    In `a.c`, at line 8, replace 1 line with 1 line:
+
+    ```diff
+      close_file();
+      if (err) return;
+    - log(1);
+    + log(2);
+      done();
+    @ end of file
+    ```
+
+    """
+  rest = "read_header();|<<check>>|read_body();|<<check>>|close_file();|<<check>>"
+  first = with_check("open_file();|<<check>>|{rest}|log(1);|done();")
+  second = block("c replace <<a.c>>", "open_file();|{rest}|log(2);|done();")
+  expect_second_text(first, second, stdout)
+}
+
 test "text prints nothing if a later chapter has a mistake" with scenarios {
   with_first_try(() => {
     write_file("two.md", "# More\n\n" + block("c extend <<bdy>>", "three();"))
