@@ -18,6 +18,7 @@ There are none.
 12. Every line that I wrote outside a marked block is in the text, unchanged and in order, and each step stands where its block stood.
 13. Every line that I have to type is printed in full.
 14. The deleted lines that a listing shows, and those that it counts, add up to the number in its sentence.
+15. If a block only adds includes, or only removes them, I never retype a line that has a letter or digit.
 
 ## Other rules
 - Manuscripts are Markdown, one file for each chapter. Lists and HTML needn't be read exactly as Markdown reads them.
@@ -52,6 +53,8 @@ There are none.
 - A listing that deletes seven or more lines, blank or not, shows the first two and the last two, and counts the rest in one row, whatever `--context` is. Nothing else is shortened. From 1,000 up, the row's number has commas, as the sentence's counts do.
 - That row stands for exactly its number of lines, whatever they hold. If only they tell two places apart, the listing is still shortened, and its context grows until it fits one.
 - Changes needn't be the shortest possible. A fragment's lines are kept before any others, so moving an include past replaced lines has the reader type those again.
+- When uses of fragments are added or removed and none moves, those that stay, and the unchanged code between them, aren't typed again, even if other lines change too.
+- A fragment that loses a use in one place and gains one in another has moved. If it has other uses that stay, or other uses come or go too, and it moves past a use or into another fragment, it may be deleted and typed again where that's less to type.
 - Deleted files are listed first, and then the others by path. A file's changes run from top to bottom.
 - A listing's context never begins or ends with a blank line, except at a marked top or end of the file.
 - Within replaced code, one or two unchanged lines with no letter or digit are typed again, so as not to split a change in two.

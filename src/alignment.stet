@@ -1,25 +1,70 @@
 // Chooses which of a file's lines the reader keeps. This decides how pleasant the changes are to
 // read, and can't make them wrong.
-import diff
 import ./changes { Kept }
 import ./programs { File }
+import ./subsequence { by_diff, most_changed_in_exact_diff }
+import ./uses
 
 // Lines that come from the same place in the manuscript are paired first, so that a new fragment is
-// printed as its author wrote it, even if it ends like the code before it. The text between those
-// is compared next, so that a replaced fragment needn't all be typed again.
+// printed as its author wrote it, even if it ends like the code before it. That can take one use of
+// a fragment for another, so if it has any line retyped, the uses that stay are tried in its place.
 pub fn kept_lines(before: File, after: File) -> List<Kept> {
-  var kept = List<Kept>(), start = Kept { before: 0, after: 0 }
   anchors = evident_anchors(before, after) else searched_anchors(before, after)
+  by_origin = kept_around(anchors, before, after)
+  if not retypes_any(by_origin, before, after) { return by_origin }
+
+  staying = uses.staying(before, after) else return by_origin
+
+  // A brace that's written again is left to the comparison of text, which may join two changes.
+  sure = staying.lines.filter(pair => {
+    has_word(after.lines[pair.after]) or is_same_line(before, after, pair)
+  })
+
+  by_use = kept_around(sure, before, after)
+  is_better = by_use.size > by_origin.size
+    or (not staying.has_move and spares_a_word(by_use, by_origin, after))
+  if is_better { by_use } else { by_origin }
+}
+
+// Compares the text between the anchors, so that a replaced fragment needn't all be typed again.
+fn kept_around(anchors: [Kept], before: File, after: File) -> List<Kept> {
+  var kept = List<Kept>(), start = Kept { before: 0, after: 0 }
   for anchor in anchors {
     if anchor != start {
       kept.append(kept_by_text(before.lines[..anchor.before], after.lines[..anchor.after], start))
     }
 
     kept.push(anchor)
-    start = next(anchor)
+    start = anchor.next()
   }
 
   kept + kept_by_text(before.lines, after.lines, start)
+}
+
+// Says whether the reader would type a line that's just like one that they delete.
+fn retypes_any(kept: [Kept], before: File, after: File) -> Bool {
+  if kept.size == min(before.lines.size, after.lines.size) { return false }
+
+  deleted = Set.of(lines_except(before.lines, kept.map(pair => pair.before)))
+  lines_except(after.lines, kept.map(pair => pair.after)).any(line => deleted.has(line))
+}
+
+// Says whether some line with a letter or digit is typed fewer times with `kept` than with `other`.
+fn spares_a_word(kept: [Kept], other: [Kept], after: File) -> Bool {
+  var spared = Map<Str, Int>()
+  for pair in kept { spared.get_or_insert(after.lines[pair.after], 0) += 1 }
+  for pair in other { spared.get_or_insert(after.lines[pair.after], 0) -= 1 }
+  spared.any((line, count) => count > 0 and has_word(line))
+}
+
+fn lines_except(lines: [Text], places: [Size]) -> List<Str> {
+  var others = List<Str>(), start = 0
+  for end in places + [lines.size] {
+    for line in lines[start..end] { others.push(line) }
+    start = end + 1
+  }
+
+  others
 }
 
 // Comparing a long file whole after every block is too slow, so this function and the next find the
@@ -31,7 +76,7 @@ fn evident_anchors(before: File, after: File) -> List<Kept>? {
   while pair.before < before.lines.size or pair.after < after.lines.size {
     if is_same_line(before, after, pair) {
       anchors.push(pair)
-      pair = next(pair)
+      pair = pair.next()
     } else if before.origins.get(pair.before) is some(origin) and not new_blocks.has(origin.block) {
       pair.before += 1
     } else if after.origins.get(pair.after) is some(origin) and not old_blocks.has(origin.block) {
@@ -44,19 +89,13 @@ fn evident_anchors(before: File, after: File) -> List<Kept>? {
   anchors
 }
 
-// With more changed lines than this, `diff` also goes by which lines are unique in the whole file.
-const most_changed_in_exact_diff = 500
-
 // Leaves the lines that both files begin and end with out of the search.
 fn searched_anchors(before: File, after: File) -> List<Kept> {
   (old_lines, new_lines) = (sourced_lines(before), sourced_lines(after))
   (head, tail) = settled_ends(old_lines, new_lines)
   end = Kept { before: old_lines.size - tail, after: new_lines.size - tail }
   List.filled_by(head, at => Kept { before: at, after: at })
-    + common_from(old_lines[..end.before], new_lines[..end.after], Kept {
-      before: head,
-      after: head,
-    })
+    + by_diff(old_lines[..end.before], new_lines[..end.after], Kept { before: head, after: head })
     + List.filled_by(tail, at => Kept { before: end.before + at, after: end.after + at })
 }
 
@@ -95,15 +134,6 @@ fn sourced_lines(file: File) -> List<(programs.Origin, Str)> {
   List.filled_by(file.lines.size, index => (file.origins[index], file.lines[index][..]))
 }
 
-fn common_from<T: Key>(before: [T], after: [T], start: Kept) -> List<Kept> {
-  diff.items(before[start.before..], after[start.after..]).filter_map(item => {
-    :same(old_index, new_index) = item else return none
-    Kept { before: start.before + old_index, after: start.after + new_index }
-  })
-}
-
-fn next(pair: Kept) -> Kept { Kept { before: pair.before + 1, after: pair.after + 1 } }
-
 // Typing this many blank lines or braces again is easier than finding the place of another change.
 const most_retyped = 2
 
@@ -111,11 +141,11 @@ const most_retyped = 2
 fn kept_by_text(before: [Text], after: [Text], start: Kept) -> List<Kept> {
   if start.before == before.size or start.after == after.size { return [] }
 
-  pairs = common_from(before, after, start)
+  pairs = by_diff(before, after, start)
   end = Kept { before: before.size, after: after.size }
   var kept = List<Kept>()
   for run in unbroken_runs(pairs) {
-    is_between_changes = run[0] != start and next(run[run.size - 1]) != end
+    is_between_changes = run[0] != start and run[run.size - 1].next() != end
     is_filler = run.size <= most_retyped and not run.any(pair => has_word(after[pair.after]))
     if not (is_between_changes and is_filler) { kept.extend(run) }
   }
@@ -126,7 +156,7 @@ fn kept_by_text(before: [Text], after: [Text], start: Kept) -> List<Kept> {
 fn unbroken_runs(pairs: [Kept]) -> List<[Kept]> {
   var runs = List<[Kept]>(), first = 0
   for end in 1..=pairs.size {
-    if end < pairs.size and pairs[end] == next(pairs[end - 1]) { continue }
+    if end < pairs.size and pairs[end] == pairs[end - 1].next() { continue }
     runs.push(pairs[first..end])
     first = end
   }

@@ -154,6 +154,19 @@ test "of two fragments that change places, the longer is kept" {
     == [" -> 1|2|3|x0|4|5", "1|2|3|x0|4|5 -> "]
 }
 
+test "a use that moves past the fragment's other uses doesn't shuffle the code between them" {
+  first = first_chapter(["1", "<<short>>", "2", "<<short>>", "3", "<<short>>", "4"], false)
+  expect edits(first, block("replace <<body>>", "1|2|<<short>>|3|<<short>>|4|<<short>>"))
+    == ["x0 -> ", " -> x0"]
+}
+
+test "nor does one more use, in code that goes into a fragment of its own" {
+  first = first_chapter(["1", "2", "<<short>>", "3", "<<short>>", "4"], false)
+  second = block("define <<part>>", "1|<<short>>|2|<<short>>|3|<<short>>|4")
+    + block("replace <<body>>", "<<part>>")
+  expect edits(first, second) == [" -> x0"]
+}
+
 // A line's number gives its block and whether it's indented. A fragment that's included more than
 // once repeats its lines.
 fn file_of(numbers: [Size]) -> File {
@@ -181,7 +194,7 @@ test "the shortcuts pair just the lines that a diff of the whole files would" (s
   }
 
   (before, after) = (file_of(old_lines), file_of(new_lines))
-  whole = common_from(sourced_lines(before), sourced_lines(after), Kept { before: 0, after: 0 })
+  whole = by_diff(sourced_lines(before), sourced_lines(after), Kept { before: 0, after: 0 })
   expect searched_anchors(before, after) == whole
   expect if evident_anchors(before, after) is some(anchors) { anchors == whole } else { apart == 0 }
 }

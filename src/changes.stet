@@ -32,6 +32,9 @@ pub fn hidden_among(start: Size, end: Size) -> Hidden {
 // The indexes that one line has before and after the changes.
 pub data Kept { before: Size, after: Size }
 
+pub fn Kept.next(self) -> Kept { Kept { before: @before + 1, after: @after + 1 } }
+pub fn Kept.is_short_of(self, end: Kept) -> Bool { @before < end.before and @after < end.after }
+
 // The least number of lines to show on each side of a change.
 pub type Context = Int where it >= 1
 

@@ -9,8 +9,13 @@ import ./reach { reaches }
 // Names a line of the manuscript, as an index into the book's blocks and one into its pieces.
 pub data Origin { block: Size, index: Size }
 
-// There's an origin for each line.
-pub data File { lines: List<Text> = [], origins: List<Origin> = [] }
+// One copy of a fragment, which has a file's lines from `start` to `end`. Among the file's uses,
+// those inside it are the ones from `first_inner` up to itself.
+pub data Use { name: Text, indent: Text, start: Size, end: Size, first_inner: Size }
+
+// There's an origin for each line, and a use for each copy of a fragment that has any lines. The
+// last use is the whole file.
+pub data File { lines: List<Text> = [], origins: List<Origin> = [], uses: List<Use> = [] }
 
 pub fn File.text(self) -> Text {
   claim @is_text(result)
@@ -209,8 +214,9 @@ fn folder_among(path: Str, files: Map<Text, Size>) -> Text? {
   none
 }
 
-// A fragment that's being expanded, with the index of its next piece.
-type Frame { name: Text, indent: Text, next: Size = 0 }
+// A fragment that's being expanded, with the index of its next piece. `start` and `first_inner` are
+// for its Use.
+type Frame { name: Text, indent: Text, next: Size = 0, start: Size = 0, first_inner: Size = 0 }
 
 // This keeps its own stack, so that includes can nest to any depth.
 fn Assembly.expand(self, book: Book, path: Text) -> File {
@@ -250,6 +256,12 @@ fn Assembly.expand(self, book: Book, path: Text) -> File {
     )
     origin = pieces.get(at) else {
       open.swap_remove(frame.name)
+      Frame { name, indent, start, first_inner, .. } = take frame
+      end = file.lines.size
+      if start < end {
+        file.uses.push(Use { name, indent, start, end, first_inner })
+      }
+
       continue
     }
 
@@ -264,7 +276,12 @@ fn Assembly.expand(self, book: Book, path: Text) -> File {
     }
 
     open.add(name)
-    stack.push(Frame { name, indent: frame.indent + indent })
+    stack.push(Frame {
+      name,
+      indent: frame.indent + indent,
+      start: file.lines.size,
+      first_inner: file.uses.size,
+    })
   }
 
   file

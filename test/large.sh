@@ -77,6 +77,24 @@ printf '```replace <<run>>\n```\n' > hidden-2.md
 "$PROGRAM" build hidden-1.md hidden-2.md --out hidden
 test "$(grep -cx '@ 3 more lines to delete' hidden/chapters/02/changes.md)" -eq 100
 
+# Each of 5,000 functions gets the check that every other one had, and one other line changes.
+functions() {
+  awk -v action="$1" -v every="$2" 'BEGIN {
+    print "```" action " <<checked>>"
+    for (n = 0; n < 5000; n++) {
+      printf "f() {\n  work(%d);\n", (n == 2500 ? every : n % 3)
+      if (n % every == 0) print "  <<check>>"
+      print "}"
+    }
+    print "```"
+  }'
+}
+{ functions file 2; printf '```define <<check>>\ncheck();\n```\n'; } > uses-1.md
+functions replace 1 > uses-2.md
+"$PROGRAM" build uses-1.md uses-2.md --out uses
+test "$(grep -c '^+' uses/chapters/02/changes.md)" -eq 2501
+test "$(grep -c '^-' uses/chapters/02/text.md)" -eq 1
+
 # Includes nest 100,000 deep.
 awk 'BEGIN {
   print "```file <<deep>>\n<<0>>\n```"

@@ -1,0 +1,127 @@
+// Tells which uses of fragments stay from one version of a file to the next. A line's origin can't,
+// since every use of a fragment has the same ones.
+import ./changes { Kept }
+import ./programs { File }
+import ./subsequence
+
+// A fragment's name and the indentation of its use, or else no name and a line of code.
+type Wording = (Str, Str)
+
+// One of a fragment's own lines, or all that one of its includes stands for. It begins at the
+// file's line `start`, and `use` is an index into the file's uses.
+data Piece { wording: Wording, start: Size, use: Size? }
+
+pub data Staying {
+  lines: List<Kept>,  // These are in order.
+  has_move: Bool,     // A fragment loses a use in one place, and gains one in another.
+}
+
+// Pairs the pieces of the two files, and then those of each use that stays. Returns none unless a
+// use is added or removed, which a fragment's only use isn't by moving.
+pub fn staying(before: File, after: File) -> Staying? {
+  require not before.uses.is_empty() and not after.uses.is_empty()
+
+  if before.uses.size == 1 and after.uses.size == 1 { return none }
+
+  var lines = List<Kept>()
+  var stayed = Set<Wording>()
+  var removed = Set<Wording>()
+  var added = Set<Wording>()
+
+  // This keeps its own stack, so that includes can nest to any depth.
+  var waiting: List<(Size, Size)> = [(before.uses.size - 1, after.uses.size - 1)]
+  while waiting.pop() is some((old_use, new_use)) {
+    (old_pieces, new_pieces) = (pieces_of(before, old_use), pieces_of(after, new_use))
+    pairs = paired(old_pieces, new_pieces)
+    for pair in pairs {
+      (earlier, later) = (old_pieces[pair.before], new_pieces[pair.after])
+      if (earlier.use, later.use) is (some(first), some(second)) {
+        stayed.add(earlier.wording)
+        waiting.push((first, second))
+      } else {
+        lines.push(Kept { before: earlier.start, after: later.start })
+      }
+    }
+
+    removed.extend(uses_except(old_pieces, pairs.map(pair => pair.before)))
+    added.extend(uses_except(new_pieces, pairs.map(pair => pair.after)))
+  }
+
+  if removed == added and not removed.has_any(stayed) { return none }
+
+  lines.sort_by_int(pair => pair.before)
+  Staying { lines, has_move: removed.has_any(added) }
+}
+
+fn pieces_of(file: File, index: Size) -> List<Piece> {
+  whole = file.uses[index]
+  var pieces = List<Piece>(), end = whole.end, next = index
+  while end > whole.start {
+    if next > whole.first_inner and file.uses[next - 1].end == end {
+      inner = file.uses[next - 1]
+      pieces.push(Piece {
+        wording: (inner.name[..], inner.indent[..]),
+        start: inner.start,
+        use: next - 1,
+      })
+
+      end = inner.start
+      next = inner.first_inner
+    } else {
+      end -= 1
+      pieces.push(Piece { wording: ("", file.lines[end][..]), start: end, use: none })
+    }
+  }
+
+  pieces.reverse()
+  pieces
+}
+
+// The code around a use tells it from the fragment's other uses. One that has only moved past code
+// is paired next, and the code last.
+fn paired(before: [Piece], after: [Piece]) -> List<Kept> {
+  (old_wording, new_wording) =
+    (before.map(piece => piece.wording), after.map(piece => piece.wording))
+  pairs = subsequence.longest(old_wording, new_wording)
+  if pairs.size == min(before.size, after.size) { return pairs }
+
+  in_place = pairs.filter(pair => before[pair.before].use is not none)
+  with_moved = with_gaps_paired(in_place, before, after, piece => piece.use is not none)
+  with_gaps_paired(with_moved, before, after, piece => piece.use is none)
+}
+
+// Adds to `pairs` the most that can be made of the chosen pieces between them.
+fn with_gaps_paired(
+  pairs: [Kept],
+  before: [Piece],
+  after: [Piece],
+  is_chosen: fn(Piece) -> Bool,
+) -> List<Kept> {
+  var all = List<Kept>(), start = Kept { before: 0, after: 0 }
+  for at in 0..=pairs.size {
+    end = pairs.get(at) else Kept { before: before.size, after: after.size }
+    old_places = places(start.before, end.before).filter(place => is_chosen(before[place]))
+    new_places = places(start.after, end.after).filter(place => is_chosen(after[place]))
+    for pair in subsequence.longest(
+      old_places.map(place => before[place].wording),
+      new_places.map(place => after[place].wording),
+    ) {
+      all.push(Kept { before: old_places[pair.before], after: new_places[pair.after] })
+    }
+
+    if at < pairs.size { all.push(end) }
+    start = end.next()
+  }
+
+  all
+}
+
+fn places(start: Size, end: Size) -> List<Size> { List.filled_by(end - start, at => start + at) }
+
+fn uses_except(pieces: [Piece], paired_places: [Size]) -> List<Wording> {
+  var is_paired = List.filled(pieces.size, false)
+  for at in paired_places { is_paired[at] = true }
+  places(0, pieces.size)
+    .filter(at => pieces[at].use is not none and not is_paired[at])
+    .map(at => pieces[at].wording)
+}
