@@ -515,6 +515,26 @@ test "a marker on a line that isn't quite a fence is reported" {
     == ["one.md:1: this marker's line isn't a fence, so begin it with ``` or ~~~"]
 }
 
+fn lost_block(line: Str) -> List<Text> {
+  mistakes_in([line, "two();", "```", "", "```sh", "make", "```"])
+}
+
+test "so it is if its marks have a partner, or are between quotes" {
+  line =
+    each("For a 5\" screen: ```c title=\"a.c\" extend <<a.c>>", "Add ``two'': ```c extend <<a.c>>")
+  expect lost_block(line) == ["one.md:1: {stray_help}"]
+}
+
+test "or if a fence's backticks come again on its line" {
+  line =
+    each("```py extend <<skip ``` fences>>", "``` ```c extend <<a.c>>", "```c extend <<a.c>>```")
+  expect lost_block(line) == ["one.md:1: {backtick_help}"]
+}
+
+test "or if it follows the end of a quoted comment" {
+  expect lost_block("> <!-- note\n> --> ```c extend <<a.c>>") == ["one.md:2: {stray_help}"]
+}
+
 test "prose can still mention a marker" {
   line = each(
     "Now we extend <<a>>",
