@@ -538,8 +538,11 @@ test "or if it follows the end of a quoted comment" {
 test "prose can still mention a marker" {
   line = each(
     "Now we extend <<a>>",
-    "With ``x`` and ~~y~~ we extend <<a>>",
-    "Type `~~~` and then extend <<a>>",
+    "With `x` and ~y~ we extend <<a>>",
+    "Type `~~~` and then extend <<a>>.",
+    "Write ``extend <<a>>``",
+    "With ``x`` we reextend <<a>>",
+    "Now we extend <<a ``b``>>",
     "Type ```` ```c extend <<a>> ````",
     "Type ``` to begin a file",
   )
@@ -580,6 +583,88 @@ test "whatever is in front of a marker's marks, it's a fragment or it's reported
   }
 
   expect blocks.map(block => block.line) == [1]
+}
+
+// What a line may have before its marker. Each ends with a space, so no two make a pair of marks.
+table Scrap   | text: Str      | has_marks: Bool {
+  word        | "c "           | false
+  inches      | "5\" "         | false
+  caption     | "title=\"a\" " | false
+  shift       | "a << b "      | false
+  fragment    | "<<b>> "       | false
+  inline_code | "`x` "         | false
+  tilde       | "~ "           | false
+  two_ticks   | "`` "          | true
+  ticks       | "``` "         | true
+  two_tildes  | "~~ "          | true
+  tildes      | "~~~ "         | true
+}
+
+table Ending | text: Str                | is_marker: Bool {
+  plain      | "extend <<a>>"           | true
+  tight      | "file<<a>>\t"            | true
+  ticks      | "define << a ``` b >>"   | true
+  quote      | "replace <<5\" screen>>" | true
+  angled     | "delete <<<a> b>>"       | true
+  sentence   | "extend <<a>>."          | false
+  misspelled | "makefile <<a>>"         | false
+  unnamed    | "extend <<>>"            | false
+}
+
+// What a line comes after. `is_hidden` says that it's then in a comment or a code block.
+table Setting       | before: Str            | after: Str | is_hidden: Bool {
+  margin            | ""                     | ""         | false
+  listed            | "1. "                  | ""         | false
+  quoted            | "> - "                 | ""         | false
+  after_note        | "<!-- x --> "          | ""         | false
+  after_comment     | "<!--\nx --> "         | ""         | false
+  after_quoted_note | "> <!-- x --> "        | ""         | false
+  after_quoted      | "- > <!--\n  > x --> " | ""         | false
+  comment           | "<!--\n"               | "\n-->"    | true
+  quoted_comment    | "> <!--\n> "           | ""         | true
+  code              | "~~~~~\n"              | "\n~~~~~"  | true
+  quoted_code       | "> ~~~~~\n> --> "      | ""         | true
+}
+
+fn reported_lines(line: Str, setting: Setting) -> List<Size> {
+  _ = blocks_in([setting.before + line + setting.after]) catch e {
+    return e.findings.map(finding => finding.line)
+  }
+
+  []
+}
+
+test "a line that ends with a marker is a mistake if it has two marks anywhere before that" (
+  scraps: List<Scrap>,
+  ending: Ending,
+) {
+  setting = each(Setting.all)
+  line = "Add: {scraps.map(scrap => scrap.text).join("")}{ending.text}"
+  is_mistake = ending.is_marker and scraps.any(scrap => scrap.has_marks) and not setting.is_hidden
+  expect reported_lines(line, setting)
+    == if is_mistake { [setting.before.count("\n") + 1] } else { [] }
+}
+
+test "if it begins with three backticks, more may follow the marker" (scraps: List<Scrap>) {
+  ending = each(Ending.all.filter(ending => ending.is_marker))
+  setting = each(Setting.all.filter(setting => not setting.is_hidden))
+  closer = each("```", " ```` ", "``` `")
+  line = "```{scraps.map(scrap => scrap.text).join("")}{ending.text}{closer}"
+  expect reported_lines(line, setting) == [setting.before.count("\n") + 1]
+}
+
+test "a slip that's only between quotes in a name doesn't excuse unpartnered marks" {
+  line = each("Add ```c extend <<operator \"<<\">>", "Add ~~~c extend <<operator `>>`>>")
+  expect lost_block(line) == ["one.md:1: {stray_help}"]
+}
+
+test "marks in a comment don't count, quoted or not" {
+  line = each(
+    "<!-- ``x`` --> extend <<a>>",
+    "> <!-- ``x`` --> extend <<a>>",
+    "> <!-- ``x`` extend <<a>>",
+  )
+  expect blocks_in([line]).is_empty()
 }
 
 test "a block in a comment that begins a list's item isn't part of the book" {
