@@ -41,6 +41,9 @@ There are none.
 - Indentation is measured with a tab stop at every fourth column. A tab that reaches past its fence's column stays in the code.
 - A block in an HTML comment that begins a line or a list's item is left out. If the comment begins an item or is four columns deep, a marked fence in it that's indented less is a mistake.
 - A comment outside a block quote is a mistake if it hides a fence with a marker or a slip, and a second `<!--` begins anywhere before its `-->`, even in the hidden code. The report is at the comment's first line and names the first such fence. One that's quoted, or shown in another hidden block, counts too.
+- Outside code blocks and comments, a line that opens no fragment is a mistake if it ends with a whole marker, and has two backticks or two tildes in a row anywhere before that. The marker's action follows a space, a tab or a mark. After a comment's `-->`, quoted or not, only the rest of the line is looked at.
+- Backticks after that marker make no difference if the line begins with three, even after its indentation, a list's marker, a quote's `>` or a comment's end.
+- If those marks have no partner and aren't in a caption, the line is a mistake even if it opens a quoted comment, or its name has a slip between quotes.
 - A fence or a comment that's still open at the end of its chapter is a mistake.
 - A fence in a block quote is a mistake if it has a marker or a slip in one, wherever the quote is in a list. If it's in a quoted comment, or only shown in a quoted code block, it's a mistake only if it has `<<` or `>>`.
 - A block whose code is in no chapter's program gets a warning, unless its own chapter replaces or deletes it. Warnings don't change the exit code.

@@ -49,7 +49,7 @@ An opening fence with no valid marker is reported as a mistake if it has either 
 
 To Markdown, a line of backticks with another backtick on it isn't a fence. If it has a marker or a slip, that's reported too, so use `~~~` for a name that holds a backtick.
 
-A line that isn't a fence is reported if it ends like one, with two or more marks that have no partner and then a whole marker. That catches a missing mark, and anything in front of the marks, such as `a.` or a no-break space.
+Outside code blocks and comments, a line that isn't a fence is reported if it ends with a whole marker, and has two backticks or two tildes in a row anywhere before that. That catches a missing mark, and anything in front of the marks, such as `a.` or a no-break space. If the line begins with three backticks, it's reported even if more follow the marker. To mention a marker in such a line of prose, put something after it, such as a full stop.
 
 A fence with neither an action nor double brackets is taken for an ordinary block. That suits `title="How to define a list"`, `file=notes.txt` and `makefile`.
 
@@ -65,7 +65,7 @@ A build removes `.listings-work` in the output folder, with all that's in it, an
 ### Slips that aren't reported
 These can still lose code:
 - **A marker with neither an action nor double brackets,** such as `extnd <greeting>` or `Extend greeting`. Its block is an ordinary one.
-- **A marker on a line that isn't a fence,** if the marker has a slip too, or there aren't two marks in front of it, or a comment hides it.
+- **A marker on a line that isn't a fence,** if the marker has a slip too, or something follows it, or there aren't two marks in a row in front of it, or a comment hides it.
 - **A bare fence inside a fragment.** If it can close the fragment, it does, even if you meant it to open a block, or to close one whose opening fence is shorter or deeper. The rest of the fragment is prose.
 - **A fragment's fence that's indented further than it need be.** Marks up to three columns deeper still close it, even where Markdown prints them as code.
 - **A block that you left open, and that a later fence happens to close.** A fragment between them is taken for shown code if its fence is shorter, of the other mark, four columns deeper or quoted. After an ordinary block, so is a slip with no double brackets.

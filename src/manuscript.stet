@@ -108,18 +108,16 @@ fn read_lines(chapter: Size, source: Str, lines: [Str]) -> List<Block> {
     spec first = at
     match section_at(lines, at) {
       :skipped(next) => {
-        if comments.after_end(lines[next - 1]) is some(rest) and has_stray_marker(rest) {
-          findings.push(Finding { source, line: next, message: stray_help })
+        if stray_marker_after_comment(lines[next - 1]) is some(message) {
+          findings.push(Finding { source, line: next, message })
         }
 
         at = next
       }
       :prose(next) => {
         for index in at..next {
-          if is_quoted_fragment(lines[index], is_shown: index > at) {
-            findings.push(Finding { source, line: index + 1, message: quote_help })
-          } else if index == at and has_stray_marker(lines[at]) {
-            findings.push(Finding { source, line, message: stray_help })
+          if mistake_in_prose(lines[at..next], index - at) is some(message) {
+            findings.push(Finding { source, line: index + 1, message })
           }
         }
 
@@ -237,6 +235,19 @@ fn comment_section(lines: [Str], opener: Size) -> Section {
   :broken("this comment is never closed", lines.size)
 }
 
+// Says what's wrong with one line of a section of prose.
+fn mistake_in_prose(section: [Str], index: Size) -> Text? {
+  line = section[index]
+  if is_quoted_fragment(line, is_shown: index > 0) { return quote_help }
+
+  if comments.opens(quotes.unquote(section[0]).1) {
+    if index == 0 and has_unpartnered_marks(line) { return stray_help }
+    return stray_marker_after_comment(line)
+  }
+
+  if index == 0 { stray_marker(line) } else { none }
+}
+
 // A line that's only shown, in a quoted code block or comment, is judged by its brackets alone.
 fn is_quoted_fragment(line: Str, is_shown: Bool) -> Bool {
   if is_shown {
@@ -248,9 +259,38 @@ fn is_quoted_fragment(line: Str, is_shown: Bool) -> Bool {
 
 const quote_marks = ascii_set("> \t")
 
-// Says whether prose ends like a fragment's fence, with marks that have no partner and then a whole
-// marker. Marks that have a partner are inline code, or strike words out.
-fn has_stray_marker(prose: Str) -> Bool {
+fn stray_marker_after_comment(line: Str) -> Text? { stray_marker(try comments.after_end(line)) }
+
+// Says what's wrong with prose that ends like a fragment's fence.
+fn stray_marker(prose: Str) -> Text? {
+  if has_unpartnered_marks(prose) { return stray_help }
+
+  text = fences.after_list_markers(quotes.unquote(prose).1)
+  if text.starts_with("```") and text.trim_start_chars("`").has('`') {
+    if has_marks_and_marker(text.trim_end_chars(ticks_and_spaces)) { return backtick_help }
+  } else if has_marks_and_marker(text.trim_end()) {
+    return stray_help
+  }
+
+  none
+}
+
+const ticks_and_spaces = ascii_set("` \t\u{c}")
+const marks_and_spaces = ascii_set("`~ \t\u{c}")
+
+// Says whether the text ends with a whole marker, and has two marks in a row anywhere before that.
+fn has_marks_and_marker(text: Str) -> Bool {
+  (before_last, some(_)) = text.cut_last_text("<<") else return false
+  front = before_last.trim_suffix("<")  // A name may begin with a < of its own.
+  parse_name(text[front.size..]) is not none
+    and front.trim_end().split_in(marks_and_spaces).last() is some(word)
+    and Action.from_name(word) is not none
+    and (front.contains("``") or front.contains("~~"))
+}
+
+// Says whether prose ends with marks that have no partner and then a marker. That's so like a fence
+// that it counts on a quoted comment's first line too, and with a slip between quotes in its name.
+fn has_unpartnered_marks(prose: Str) -> Bool {
   text = without_quoted(prose, '"')
   ends_like_fence(text, "``") or ends_like_fence(without_quoted(text, '`'), "~~")
 }
