@@ -337,6 +337,35 @@ test "blank deleted lines count, and the count is indented in a list's item" wit
   expect_second_text(first, second, stdout, "--context 1")
 }
 
+test "the rows above a count fit one place by themselves" with scenarios {
+  stdout = """
+    In `a.c`, at line 17, replace 8 lines with 1 line:
+
+    ```diff
+      void save() \{
+        lock();
+        begin();
+    -   open();
+    -   seek();
+    @ 4 more lines to delete
+    -   flush();
+    -   close();
+    +   write_all();
+        end();
+        unlock();
+      \}
+    ```
+
+    """
+  (opening, ending) = ("  lock();|  begin();", "  end();|  unlock();|\}")
+  load = "  open();|  seek();|  r1();|  r2();|  r3();|  flush();|  close();"
+  functions =
+    "void load() \{|{opening}|{load}|{ending}|void save() \{|{opening}|  <<body>>|{ending}"
+  first = block("c file <<a.c>>", "{functions}|int main() \{|\}")
+    + block("c define <<body>>", "open();|seek();|{calls("w", 4)}|flush();|close();")
+  expect_second_text(first, block("c replace <<body>>", "write_all();"), stdout)
+}
+
 fn with_check(code: Str) -> Text {
   block("c file <<a.c>>", code) + block("c define <<check>>", "if (err) return;")
 }
