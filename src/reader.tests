@@ -44,16 +44,21 @@ pub fn follow(edit files: Files, printed: Str) {
 // There's no instruction for the lines of a new file.
 fn type_in(edit file: List<Text>, instruction: Text?, rows: [Text]) {
   sought = sought_in(rows)
-  at_top = rows.has("@ top of file")
-  at_end = rows.has("@ end of file")
-  places = List.filled_by(max(file.size - sought.size + 1, 0), at => at).filter(at => {
+
+  // The reader chooses a place before they count any lines.
+  first_rows = rows[..rows.find_where(row => counted_by(row) is not none) else rows.size]
+  first_lines = code_in(first_rows, without: "+")
+  at_top = first_rows.has("@ top of file")
+  at_end = first_rows.has("@ end of file")
+  places = List.filled_by(max(file.size - first_lines.size + 1, 0), at => at).filter(at => {
     (at == 0 or not at_top)
-      and (at + sought.size == file.size or not at_end)
-      and seems_to_start_with(file[at..], sought)
+      and (at + first_lines.size == file.size or not at_end)
+      and seems_to_start_with(file[at..], first_lines)
   })
 
   expect places.size == 1
   at = places[0]
+  expect at + sought.size == file.size or not rows.has("@ end of file")
   for index, line in sought { expect line is none or line == some(file[at + index]) }
   expect not rows[0].is_blank() and not rows[rows.size - 1].is_blank()
 
@@ -106,9 +111,9 @@ fn expect_shortened(rows: [Text]) {
     == if deleted >= 7 { "--#--" } else { "-".repeat(deleted) }
 }
 
-fn seems_to_start_with(lines: [Text], sought: [Text?]) -> Bool {
-  for index, line in sought {
-    if line is some(shown) and lines[index].trim() != shown.trim() { return false }
+fn seems_to_start_with(lines: [Text], shown: [Text]) -> Bool {
+  for index, line in shown {
+    if lines[index].trim() != line.trim() { return false }
   }
 
   true

@@ -44,18 +44,21 @@ pub spec fn edited(file: [[u8]], listing: Listing) -> Held {
     else return :lost
   end = at + listing.sought.size
   is_only_place = every other in at + 1..=file.size { not fits(file, listing, other) }
-  is_exact = every index, line in listing.sought { line is none or line == some(file[at + index]) }
+  is_exact = (if listing.at_end { end == file.size } else { end <= file.size })
+    and every index, line in listing.sought { line is none or line == some(file[at + index]) }
   if not is_only_place or not is_exact { return :lost }
 
   :file(file[..at] + listing.replacement + file[end..])
 }
 
-// On a page, a reader can't judge the spaces at either end of a line.
+// On a page, a reader can't judge the spaces at either end of a line. They choose a place before
+// they count any lines, so the rows below a count don't help them.
 pub spec fn fits(file: [[u8]], listing: Listing, at: Int) -> Bool {
-  0 <= at <= file.size - listing.sought.size
+  size = listing.sought.find_where(line => line is none) else listing.sought.size
+  0 <= at <= file.size - size
     and (at == 0 or not listing.at_top)
-    and (at + listing.sought.size == file.size or not listing.at_end)
-    and every index, line in listing.sought {
+    and (at + size == file.size or not listing.at_end or size < listing.sought.size)
+    and every index, line in listing.sought[..size] {
       if line is some(shown) { file[at + index].trim() == shown.trim() }
     }
 }
