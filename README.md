@@ -115,7 +115,7 @@ A listing that deletes seven or more lines shows the first two and the last two,
       y();
     ```
 
-Delete exactly that many lines between the ones that are shown, counting blank ones too. The sentence counts all of them. If another place differs only in the lines that aren't shown, the listing has more context to tell them apart. Context and the lines to type are never shortened.
+Delete exactly that many lines between the ones that are shown, counting blank ones too. The sentence counts all of them. You needn't count to find the place, since the listing has enough context for the rows above the count to fit only one. Context and the lines to type are never shortened.
 
 ## A chapter's text
 The text is your manuscript with each marked block replaced by its step: what a reader types to get from the program before that block to the program after it. Every other line is copied. The listings are those that changes.md would have if the block were a chapter of its own, but there are no headings, so each sentence names its file:

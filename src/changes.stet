@@ -3,7 +3,8 @@
 import ./following { followed }
 
 // What a reader sees in one listing. They look for `above`, `removed` and `below` in a row, and
-// type `added` in place of `removed`. The middle of a long `removed` is hidden from them.
+// type `added` in place of `removed`. The middle of a long `removed` is hidden from them, and then
+// they look only for the lines above that.
 pub data Change {
   start: Size,   // This is the index in the file of the first line that they look for.
   at_top: Bool,  // The listing says that nothing comes before those lines.
@@ -14,10 +15,8 @@ pub data Change {
   at_end: Bool,  // The listing says that nothing comes after them.
 }
 
-// The indexes of the lines that a listing only counts, so that they can't help to locate it.
+// The indexes of the lines that a listing only counts.
 pub data Hidden { start: Size, end: Size } where start <= end
-
-pub fn Hidden.has(self, index: Size) -> Bool { @start <= index < @end }
 
 const most_deleted_in_full = 6
 const shown_at_each_end = 2
@@ -98,10 +97,12 @@ fn locate(file: [Text], start: Size, end: Size, added: [Text], context: Context)
     while top > 0 and file[top].is_blank() { top -= 1 }
     while bottom < file.size and file[bottom - 1].is_blank() { bottom += 1 }
 
-    hidden = hidden_among(start - top, end - top)
+    // A reader has to know where to begin before they count any lines.
+    hidden = hidden_among(start, end)
+    sought_end = if hidden.start < hidden.end { hidden.start } else { bottom }
 
     // Wider context has no new lookalikes, so the search resumes at the last one that was found.
-    lookalike = find_lookalike(file, top, bottom, hidden, max(resume_at - (start - top), 0))
+    lookalike = find_lookalike(file, top, sought_end, max(resume_at - (start - top), 0))
       else return Change {
         start: top,
         at_top: top == 0,
@@ -120,36 +121,28 @@ fn locate(file: [Text], start: Size, end: Size, added: [Text], context: Context)
 }
 
 // Returns the start of other lines that a reader could take for those from `top` to `bottom`. It
-// tries every place, beginning at `first` and wrapping around. `hidden` is counted from `top`.
-fn find_lookalike(file: [Text], top: Size, bottom: Size, hidden: Hidden, first: Size) -> Size? {
-  require top <= bottom <= file.size and hidden.end <= bottom - top
+// tries every place, beginning at `first` and wrapping around.
+fn find_lookalike(file: [Text], top: Size, bottom: Size, first: Size) -> Size? {
+  require top <= bottom <= file.size
   claim result is not none
     or top == 0
     or bottom == file.size
     or every at in 0..=file.size - (bottom - top) {
-      at == top or not following.look_alike(file[at..at + bottom - top], file[top..bottom], hidden)
+      at == top or not following.look_alike(file[at..at + bottom - top], file[top..bottom])
     }
 
   if top == 0 or bottom == file.size { return none }
 
   places = file.size - (bottom - top) + 1
   middle = min(first, places)
-  lookalike_among(file, top, bottom, hidden, middle, places)
-    else lookalike_among(file, top, bottom, hidden, 0, middle)
+  lookalike_among(file, top, bottom, middle, places)
+    else lookalike_among(file, top, bottom, 0, middle)
 }
 
-fn lookalike_among(
-  file: [Text],
-  top: Size,
-  bottom: Size,
-  hidden: Hidden,
-  low: Size,
-  high: Size,
-) -> Size? {
+fn lookalike_among(file: [Text], top: Size, bottom: Size, low: Size, high: Size) -> Size? {
   require top <= bottom <= file.size and high <= file.size - (bottom - top) + 1
-  require hidden.end <= bottom - top
   claim result is not none or every at in low..high {
-    at == top or not following.look_alike(file[at..at + bottom - top], file[top..bottom], hidden)
+    at == top or not following.look_alike(file[at..at + bottom - top], file[top..bottom])
   }
 
   // In repetitive code, the line that ruled out one place usually rules out the next, so it's
@@ -157,25 +150,19 @@ fn lookalike_among(
   var telling = 0
   for at in low..high {
     if at == top { continue }
-    telling =
-      difference(file[at..at + bottom - top], file[top..bottom], hidden, telling) else return at
+    telling = difference(file[at..at + bottom - top], file[top..bottom], telling) else return at
   }
 
   none
 }
 
-// Returns the index of a shown line that looks different in the two, trying `guess` first.
-fn difference(first: [Text], second: [Text], hidden: Hidden, guess: Size) -> Size? {
-  require first.size == second.size and hidden.end <= first.size
-  claim (result is none) == following.look_alike(first, second, hidden)
+// Returns the index of a line that looks different in the two, trying `guess` first.
+fn difference(first: [Text], second: [Text], guess: Size) -> Size? {
+  require first.size == second.size
+  claim (result is none) == following.look_alike(first, second)
 
-  is_shown = guess < first.size and not hidden.has(guess)
-  if is_shown and first[guess].trim() != second[guess].trim() { return guess }
-  for index in 0..hidden.start {
-    if first[index].trim() != second[index].trim() { return index }
-  }
-
-  for index in hidden.end..first.size {
+  if guess < first.size and first[guess].trim() != second[guess].trim() { return guess }
+  for index in 0..first.size {
     if first[index].trim() != second[index].trim() { return index }
   }
 

@@ -47,16 +47,18 @@ test "any of six deleted lines tells two places apart" {
   expect deletion("a|b|x|1|2|3|4|5|6|y|c|x|1|2|other|4|5|6|y|d", 3, 9) == "x|*|y"
 }
 
-test "of seven, only the first two and the last two do" {
+test "of seven, only the first two do" {
   at = each(0..7)
   var other = lines_of("1|2|3|4|5|6|7")
   other[at] = "other"
   expect deletion("a|b|x|1|2|3|4|5|6|7|y|c|x|{other.join("|")}|y|d", 3, 10)
-    == if at is 2..=4 { "b|x|*|y|c" } else { "x|*|y" }
+    == if at >= 2 { "b|x|*|y|c" } else { "x|*|y" }
 }
 
-test "the number of hidden lines tells two places apart" {
-  expect deletion("a|b|x|1|2|3|4|5|6|7|y|c|x|1|2|3|4|5|5|6|7|y|d", 3, 10) == "x|*|y"
+test "the number of hidden lines doesn't tell two places apart, and nor does the file's end" {
+  expect deletion("a|b|x|1|2|3|4|5|6|7|y|c|x|1|2|3|4|5|5|6|7|y|d", 3, 10) == "b|x|*|y|c"
+  expect deletion("a|b|x|1|2|c|x|1|2|3|4|5|6|7", 7, 14) == "c|x|*$"
+  expect deletion("a|b|x|1|2|3|4|5|6|7|y|c|x|1|2", 3, 10) == "b|x|*|y|c"
 }
 
 test "a long deletion among equal lines may need the top of the file" {

@@ -1,36 +1,38 @@
 // What it means for a reader to follow a listing. The claims are stated in these terms, and none of
 // this is part of the built program.
-import ./changes { Change, Hidden }
+import ./changes { Change }
 import ./programs { Program }
 import ./updates { Update }
 
 // The lines that the reader looks for.
 pub spec fn sought(change: Change) -> [Text] { change.above + change.removed + change.below }
 
-// Which of those the listing only counts.
-pub spec fn hidden_in(change: Change) -> Hidden {
-  changes.hidden_among(change.above.size, change.above.size + change.removed.size)
+// Those that they choose a place by, which end where the listing begins to count.
+pub spec fn leading(change: Change) -> [Text] {
+  hidden = changes.hidden_among(change.above.size, change.above.size + change.removed.size)
+  if hidden.start < hidden.end { sought(change)[..hidden.start] } else { sought(change) }
 }
 
-// On a page, a reader can't judge the spaces at either end of a line, or see a hidden line at all.
-pub spec fn look_alike(first: [Text], second: [Text], hidden: Hidden) -> Bool {
-  first.size == second.size and every index in 0..first.size {
-    hidden.start <= index < hidden.end or first[index].trim() == second[index].trim()
-  }
+// On a page, a reader can't judge the spaces at either end of a line.
+pub spec fn look_alike(first: [Text], second: [Text]) -> Bool {
+  first.size == second.size
+    and every index in 0..first.size { first[index].trim() == second[index].trim() }
 }
 
 pub spec fn looks_right_at(file: [Text], change: Change, at: Int) -> Bool {
-  lines = sought(change)
+  lines = leading(change)
   0 <= at <= file.size - lines.size
     and (at == 0 or not change.at_top)
-    and (at + lines.size == file.size or not change.at_end)
-    and look_alike(file[at..at + lines.size], lines, hidden_in(change))
+    and (at + lines.size == file.size or not change.at_end or lines.size < sought(change).size)
+    and look_alike(file[at..at + lines.size], lines)
 }
 
-// The change has the file's lines exactly, and nowhere else looks like those that are shown.
+// The change has the file's lines exactly, and nowhere else looks like its leading ones.
 pub spec fn has_one_place(file: [Text], change: Change) -> Bool {
+  end = change.start + sought(change).size
   looks_right_at(file, change, change.start)
-    and file[change.start..change.start + sought(change).size] == sought(change)
+    and (if change.at_end { end == file.size } else { end <= file.size })
+    and file[change.start..end] == sought(change)
     and every at in 0..=file.size { at == change.start or not looks_right_at(file, change, at) }
 }
 
