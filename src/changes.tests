@@ -27,6 +27,10 @@ test "indentation and trailing spaces don't tell two places apart" {
   expect insertion("a|b|x|y|c|  x|y |d|e", 3) == "b|x|NEW|y|c"
 }
 
+test "nor does a no-break space at a line's end" {
+  expect insertion("a|b|x|y|c|x|y\u{a0}|d|e", 3) == "b|x|NEW|y|c"
+}
+
 test "the top or the end of the file settles a place among equal lines" {
   expect insertion("x|x|x|x|x|x|x", 2) == "^x|x|NEW|x|x"
   expect insertion("x|x|x|x|x|x|x", 7) == "x|NEW$"

@@ -366,6 +366,31 @@ test "the rows above a count fit one place by themselves" with scenarios {
   expect_second_text(first, block("c replace <<body>>", "write_all();"), stdout)
 }
 
+test "indentation of no-break spaces doesn't tell two places apart" with scenarios {
+  stdout = """
+    In `a.js`, at line 9, add 1 line:
+
+    ```diff
+      ..if (x) \{
+      ....a();
+      ....b();
+    + ....n();
+      ....c();
+      ....d();
+      ..\}
+    ```
+
+    """
+  space = each("\u{a0}", "\u{3000}")
+  inner = "..if (x) \{|....a();|....b();|<<new>>|....c();|....d();|..\}"
+  code = "function f() \{|..a();|..b();|..c();|..d();|{inner}|\}"
+  expect_second_text(
+    block("js file <<a.js>>", code.replace(".", space)),
+    block("js define <<new>>", "....n();".replace(".", space)),
+    stdout.replace("..", space.repeat(2)),
+  )
+}
+
 fn with_check(code: Str) -> Text {
   block("c file <<a.c>>", code) + block("c define <<check>>", "if (err) return;")
 }
