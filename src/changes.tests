@@ -31,6 +31,33 @@ test "nor does a no-break space at a line's end" {
   expect insertion("a|b|x|y|c|x|y\u{a0}|d|e", 3) == "b|x|NEW|y|c"
 }
 
+// This is all of Unicode's White_Space that a line can hold.
+const white_space =
+  "\t\u{b}\u{c} \u{85}\u{a0}\u{1680}\u{2000}\u{2001}\u{2002}\u{2003}\u{2004}\u{2005}"
+    + "\u{2006}\u{2007}\u{2008}\u{2009}\u{200a}\u{2028}\u{2029}\u{202f}\u{205f}\u{3000}"
+
+table Word | text: Str {
+  empty    | ""
+  plain    | "x"
+  accented | "à"
+}
+
+data Spaced { has_indent: Bool, word: Word, has_padding: Bool }
+
+test "white space at a line's ends makes no difference to the context" (lines: List<Spaced>) {
+  space = "{each(white_space.char_list())}"
+  bare = lines.map(line => "{line.word.text}")
+  spaced = lines.map(line => {
+    space.repeat(Int(line.has_indent)) + line.word.text + space.repeat(Int(line.has_padding))
+  })
+
+  for at in 0..=lines.size {
+    (wanted, change) = (locate(bare, at, at, ["NEW"], 1), locate(spaced, at, at, ["NEW"], 1))
+    expect change.above == spaced[wanted.start..at]
+    expect change.below == spaced[at..at + wanted.below.size]
+  }
+}
+
 test "the top or the end of the file settles a place among equal lines" {
   expect insertion("x|x|x|x|x|x|x", 2) == "^x|x|NEW|x|x"
   expect insertion("x|x|x|x|x|x|x", 7) == "x|NEW$"

@@ -1,5 +1,6 @@
 // A reader who has only the printed listings, and types what they say. It shares no code with the
 // program, and fails the test if a listing is unclear.
+import unicode
 
 pub type Files = Map<Text, List<Text>>
 
@@ -113,7 +114,7 @@ fn expect_shortened(rows: [Text]) {
 
 fn seems_to_start_with(lines: [Text], shown: [Text]) -> Bool {
   for index, line in shown {
-    if lines[index].trim() != line.trim() { return false }
+    if unicode.trim(lines[index]) != unicode.trim(line) { return false }
   }
 
   true

@@ -1,5 +1,6 @@
 // What a reader does who has only the printed text. The claims are stated in these terms, which
 // share nothing with the code that prints it, and none of this is part of the built program.
+import unicode
 import ./programs { Program }
 
 // Following the text turns each of the files in `before` into the one in `after`, and makes and
@@ -51,16 +52,25 @@ pub spec fn edited(file: [[u8]], listing: Listing) -> Held {
   :file(file[..at] + listing.replacement + file[end..])
 }
 
-// On a page, a reader can't judge the spaces at either end of a line. They choose a place before
-// they count any lines, so the rows below a count don't help them.
+// On a page, a reader can't judge any white space at either end of a line. They choose a place
+// before they count any lines, so the rows below a count don't help them.
 pub spec fn fits(file: [[u8]], listing: Listing, at: Int) -> Bool {
   size = listing.sought.find_where(line => line is none) else listing.sought.size
   0 <= at <= file.size - size
     and (at == 0 or not listing.at_top)
     and (at + size == file.size or not listing.at_end or size < listing.sought.size)
     and every index, line in listing.sought[..size] {
-      if line is some(shown) { file[at + index].trim() == shown.trim() }
+      if line is some(shown) { trimmed(file[at + index]) == trimmed(shown) }
     }
+}
+
+// Every line of a program is text, so it loses all that Unicode counts as white space at its ends.
+pub spec fn trimmed(line: [u8]) -> [u8] {
+  if line.size <= Size.max_items() and line.utf8() is some(text) {
+    unicode.trim(text).bytes
+  } else {
+    line
+  }
 }
 
 // What the reader has understood of some lines.

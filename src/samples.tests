@@ -40,6 +40,7 @@ pub table Code | text: Str {
   call         | "f();"
   indented     | "  f();"
   padded       | "f(); "
+  pasted       | "\u{a0}f();\u{3000}"
   other        | "g();"
   brace        | "\}"
   empty        | ""
