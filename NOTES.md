@@ -19,7 +19,7 @@ There are none.
 13. Every line that I have to type is printed in full.
 14. The deleted lines that a listing shows, and those that it counts, add up to the number in its sentence.
 15. If a block only adds includes, or only removes them, I never retype a line that has a letter or digit.
-16. I can tell where a change begins from its printed code, without counting hidden lines.
+16. I can tell where a change begins from its printed code, without counting hidden lines or judging any white space at a line's ends.
 
 ## Other rules
 - Manuscripts are Markdown, one file for each chapter. Lists and HTML needn't be read exactly as Markdown reads them.
@@ -54,6 +54,7 @@ There are none.
 - A chapter's text ends each line with a line feed, whatever the manuscript uses, and has no byte-order mark. A line of only spaces or tabs is blank, so no empty line goes between it and a step.
 - `text` checks the book before it looks at the chapter's number, so a mistake exits with 1 even if the book has no such chapter.
 - A change's context is judged in the reader's file at that moment, with the earlier changes made. The lines to delete count as part of what the reader looks for, as far as any row that counts them.
+- In choosing context, whatever Unicode counts as white space at a line's ends is ignored. Programs and listings keep the very characters that were written.
 - A listing that deletes seven or more lines, blank or not, shows the first two and the last two, and counts the rest in one row, whatever `--context` is. Nothing else is shortened. From 1,000 up, the row's number has commas, as the sentence's counts do.
 - That row stands for exactly its number of lines, whatever they hold. The rows above it, including any `@ top of file`, have to fit only one place by themselves. The context grows on both sides until they do, and the listing is still shortened.
 - Changes needn't be the shortest possible. A fragment's lines are kept before any others, so moving an include past replaced lines has the reader type those again.

@@ -1,6 +1,8 @@
 // Works out the changes that turn one version of a file into the next, each with enough lines
 // around it to fit only one place.
+import unicode
 import ./following { followed }
+import ./reading
 
 // What a reader sees in one listing. They look for `above`, `removed` and `below` in a row, and
 // type `added` in place of `removed`. The middle of a long `removed` is hidden from them, and then
@@ -43,11 +45,12 @@ pub fn between(before: [Text], after: [Text], kept: [Kept], context: Context) ->
   claim followed(before, result) == some(after)
 
   // This is the reader's file, in which the lines before `done` have been dealt with.
-  var file = copy before, changes = List<Change>()
+  var file = copy before, looks = looks_of(before), changes = List<Change>()
   var done = Kept { before: 0, after: 0 }
   for pair in kept {
     invariant done.before <= before.size and done.after <= after.size
     invariant file == after[..done.after] + before[done.before..]
+    invariant are_looks_of(file, looks)
     invariant followed(before, changes) == some(file[..])
 
     if not (done.before <= pair.before < before.size and done.after <= pair.after < after.size) {
@@ -57,34 +60,64 @@ pub fn between(before: [Text], after: [Text], kept: [Kept], context: Context) ->
     if before[pair.before] != after[pair.after] { continue }
     if pair != done {
       end = done.after + pair.before - done.before
-      changes.push(make(edit file, done.after, end, after[done.after..pair.after], context))
+      added = after[done.after..pair.after]
+      changes.push(make(edit file, looks, done.after, end, added, context))
+      looks.replace_range(done.after, end, looks_of(added))
     }
 
     done = Kept { before: pair.before + 1, after: pair.after + 1 }
   }
 
   if done.before < before.size or done.after < after.size {
-    changes.push(make(edit file, done.after, file.size, after[done.after..], context))
+    changes.push(make(edit file, looks, done.after, file.size, after[done.after..], context))
   }
 
   changes
 }
 
+// Returns what a reader can make out of each line. Every change searches these, so they're only
+// trimmed once.
+fn looks_of(lines: [Text]) -> List<Str> {
+  claim are_looks_of(lines, result)
+
+  lines.map(line => unicode.trim(line))
+}
+
+spec fn are_looks_of(lines: [Text], looks: [Str]) -> Bool {
+  looks.size == lines.size and every at, line in lines { looks[at] == reading.trimmed(line) }
+}
+
 // Puts `added` in place of the lines from `start` to `end`, and returns the change that says so.
-fn make(edit file: List<Text>, start: Size, end: Size, added: [Text], context: Context) -> Change {
+fn make(
+  edit file: List<Text>,
+  looks: [Str],
+  start: Size,
+  end: Size,
+  added: [Text],
+  context: Context,
+) -> Change {
   require start <= end <= file.size
+  proved require are_looks_of(file, looks)
   claim file == (old file)[..start] + added + (old file)[end..]
   claim following.made(old file, result) == some(file[..])
 
-  change = locate(file, start, end, added, context)
+  change = locate(file, looks, start, end, added, context)
   file.replace_range(start, end, added)
   change
 }
 
 // Widens the context until it fits one place. The whole file always does, since it's shown with its
 // top and its end.
-fn locate(file: [Text], start: Size, end: Size, added: [Text], context: Context) -> Change {
+fn locate(
+  file: [Text],
+  looks: [Str],
+  start: Size,
+  end: Size,
+  added: [Text],
+  context: Context,
+) -> Change {
   require start <= end <= file.size
+  proved require are_looks_of(file, looks)
   claim terminates
   claim following.made(file, result) == some(file[..start] + added + file[end..])
 
@@ -102,7 +135,7 @@ fn locate(file: [Text], start: Size, end: Size, added: [Text], context: Context)
     sought_end = if hidden.start < hidden.end { hidden.start } else { bottom }
 
     // Wider context has no new lookalikes, so the search resumes at the last one that was found.
-    lookalike = find_lookalike(file, top, sought_end, max(resume_at - (start - top), 0))
+    lookalike = find_lookalike(looks, top, sought_end, max(resume_at - (start - top), 0))
       else return Change {
         start: top,
         at_top: top == 0,
@@ -122,27 +155,27 @@ fn locate(file: [Text], start: Size, end: Size, added: [Text], context: Context)
 
 // Returns the start of other lines that a reader could take for those from `top` to `bottom`. It
 // tries every place, beginning at `first` and wrapping around.
-fn find_lookalike(file: [Text], top: Size, bottom: Size, first: Size) -> Size? {
-  require top <= bottom <= file.size
+fn find_lookalike(looks: [Str], top: Size, bottom: Size, first: Size) -> Size? {
+  require top <= bottom <= looks.size
   claim result is not none
     or top == 0
-    or bottom == file.size
-    or every at in 0..=file.size - (bottom - top) {
-      at == top or not following.look_alike(file[at..at + bottom - top], file[top..bottom])
+    or bottom == looks.size
+    or every at in 0..=looks.size - (bottom - top) {
+      at == top or looks[at..at + bottom - top] != looks[top..bottom]
     }
 
-  if top == 0 or bottom == file.size { return none }
+  if top == 0 or bottom == looks.size { return none }
 
-  places = file.size - (bottom - top) + 1
+  places = looks.size - (bottom - top) + 1
   middle = min(first, places)
-  lookalike_among(file, top, bottom, middle, places)
-    else lookalike_among(file, top, bottom, 0, middle)
+  lookalike_among(looks, top, bottom, middle, places)
+    else lookalike_among(looks, top, bottom, 0, middle)
 }
 
-fn lookalike_among(file: [Text], top: Size, bottom: Size, low: Size, high: Size) -> Size? {
-  require top <= bottom <= file.size and high <= file.size - (bottom - top) + 1
+fn lookalike_among(looks: [Str], top: Size, bottom: Size, low: Size, high: Size) -> Size? {
+  require top <= bottom <= looks.size and high <= looks.size - (bottom - top) + 1
   claim result is not none or every at in low..high {
-    at == top or not following.look_alike(file[at..at + bottom - top], file[top..bottom])
+    at == top or looks[at..at + bottom - top] != looks[top..bottom]
   }
 
   // In repetitive code, the line that ruled out one place usually rules out the next, so it's
@@ -150,20 +183,20 @@ fn lookalike_among(file: [Text], top: Size, bottom: Size, low: Size, high: Size)
   var telling = 0
   for at in low..high {
     if at == top { continue }
-    telling = difference(file[at..at + bottom - top], file[top..bottom], telling) else return at
+    telling = difference(looks[at..at + bottom - top], looks[top..bottom], telling) else return at
   }
 
   none
 }
 
-// Returns the index of a line that looks different in the two, trying `guess` first.
-fn difference(first: [Text], second: [Text], guess: Size) -> Size? {
+// Returns the index of a line that differs in the two, trying `guess` first.
+fn difference(first: [Str], second: [Str], guess: Size) -> Size? {
   require first.size == second.size
-  claim (result is none) == following.look_alike(first, second)
+  claim (result is none) == (first == second)
 
-  if guess < first.size and first[guess].trim() != second[guess].trim() { return guess }
+  if guess < first.size and first[guess] != second[guess] { return guess }
   for index in 0..first.size {
-    if first[index].trim() != second[index].trim() { return index }
+    if first[index] != second[index] { return index }
   }
 
   none

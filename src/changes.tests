@@ -7,9 +7,13 @@ fn marked(change: Change, lines: [Text]) -> Text {
   "{if change.at_top { "^" } else { "" }}{lines.join("|")}{if change.at_end { "$" } else { "" }}"
 }
 
+fn located(file: [Text], start: Size, end: Size, added: [Text], context: Context) -> Change {
+  locate(file, looks_of(file), start, end, added, context)
+}
+
 // Returns the change that inserts a line.
 fn insertion(file: Str, at: Size, context: Context = 1) -> Text {
-  change = locate(lines_of(file), at, at, ["NEW"], context)
+  change = located(lines_of(file), at, at, ["NEW"], context)
   marked(change, change.above + change.added + change.below)
 }
 
@@ -52,7 +56,7 @@ test "white space at a line's ends makes no difference to the context" (lines: L
   })
 
   for at in 0..=lines.size {
-    (wanted, change) = (locate(bare, at, at, ["NEW"], 1), locate(spaced, at, at, ["NEW"], 1))
+    (wanted, change) = (located(bare, at, at, ["NEW"], 1), located(spaced, at, at, ["NEW"], 1))
     expect change.above == spaced[wanted.start..at]
     expect change.below == spaced[at..at + wanted.below.size]
   }
@@ -70,7 +74,7 @@ test "context doesn't end on a line that can't be seen" {
 
 // Returns the context of the change that deletes these lines, with a * in their place.
 fn deletion(file: Str, start: Size, end: Size) -> Text {
-  change = locate(lines_of(file), start, end, [], 1)
+  change = located(lines_of(file), start, end, [], 1)
   marked(change, change.above + ["*"] + change.below)
 }
 

@@ -2,6 +2,7 @@
 // this is part of the built program.
 import ./changes { Change }
 import ./programs { Program }
+import ./reading { trimmed }
 import ./updates { Update }
 
 // The lines that the reader looks for.
@@ -13,10 +14,10 @@ pub spec fn leading(change: Change) -> [Text] {
   if hidden.start < hidden.end { sought(change)[..hidden.start] } else { sought(change) }
 }
 
-// On a page, a reader can't judge the spaces at either end of a line.
+// On a page, a reader can't judge any white space at either end of a line.
 pub spec fn look_alike(first: [Text], second: [Text]) -> Bool {
   first.size == second.size
-    and every index in 0..first.size { first[index].trim() == second[index].trim() }
+    and every index in 0..first.size { trimmed(first[index]) == trimmed(second[index]) }
 }
 
 pub spec fn looks_right_at(file: [Text], change: Change, at: Int) -> Bool {
