@@ -10,6 +10,23 @@ test "a fragment may be included before it's defined, but has to be defined some
     == ["1.md:3: no chapter defines <<never>>"]
 }
 
+fn nearly_includes(line: Int, name: Str) -> Text {
+  "1.md:{line}: this line nearly includes <<{name}>>, "
+    + "so give it two brackets on each side and only ordinary spaces"
+}
+
+test "a line that nearly includes a fragment is reported" {
+  line = each("  <<check>", "<check>>", "\u{a0}<<check>>", "<<check>>\u{a0}")
+  expect mistakes_in([block("file <<a>>", "<<check>>|x|{line}"), block("define <<check>>")])
+    == [nearly_includes(4, "check")]
+}
+
+test "other near misses are code" {
+  code = "<check>|<<check>>;|@<<check>|<<other>|<other>>"
+  whole = book_of([block("file <<a>>", code), block("define <<check>>")])
+  expect whole.blocks[0].pieces == code.split('|').map(line => manuscript.Piece.code(line))
+}
+
 test "a name is defined once" {
   expect mistakes_in([block("define <<a>>"), block("{each("define", "file")} <<a>>")])
     == ["2.md:1: <<a>> is already defined at 1.md:1, so extend or replace it"]
