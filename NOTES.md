@@ -32,7 +32,8 @@ There are none.
 - After any block, it's a mistake if a fragment that a file reaches includes itself, even if a later block mends it. The report is at the include that closes the circle.
 - Only one mistake of those two kinds is reported at a time. One that lasts to a chapter's end comes before any that's mended sooner.
 - An include of a later fragment stands for no lines until that fragment's block.
-- An include of a deleted file stands for no lines. A line with a slip in an include, such as `<<name>>;`, is code.
+- An include of a deleted file stands for no lines.
+- A fragment's line is a mistake if it would include a name that's defined anywhere in the book but for one missing angle bracket, or for white space that isn't ASCII at the line's ends, or both. Any other slip in an include is code, such as `<name>`, `<<name>>;`, `@<<name>` or a zero-width space.
 - An included line that's empty gets no indentation.
 - A fence counts at any indentation and in a list's item, and its own indentation isn't part of the code. Marks that are four or more columns deeper are code, and don't close it.
 - A bare fence that can close a block does so, whatever it was meant for.

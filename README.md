@@ -40,6 +40,8 @@ Chapters are Markdown. A code block is a fragment if its opening fence ends with
 
 A `<<name>>` that's alone on its line includes that fragment, indented as the line is. If a later block defines it, it stands for nothing until then. If none does, that's a mistake, so in an unfinished book, define it with an empty block. Write `@<<name>>` for code that only looks like an include.
 
+A line is reported if it would include a name that the book defines but for one missing bracket, as in `<<name>` or `<name>>`, or for white space that isn't ASCII at its ends, such as a no-break space, or both. An `@` doesn't escape such a line, and stays in the code, so if you mean it as code, rename the fragment.
+
 There has to be a program after every block. So it's a mistake if a fragment that a file reaches includes itself, or a name is both a file and a folder, even if a later block mends it.
 
 ### Slips in a marker
@@ -78,7 +80,7 @@ These can still add code:
 - **A fragment in a comment that begins in the middle of a line,** or in one that an earlier `-->` has already ended.
 
 These can do either:
-- **A slip in an include,** such as `<<name>>;`. The line is copied as code, and the fragment isn't included. You only get a warning if the fragment is in no chapter's program.
+- **A slip in an include,** such as `<<name>>;`, `<name>`, or a missing bracket together with a misspelled name. The line is copied as code, and the fragment isn't included. You only get a warning if the fragment is in no chapter's program.
 - **A slip that makes other valid markup,** such as `replace` for `extend`, another fragment's name, or a missing `@` before code that looks like an include.
 
 ## Reading the changes

@@ -1,5 +1,5 @@
 // A whole book's blocks, whose names have been checked against one another.
-import ./manuscript { Block, Finding, Mistakes }
+import ./manuscript { Block, Finding, Mistakes, Piece }
 import ./reach { Reach }
 
 pub type Book {
@@ -29,8 +29,8 @@ pub fn Book.new(take texts: List<Text>, take blocks: List<Block>) -> Book {
     }
 
     for index, piece in block.pieces {
-      if piece is :include(_, name) and not ever_defined.has(name) {
-        findings.push(block.finding_at(index, "no chapter defines <<{name}>>"))
+      if wrong_include(piece, ever_defined) is some(message) {
+        findings.push(block.finding_at(index, message))
       }
     }
   }
@@ -72,6 +72,19 @@ fn misuse(block: Block, definition: read Block?) -> Text? {
   }
 
   none
+}
+
+// Says what's wrong with a line that's meant to include a fragment.
+fn wrong_include(piece: Piece, ever_defined: Set<Text>) -> Text? {
+  match piece {
+    :include(_, name) => if ever_defined.has(name) { none } else { "no chapter defines <<{name}>>" }
+    :code(code) => {
+      names = manuscript.nearly_included(code)
+      name = try names.first_where(name => ever_defined.has(name))
+      "this line nearly includes <<{name}>>, "
+        + "so give it two brackets on each side and only ordinary spaces"
+    }
+  }
 }
 
 // A backslash is refused because it would separate folders on some readers' machines.

@@ -443,6 +443,15 @@ test "one use fewer is only deleted, though another line changes too" with scena
   expect_second_text(first, second, stdout)
 }
 
+test "prose that mentions a marker, and code that's far from an include, are copied"
+    with scenarios {
+  prose = "Write ``extend <<a.c>>``\nor just extend <<a.c>>\nor ~~not~~ extend <<a.c>>.\n\n"
+  code = "<check>|<<check>>;|@<<check>|<<other>|<other>>"
+  rows = "@ top of file|  if (err) return;|+ {code.replace("|", "|+ ")}|@ end of file"
+  stdout = "{prose}In `a.c`, at line 2, add 5 lines:\n\n{block("diff", rows)}"
+  expect_second_text(with_check("<<check>>"), prose + block("c extend <<a.c>>", code), stdout)
+}
+
 test "text prints nothing if a later chapter has a mistake" with scenarios {
   with_first_try(() => {
     write_file("two.md", "# More\n\n" + block("c extend <<bdy>>", "three();"))

@@ -1,6 +1,7 @@
 // Reads the marked code blocks of a chapter. Prose and unmarked blocks are passed over.
 part manuscript_rules
 
+import unicode
 import ./comments
 import ./fences { Fence }
 import ./quotes
@@ -407,3 +408,18 @@ fn parse_piece(line: Str) -> Piece {
   // An @ in front says that the line is code which only looks like an include.
   if rest.starts_with("@") { :code("{indent}{rest[1..]}") } else { :include(indent, name) }
 }
+
+// Returns the names that a line of code would include but for one missing bracket, or for white
+// space that isn't ASCII at its ends, or both.
+pub fn nearly_included(code: Str) -> List<Text> {
+  (_, rest) = unicode.split_prefix_where(code, char => char is ' ' | '\t' or is_odd_space(char))
+
+  // Code that reads as an include had an @ in front.
+  if not rest.starts_with("<") or parse_piece(code) is :include(_, _) { return [] }
+
+  (text, _) =
+    unicode.split_suffix_where(rest, char => char is ' ' | '\t' | '\u{c}' or is_odd_space(char))
+  ["{text}", "<{text}", "{text}>"].filter_map(mended => parse_name(mended))
+}
+
+fn is_odd_space(char: Char) -> Bool { char.is_space() and char.utf8_size() > 1 }
