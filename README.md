@@ -64,6 +64,10 @@ A comment that hides a fence with a marker or a slip is reported if it has a sec
 ### Files in the output folder
 A build removes `.listings-work` in the output folder, with all that's in it, and replaces `chapters`. Keep nothing of your own in either. It refuses if one of them holds a chapter that you gave it, but it can't see which file fed a pipe.
 
+### Encodings and paths
+- **Save chapters as UTF-8.** UTF-16 is refused if it has a byte-order mark. With none, it can pass for UTF-8, and then all of its fragments are lost.
+- **Paths that differ only in case,** such as `Main.c` and `main.c`, are two files here. They may clash on a reader's disk, where one then overwrites the other.
+
 ### Slips that aren't reported
 These can still lose code:
 - **A marker with neither an action nor double brackets,** such as `extnd <greeting>` or `Extend greeting`. Its block is an ordinary one.
@@ -98,7 +102,9 @@ This is from the example's chapter 3:
       def main():
     ```
 
-Each row has a two-character margin. Find the unmarked and `-` lines, delete the `-` lines and type the `+` lines. Make the changes in order, since each shows the file as the earlier ones left it. There are at least two lines of context on each side where the file has them, or N with `--context N`, and more if it takes more to fit only one place.
+Each row has a two-character margin. Find the unmarked and `-` lines, delete the `-` lines and type the `+` lines. Make the changes in order, since each shows the file as the earlier ones left it. There are at least two lines of context on each side where the file has them, or N with `--context N`, and more if it takes more to fit only one place. White space at a line's ends never tells two places apart, whatever kind it is.
+
+If you add or remove uses of a fragment, and move none, readers don't type the other uses again, or the unchanged code between them. A line with no letter or digit may still be retyped to join two changes.
 
 A listing that deletes seven or more lines shows the first two and the last two, and counts the rest:
 
@@ -139,7 +145,7 @@ The proofs are about builds that succeed. That a sound book is accepted, and tha
 | **No marked fence is passed over.** Each one outside a code block or comment gives one block, in order, with every line up to its closing fence. No block or comment is left open (src/manuscript_rules.stet). | Reporting a fence in a block quote, or a marker on a line that isn't a fence, is only tested. |
 | **No fragment holds an opening fence like its own,** with the same mark, at least as many of them and at most three columns deeper. **No comment that hides a marked fence has a second `<!--`,** outside block quotes (src/manuscript_rules.stet). | A bare fence counts as closing the fragment, even if you meant it to open a block. Counting a line's `<!--`, and which lines a report names, are only tested. |
 | **Each chapter's program is exactly what the blocks up to that chapter add up to:** the same files, with the same lines, order and indentation. Nothing comes from a later chapter, and each line is traced to the block's line that it's copied from (src/copying.stet). | Printing that trace as map.tsv, with its line numbers, is only tested. |
-| **A reader who has only changes.md gets from one chapter's files to the next one's exactly,** including indentation, new files and deleted files. Every line to type is printed in full. Each listing fits just one place in their file at that moment, even if they ignore indentation and trailing spaces. Its sentence gives the right numbers of lines to delete and to add (src/reading.stet). | The reader has to count exactly: two places may differ only in their blank lines, or in how many lines an `@ 5 more lines to delete` row would cover. These are only tested: a sentence's line number, which lines a long deletion shows, how much is retyped, the amount of context and the order of the files. That no code or path holds a line feed is checked as each changes.md is written. |
+| **A reader who has only changes.md gets from one chapter's files to the next one's exactly,** including indentation, new files and deleted files. Every line to type is printed in full. Each listing fits just one place in their file at that moment, even if they ignore any white space at a line's ends, and go only by the rows above an `@ 5 more lines to delete`. Its sentence gives the right numbers of lines to delete and to add (src/reading.stet). | Two places may differ only in their blank lines, and the reader has to count to find where a long deletion ends. These are only tested: which characters are white space, a sentence's line number, which lines a long deletion shows, how much is retyped, the amount of context and the order of the files. That no code or path holds a line feed is checked as each changes.md is written. |
 | **A reader who follows a block's step gets from the program before that block to the program after it exactly,** including indentation. Each listing fits just one place, and its sentence gives the right numbers of lines. A block with nothing to type changes no file (src/steps.stet). | It stops where the row above does. That the listings are the very ones that changes.md would have, and that no row shows code from a later block, are only tested. |
 | **A chapter's text has every line outside its marked blocks, unchanged and in order, and each block's step where the block stood.** Nothing else is added but the empty lines beside a step. `text` prints just that, and only once the whole book has passed its checks (src/chapter_text.stet, src/main.stet). | A step's indentation and list marker, and what's shown for a block with nothing to type, are only tested. |
 | **The nth file that's given is chapter n,** and folder n gets all of that chapter's files, its map, its changes and its text, and no other file (src/main.stet, src/folders.stet). | Saving each of those files to the disk is only tested. |
@@ -148,8 +154,9 @@ The proofs are about builds that succeed. That a sound book is accepted, and tha
 That a build leaves the whole new output or the old one is only tested. That includes writing and syncing all of the new output before it's put in place. The runtime refuses any write outside `--out`.
 
 How the rest is tested:
-- **Reading the Markdown and reporting mistakes.** Generated chapters have fences, lists, quotes and comments in any order, closed or not. Their fragments and the lines of their mistakes have to be just those of a separate model. Known code has to come back exactly from margins that mix tabs and spaces. The mistakes in names, paths and includes have examples. In generated books whose names include each other freely, the first block that leaves no program has to be reported.
+- **Reading the Markdown and reporting mistakes.** Generated chapters have fences, lists, quotes and comments in any order, closed or not. Their fragments and the lines of their mistakes have to be just those of a separate model. Known code has to come back exactly from margins that mix tabs and spaces. Generated lines have any marks and quotes before a marker, and each mix of brackets and edges is tried around an include. The other mistakes in names, paths and includes have examples. In generated books whose names include each other freely, the first block that leaves no program has to be reported.
 - **Whole books.** Generated books of 150 blocks go through the command. Each folder's program and map are compared with a simple model, and a simulated reader follows its changes.
+- **Retyping.** In generated books with nested, repeated and similar fragments, uses are added and removed, with or without other changes. Only their lines and the changed ones may be typed, apart from lines with no letter or digit.
 - **Long deletions.** The simulated reader checks that each listing is shortened just when and as it should be. It's also given files with two runs that differ in one line, wherever that is, and has to find the one to delete.
 - **Steps.** In generated books, each step is compared with the changes of a book that has a chapter for each block. A simulated reader follows the text, in and out of lists, and their files are compared with the model's after every step. The shortcuts that pair a long file's lines are compared with a diff of all of it.
 - **The old output or the new one.** A build is tried with kills, power cuts, disk errors and a second build at the same time. A rebuild is also stopped at each change that it makes to a disk that can't swap two names, where NOTES.md gives the one exception.
