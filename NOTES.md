@@ -1,7 +1,8 @@
 # Notes
 
 ## Open questions
-There are none.
+- If one use of a fragment is removed and another is added elsewhere, has it moved? It can't be told from a move, so it's taken for one, and the code that it passes may be typed again.
+- Should there be a way to write `<<name>` as code in a book that defines `name`? There's none, since `@<<name>` keeps its `@`. The author has to rename the fragment.
 
 ## Rules that must always hold
 1. If I follow a chapter's printed changes in order, I get that chapter's files exactly, including indentation.

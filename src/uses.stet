@@ -16,8 +16,8 @@ pub data Staying {
   has_move: Bool,     // A fragment loses a use in one place, and gains one in another.
 }
 
-// Pairs the pieces of the two files, and then those of each use that stays. Returns none unless a
-// use is added or removed, which a fragment's only use isn't by moving.
+// Pairs the pieces of the two files, and then those of each use that stays. Returns none if no use
+// is added or removed, apart from those of fragments that have only moved, with no use left behind.
 pub fn staying(before: File, after: File) -> Staying? {
   require not before.uses.is_empty() and not after.uses.is_empty()
 
@@ -77,8 +77,8 @@ fn pieces_of(file: File, index: Size) -> List<Piece> {
   pieces
 }
 
-// The code around a use tells it from the fragment's other uses. One that has only moved past code
-// is paired next, and the code last.
+// Uses that are still in their place among the code are paired first, since that's what tells one
+// from another. Next come those that have only moved past code, and last the code between them.
 fn paired(before: [Piece], after: [Piece]) -> List<Kept> {
   (old_wording, new_wording) =
     (before.map(piece => piece.wording), after.map(piece => piece.wording))
