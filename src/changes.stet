@@ -50,7 +50,6 @@ pub fn between(before: [Text], after: [Text], kept: [Kept], context: Context) ->
   for pair in kept {
     invariant done.before <= before.size and done.after <= after.size
     invariant file == after[..done.after] + before[done.before..]
-    invariant are_looks_of(file, looks)
     invariant followed(before, changes) == some(file[..])
 
     if not (done.before <= pair.before < before.size and done.after <= pair.after < after.size) {
