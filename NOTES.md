@@ -1,9 +1,5 @@
 # Notes
 
-## Open questions
-- If one use of a fragment is removed and another is added elsewhere, has it moved? It can't be told from a move, so it's taken for one, and the code that it passes may be typed again.
-- Should there be a way to write `<<name>` as code in a book that defines `name`? There's none, since `@<<name>` keeps its `@`. The author has to rename the fragment.
-
 ## Rules that must always hold
 1. If I follow a chapter's printed changes in order, I get that chapter's files exactly, including indentation.
 2. The lines printed to locate a change fit only one place in my file, even if I can't judge indentation on the page.
@@ -34,7 +30,7 @@
 - Only one mistake of those two kinds is reported at a time. One that lasts to a chapter's end comes before any that's mended sooner.
 - An include of a later fragment stands for no lines until that fragment's block.
 - An include of a deleted file stands for no lines.
-- A fragment's line is a mistake if it would include a name that's defined anywhere in the book but for one missing angle bracket, or for white space that isn't ASCII at the line's ends, or both. Any other slip in an include is code, such as `<name>`, `<<name>>;`, `@<<name>` or a zero-width space.
+- A fragment's line is a mistake if it would include a name that's defined anywhere in the book but for one missing angle bracket, or for white space that isn't ASCII at the line's ends, or both. Any other slip in an include is code, such as `<name>`, `<<name>>;`, `@<<name>` or a zero-width space. An author who wants `<<name>` as code renames the fragment.
 - An included line that's empty gets no indentation.
 - A fence counts at any indentation and in a list's item, and its own indentation isn't part of the code. Marks that are four or more columns deeper are code, and don't close it.
 - A bare fence that can close a block does so, whatever it was meant for.
@@ -61,9 +57,9 @@
 - That row stands for exactly its number of lines, whatever they hold. The rows above it, including any `@ top of file`, have to fit only one place by themselves. The context grows on both sides until they do, and the listing is still shortened.
 - Changes needn't be the shortest possible. A fragment's lines are kept before any others, so moving an include past replaced lines has the reader type those again.
 - When uses of fragments are added or removed and none moves, those that stay, and the unchanged code between them, aren't typed again, even if other lines change too.
-- A fragment that loses a use in one place and gains one in another has moved. If it has other uses that stay, or other uses come or go too, and it moves past a use or into another fragment, it may be deleted and typed again where that's less to type.
+- A use of a fragment that's removed in one place and added in another has moved, so the code that it passes may be typed again. If the fragment has other uses that stay, or other uses come or go too, and the use moves past another or into another fragment, it may be deleted and typed again where that's less to type.
 - Deleted files are listed first, and then the others by path. A file's changes run from top to bottom.
 - A listing's context never begins or ends with a blank line, except at a marked top or end of the file.
-- Within replaced code, one or two unchanged lines with no letter or digit are typed again, so as not to split a change in two.
+- Within replaced code, one or two unchanged lines with no letter or digit are typed again, so as not to split a change in two. Any character that isn't ASCII counts as a letter here, even a no-break space.
 - A build refuses to replace a `chapters` folder that it didn't make, or one that holds a chapter's file.
 - On a disk that can't swap two names in one step, a rebuild sets the old output aside and then renames the new one. A crash between the two leaves no `chapters` folder, and so does a disk that refuses both the second rename and its undoing. The next build that reaches the disk first puts the old output back. That's the one exception to rule 6.
