@@ -443,6 +443,93 @@ test "one use fewer is only deleted, though another line changes too" with scena
   expect_second_text(first, second, stdout)
 }
 
+test "a use that's removed in one place and added in another has moved" with scenarios {
+  stdout = """
+    In `a.c`, at line 2, delete 1 line:
+
+    ```diff
+    @ top of file
+      a();
+    - check();
+      b();
+    ```
+
+    In `a.c`, at line 7, add 1 line:
+
+    ```diff
+      d();
+    + check();
+    @ end of file
+    ```
+
+    """
+  first = block("c file <<a.c>>", "a();|<<check>>|b();|<<check>>|c();|<<check>>|d();")
+    + block("c define <<check>>", "check();")
+  second = block("c replace <<a.c>>", "a();|b();|<<check>>|c();|<<check>>|d();|<<check>>")
+  expect_second_text(first, second, stdout, "--context 1")
+}
+
+test "a brace is retyped to join two changes, unless its line isn't all ASCII" with scenarios {
+  stdout = """
+    In `a.c`, at line 1, replace 3 lines with 3 lines:
+
+    ```diff
+    @ top of file
+    - one();
+    - \}
+    - two();
+    + uno();
+    + \}
+    + dos();
+    @ end of file
+    ```
+
+    In `b.c`, at line 1, replace 1 line with 1 line:
+
+    ```diff
+    @ top of file
+    - one();
+    + uno();
+      \u{a0}\}
+    ```
+
+    In `b.c`, at line 3, replace 1 line with 1 line:
+
+    ```diff
+      \u{a0}\}
+    - two();
+    + dos();
+    @ end of file
+    ```
+
+    """
+  first =
+    block("c file <<a.c>>", "one();|\}|two();") + block("c file <<b.c>>", "one();|\u{a0}\}|two();")
+  second = block("c replace <<a.c>>", "uno();|\}|dos();")
+    + block("c replace <<b.c>>", "uno();|\u{a0}\}|dos();")
+  expect_second_text(first, second, stdout, "--context 1")
+}
+
+test "a step has the indentation of nested includes, and an escaped include as code"
+    with scenarios {
+  stdout = """
+    In `a.py`, at line 3, add 3 lines:
+
+    ```diff
+          def f(self):
+    +         x = 1
+    +
+    +         return x
+      <<method>>
+    @ end of file
+    ```
+
+    """
+  first = block("py file <<a.py>>", "class A:|    <<method>>|@<<method>>")
+    + block("py define <<method>>", "def f(self):|    <<body>>")
+  expect_second_text(first, block("py define <<body>>", "x = 1||return x"), stdout, "--context 1")
+}
+
 test "prose that mentions a marker, and code that's far from an include, are copied"
     with scenarios {
   prose = "Write ``extend <<a.c>>``\nor just extend <<a.c>>\nor ~~not~~ extend <<a.c>>.\n\n"
@@ -483,6 +570,24 @@ test "every command reports a mistake that a later block mends" with scenarios {
     expect run_command(each("check one.md", "text one.md", "build one.md -o o")) == CommandResult {
       exit_code: 1,
       stderr: "one.md:4: <<util>> is a file in chapter 1, so it can't also be a folder\n",
+    }
+  })
+}
+
+test "a circle of includes is reported where it closes, though a later block mends it"
+    with scenarios {
+  with_book(() => {
+    write_file(
+      "one.md",
+      block("c file <<a.c>>", "<<outer>>")
+        + block("c define <<outer>>", "<<inner>>")
+        + block("c define <<inner>>", "x();|<<outer>>")
+        + block("c replace <<inner>>", "x();"),
+    )
+    circle = "<<outer>> includes <<inner>> includes <<outer>>"
+    expect run_command("check one.md") == CommandResult {
+      exit_code: 1,
+      stderr: "one.md:9: a fragment can't include itself: {circle}\n",
     }
   })
 }

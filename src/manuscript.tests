@@ -658,6 +658,13 @@ test "a slip that's only between quotes in a name doesn't excuse unpartnered mar
   expect lost_block(line) == ["one.md:1: {stray_help}"]
 }
 
+test "unpartnered marks and a marker are reported even on a quoted comment's first line" {
+  expect mistakes_in([
+    "```c file <<a.c>>\none();\n```\n",
+    "> <!-- ```c extend <<a.c>>\n> two();\n> -->",
+  ]) == ["one.md:5: {stray_help}"]
+}
+
 test "marks in a comment don't count, quoted or not" {
   line = each(
     "<!-- ``x`` --> extend <<a>>",
