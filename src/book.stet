@@ -1,5 +1,7 @@
 // A whole book's blocks, whose names have been checked against one another.
-import ./manuscript { Block, Finding, Mistakes, Piece }
+import ./blocks { Block, Piece }
+import ./findings { Finding, Mistakes }
+import ./manuscript
 import ./reach { Reach }
 
 pub type Book {

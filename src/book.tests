@@ -24,7 +24,7 @@ test "a line that nearly includes a fragment is reported" {
 test "other near misses are code" {
   code = "<check>|<<check>>;|@<<check>|<<other>|<other>>"
   whole = book_of([block("file <<a>>", code), block("define <<check>>")])
-  expect whole.blocks[0].pieces == code.split('|').map(line => manuscript.Piece.code(line))
+  expect whole.blocks[0].pieces == code.split('|').map(line => Piece.code(line))
 }
 
 // What may be at a line's end. An include can have it if `is_allowed`, and could but for white

@@ -1,8 +1,9 @@
 // Prints a chapter as its author wrote it, but with a step in the place of each marked block.
+import ./blocks { Block }
 import ./book { Book }
 import ./changes { Context }
 import ./fences
-import ./manuscript { Block }
+import ./manuscript
 import ./steps
 
 pub fn of(book: Book, chapter: Size, context: Context) -> Text {

@@ -2,11 +2,13 @@
 import cli
 import io
 import system
+import ./blocks { Block }
 import ./book { Book }
 import ./changes
 import ./chapter_text
+import ./findings { Finding, Mistakes }
 import ./folders
-import ./manuscript { Block, Finding, Mistakes }
+import ./manuscript
 import ./output
 import ./review
 

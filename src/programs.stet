@@ -1,9 +1,10 @@
 // Assembles the program as it stands after a chapter or a block.
 part programs_proofs
 
+import ./blocks { Block }
 import ./book { Book }
 import ./copying
-import ./manuscript { Block, Mistakes }
+import ./findings { Mistakes }
 import ./reach { reaches }
 
 // Names a line of the manuscript, as an index into the book's blocks and one into its pieces.

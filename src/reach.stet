@@ -1,5 +1,5 @@
 // Finds the files that a block could change, so that no others need to be assembled after it.
-import ./manuscript { Block }
+import ./blocks { Block }
 
 // For each name, the paths of the files that lead to it by includes from anywhere in the book, in
 // the order of those paths.

@@ -1,6 +1,6 @@
 // Assembles every chapter, to find the problems that no block shows by itself.
 import ./book { Book }
-import ./manuscript { Finding }
+import ./findings { Finding }
 import ./programs
 
 // Fails if there's no program after some chapter or block. Otherwise it returns a warning for each

@@ -1,7 +1,8 @@
 // Helpers that write small books for tests.
 import random
+import ./blocks { Block }
 import ./book { Book }
-import ./manuscript { Block }
+import ./manuscript
 
 // Returns a fenced block. `code` has a | between its lines.
 pub fn block(marker: Str, code: Str = "") -> Text {

@@ -1,0 +1,38 @@
+// A marked code block, as it was read from a chapter.
+import ./findings { Finding }
+
+pub type Action = file | define | extend | replace | delete
+
+// One line of a block.
+pub type Piece = code(Text) | include(indent: Text, name: Text)
+
+// A code block whose fence has a marker, such as `extend <<main loop>>`.
+pub data Block {
+  chapter: Size,  // Chapters are counted from 1.
+  source: Text,   // This is the name of the chapter's file.
+  line: Size,     // This is the line of the opening fence, counted from 1.
+  action: Action,
+  name: Text,
+  pieces: List<Piece>,
+}
+
+// Returns the manuscript line that the piece with this index was read from.
+pub fn Block.line_of(self, index: Size) -> Size { @line + 1 + index }
+
+pub fn Block.finding(self, take message: Text) -> Finding {
+  Finding { source: @source, line: @line, message }
+}
+
+pub fn Block.finding_at(self, index: Size, take message: Text) -> Finding {
+  Finding { source: @source, line: @line_of(index), message }
+}
+
+// Takes the marker, and the spaces around it, off the end of this block's opening fence.
+pub fn Block.without_marker(self, fence: Str) -> Text {
+  var rest = fence.trim_end()
+  for part in [">>", @name[..], "<<", @action.name] {
+    rest = (rest.strip_suffix(part) else panic("a block's fence ends with its marker")).trim_end()
+  }
+
+  rest
+}
