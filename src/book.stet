@@ -1,7 +1,7 @@
 // A whole book's blocks, whose names have been checked against one another.
 import ./blocks { Block, Piece }
 import ./findings { Finding, Mistakes }
-import ./manuscript
+import ./includes
 import ./reach { Reach }
 
 pub type Book {
@@ -81,7 +81,7 @@ fn wrong_include(piece: Piece, ever_defined: Set<Text>) -> Text? {
   match piece {
     :include(_, name) => if ever_defined.has(name) { none } else { "no chapter defines <<{name}>>" }
     :code(code) => {
-      names = manuscript.nearly_included(code)
+      names = includes.nearly_included(code)
       name = try names.first_where(name => ever_defined.has(name))
       "this line nearly includes <<{name}>>, "
         + "so give it two brackets on each side and only ordinary spaces"

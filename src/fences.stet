@@ -19,6 +19,9 @@ pub fn opening(line: Str) -> Fence? {
 // To Markdown, a fence of backticks that has another one on its line is only prose.
 pub fn Fence.is_spoiled(self) -> Bool { @mark == '`' and @info.has('`') }
 
+pub const backtick_help =
+  "a fence of backticks can't have another backtick on its line, so use tildes"
+
 // Like `opening`, but the fence may be spoiled. Marks that come again on the line quote inline
 // code.
 pub fn intended(line: Str) -> Fence? {

@@ -1,11 +1,13 @@
 // Reads the marked code blocks of a chapter. Prose and unmarked blocks are passed over.
 part manuscript_rules
 
-import unicode
-import ./blocks { Action, Block, Piece }
+import ./blocks { Block }
 import ./comments
-import ./fences { Fence }
+import ./fences { Fence, backtick_help }
 import ./findings { Finding, Mistakes }
+import ./includes { parse_piece }
+import ./markers { has_brackets, is_marked, opens_marked_block, parse_marker }
+import ./prose
 import ./quotes
 
 pub fn read(chapter: Size, source: Str, text: Str) -> List<Block> {
@@ -68,7 +70,7 @@ fn read_lines(chapter: Size, source: Str, lines: [Str]) -> List<Block> {
     spec first = at
     match section_at(lines, at) {
       :skipped(next) => {
-        if stray_marker_after_comment(lines[next - 1]) is some(message) {
+        if prose.stray_marker_after_comment(lines[next - 1]) is some(message) {
           findings.push(Finding { source, line: next, message })
         }
 
@@ -76,7 +78,7 @@ fn read_lines(chapter: Size, source: Str, lines: [Str]) -> List<Block> {
       }
       :prose(next) => {
         for index in at..next {
-          if mistake_in_prose(lines[at..next], index - at) is some(message) {
+          if prose.mistake_in(lines[at..next], index - at) is some(message) {
             findings.push(Finding { source, line: index + 1, message })
           }
         }
@@ -115,9 +117,6 @@ fn read_lines(chapter: Size, source: Str, lines: [Str]) -> List<Block> {
 }
 
 const marker_help = "expected file, define, extend, replace or delete, and then one <<name>>"
-const backtick_help = "a fence of backticks can't have another backtick on its line, so use tildes"
-const quote_help = "a fragment can't be inside a block quote"
-const stray_help = "this marker's line isn't a fence, so begin it with ``` or ~~~"
 
 fn outdent_help(line: Int) -> Text {
   "line {line} is indented less than this fence, so indent it or close the block first"
@@ -195,75 +194,6 @@ fn comment_section(lines: [Str], opener: Size) -> Section {
   :broken("this comment is never closed", lines.size)
 }
 
-// Says what's wrong with one line of a section of prose.
-fn mistake_in_prose(section: [Str], index: Size) -> Text? {
-  line = section[index]
-  if is_quoted_fragment(line, is_shown: index > 0) { return quote_help }
-
-  if comments.opens(quotes.unquote(section[0]).1) {
-    if index == 0 and has_unpartnered_marks(line) { return stray_help }
-    return stray_marker_after_comment(line)
-  }
-
-  if index == 0 { stray_marker(line) } else { none }
-}
-
-// A line that's only shown, in a quoted code block or comment, is judged by its brackets alone.
-fn is_quoted_fragment(line: Str, is_shown: Bool) -> Bool {
-  if is_shown {
-    fences.opening(line.trim_start_chars(quote_marks)) is some(fence) and has_brackets(fence.info)
-  } else {
-    opens_marked_block(line)
-  }
-}
-
-const quote_marks = ascii_set("> \t")
-
-fn stray_marker_after_comment(line: Str) -> Text? { stray_marker(try comments.after_end(line)) }
-
-// Says what's wrong with prose that ends like a fragment's fence.
-fn stray_marker(prose: Str) -> Text? {
-  if has_unpartnered_marks(prose) { return stray_help }
-
-  text = fences.after_list_markers(quotes.unquote(prose).1)
-  if text.starts_with("```") and text.trim_start_chars("`").has('`') {
-    if has_marks_and_marker(text.trim_end_chars(ticks_and_spaces)) { return backtick_help }
-  } else if has_marks_and_marker(text.trim_end()) {
-    return stray_help
-  }
-
-  none
-}
-
-const ticks_and_spaces = ascii_set("` \t\u{c}")
-const marks_and_spaces = ascii_set("`~ \t\u{c}")
-
-// Says whether the text ends with a whole marker, and has two marks in a row anywhere before that.
-fn has_marks_and_marker(text: Str) -> Bool {
-  (before_last, some(_)) = text.cut_last_text("<<") else return false
-  front = before_last.trim_suffix("<")  // A name may begin with a < of its own.
-  parse_name(text[front.size..]) is not none
-    and front.trim_end().split_in(marks_and_spaces).last() is some(word)
-    and Action.from_name(word) is not none
-    and (front.contains("``") or front.contains("~~"))
-}
-
-// Says whether prose ends with marks that have no partner and then a marker. That's so like a fence
-// that it counts on a quoted comment's first line too, and with a slip between quotes in its name.
-fn has_unpartnered_marks(prose: Str) -> Bool {
-  text = without_quoted(prose, '"')
-  ends_like_fence(text, "``") or ends_like_fence(without_quoted(text, '`'), "~~")
-}
-
-fn ends_like_fence(text: Str, marks: Str) -> Bool {
-  runs = text.bytes.split_where(byte => byte != marks[0]).count(run => run.size >= marks.size)
-  runs % 2 == 1
-    and text.split_text(marks).last() is some(info)
-    and parse_marker(info.trim_start_chars(fence_marks).trim()) is not none
-}
-
-const fence_marks = ascii_set("`~")
-
 fn fenced_section(fence: Fence, lines: [Str], opener: Size) -> Section {
   claim match result {
     :fenced(same, closer) => same == fence
@@ -303,82 +233,3 @@ fn interrupts(open: Fence, line: Str) -> Bool {
 fn begins_fragment(fence: Fence) -> Bool {
   not fence.is_spoiled() and parse_marker(fence.info) is not none
 }
-
-// The line may be in a block quote.
-fn opens_marked_block(line: Str) -> Bool {
-  fences.intended(quotes.unquote(line).1) is some(fence) and is_marked(fence.info)
-}
-
-// Says whether an opening fence is meant to begin a fragment. Part of a marker counts too, so that
-// a typing slip is reported and doesn't hide the block.
-fn is_marked(info: Str) -> Bool { has_brackets(info) or names_action(info) }
-
-fn has_brackets(text: Str) -> Bool { text.contains("<<") or text.contains(">>") }
-
-fn names_action(info: Str) -> Bool {
-  without_quoted(info, '"').split_in(fences.spaces).any(word => Action.from_name(word) is not none)
-}
-
-// These go around a caption and around inline code.
-type Quote = u8 where it is '"' | '`'
-
-// Empties each pair of quotes. The quotes stay, so that the words beside them don't change.
-fn without_quoted(text: Str, quote: Quote) -> Text {
-  var kept = "", rest = text
-  while rest.cut(quote) is (before, some(inside)) and inside.cut(quote) is (_, some(after)) {
-    kept.add("{before}{Char(quote)}{Char(quote)}")
-    rest = after
-  }
-
-  kept + rest
-}
-
-// Reads a fence's info, such as "c extend <<main loop>>". Words before the action are left for
-// the typesetter, and only a caption among them may have a << of its own.
-fn parse_marker(info: Str) -> (Action, Text)? {
-  var rest = info
-  while rest.cut_text("<<") is (before, some(after)) {
-    if before.words().last() is some(word)
-        and Action.from_name(word) is some(action)
-        and parse_name(rest[before.size..]) is some(name) {
-      return (action, name)
-    }
-
-    is_in_caption = before.count("\"") % 2 == 1
-    if not is_in_caption { break }
-    rest = try after.cut('"').1
-  }
-
-  none
-}
-
-fn parse_name(text: Str) -> Text? {
-  name = (try (try text.strip_prefix("<<")).strip_suffix(">>")).trim()
-  if name.is_empty() or has_brackets(name) or name.has_controls() { return none }
-
-  name
-}
-
-fn parse_piece(line: Str) -> Piece {
-  rest = line.trim_start_chars(fences.spaces)
-  indent = line[..line.size - rest.size]
-  if parse_name(rest.trim_start_chars("@").trim_end()) is not some(name) { return :code(line) }
-
-  // An @ in front says that the line is code which only looks like an include.
-  if rest.starts_with("@") { :code("{indent}{rest[1..]}") } else { :include(indent, name) }
-}
-
-// Returns the names that a line of code would include but for one missing bracket, or for white
-// space that isn't ASCII at its ends, or both.
-pub fn nearly_included(code: Str) -> List<Text> {
-  (_, rest) = unicode.split_prefix_where(code, char => char is ' ' | '\t' or is_odd_space(char))
-
-  // Code that reads as an include had an @ in front.
-  if not rest.starts_with("<") or parse_piece(code) is :include(_, _) { return [] }
-
-  (text, _) =
-    unicode.split_suffix_where(rest, char => char is ' ' | '\t' | '\u{c}' or is_odd_space(char))
-  ["{text}", "<{text}", "{text}>"].filter_map(mended => parse_name(mended))
-}
-
-fn is_odd_space(char: Char) -> Bool { char.is_space() and char.utf8_size() > 1 }

@@ -1,4 +1,6 @@
+import ./blocks { Action, Piece }
 import ./markup_model { Line, Marks, Other, Prefix, reading_of }
+import ./prose { quote_help, stray_help }
 
 fn blocks_in(lines: [Str]) -> List<Block> { read(1, "one.md", lines.join("\n")) }
 

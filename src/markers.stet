@@ -1,0 +1,59 @@
+// Reads a marker, such as `extend <<main loop>>`, and tells when a fence was meant to have one.
+import ./blocks { Action }
+import ./fences
+import ./quotes
+
+// Reads a fence's info, such as "c extend <<main loop>>". Words before the action are left for
+// the typesetter, and only a caption among them may have a << of its own.
+pub fn parse_marker(info: Str) -> (Action, Text)? {
+  var rest = info
+  while rest.cut_text("<<") is (before, some(after)) {
+    if before.words().last() is some(word)
+        and Action.from_name(word) is some(action)
+        and parse_name(rest[before.size..]) is some(name) {
+      return (action, name)
+    }
+
+    is_in_caption = before.count("\"") % 2 == 1
+    if not is_in_caption { break }
+    rest = try after.cut('"').1
+  }
+
+  none
+}
+
+pub fn parse_name(text: Str) -> Text? {
+  name = (try (try text.strip_prefix("<<")).strip_suffix(">>")).trim()
+  if name.is_empty() or has_brackets(name) or name.has_controls() { return none }
+
+  name
+}
+
+// The line may be in a block quote.
+pub fn opens_marked_block(line: Str) -> Bool {
+  fences.intended(quotes.unquote(line).1) is some(fence) and is_marked(fence.info)
+}
+
+// Says whether an opening fence is meant to begin a fragment. Part of a marker counts too, so that
+// a typing slip is reported and doesn't hide the block.
+pub fn is_marked(info: Str) -> Bool { has_brackets(info) or names_action(info) }
+
+pub fn has_brackets(text: Str) -> Bool { text.contains("<<") or text.contains(">>") }
+
+fn names_action(info: Str) -> Bool {
+  without_quoted(info, '"').split_in(fences.spaces).any(word => Action.from_name(word) is not none)
+}
+
+// These go around a caption and around inline code.
+pub type Quote = u8 where it is '"' | '`'
+
+// Empties each pair of quotes. The quotes stay, so that the words beside them don't change.
+pub fn without_quoted(text: Str, quote: Quote) -> Text {
+  var kept = "", rest = text
+  while rest.cut(quote) is (before, some(inside)) and inside.cut(quote) is (_, some(after)) {
+    kept.add("{before}{Char(quote)}{Char(quote)}")
+    rest = after
+  }
+
+  kept + rest
+}
