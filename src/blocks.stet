@@ -26,13 +26,3 @@ pub fn Block.finding(self, take message: Text) -> Finding {
 pub fn Block.finding_at(self, index: Size, take message: Text) -> Finding {
   Finding { source: @source, line: @line_of(index), message }
 }
-
-// Takes the marker, and the spaces around it, off the end of this block's opening fence.
-pub fn Block.without_marker(self, fence: Str) -> Text {
-  var rest = fence.trim_end()
-  for part in [">>", @name[..], "<<", @action.name] {
-    rest = (rest.strip_suffix(part) else panic("a block's fence ends with its marker")).trim_end()
-  }
-
-  rest
-}

@@ -4,6 +4,7 @@ import ./book { Book }
 import ./changes { Context }
 import ./fences
 import ./manuscript
+import ./markers
 import ./steps
 
 pub fn of(book: Book, chapter: Size, context: Context) -> Text {
@@ -62,7 +63,7 @@ fn insert_for(written: [Str], block: Block, step: [Text]) -> Insert {
   } else if block.pieces.is_empty() {
     indented(front, column, [nothing_to_type])
   } else {
-    indented(front, column, [nothing_to_type, "", block.without_marker(fence)])
+    indented(front, column, [nothing_to_type, "", markers.without_marker(fence)])
       + written[first + 1..end].map(line => "{line}")
   }
 

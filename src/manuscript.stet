@@ -6,7 +6,7 @@ import ./comments
 import ./fences { Fence, backtick_help }
 import ./findings { Finding, Mistakes }
 import ./includes { parse_piece }
-import ./markers { has_brackets, is_marked, opens_marked_block, parse_marker }
+import ./markers { Marker, has_brackets, is_marked, opens_marked_block }
 import ./prose
 import ./quotes
 
@@ -89,7 +89,7 @@ fn read_lines(chapter: Size, source: Str, lines: [Str]) -> List<Block> {
         if fence.is_spoiled() {
           findings.push(Finding { source, line, message: backtick_help })
         } else if is_marked(fence.info) {
-          if parse_marker(fence.info) is some((action, name)) {
+          if markers.in_info(fence.info) is some(Marker { action, name, .. }) {
             pieces = lines[at + 1..closer].map(code => parse_piece(fence.code_in(code)))
             blocks.push(Block { chapter, source, line, action, name, pieces })
             if lines[at + 1..closer].find_where(code => fence.is_outdented(code)) is some(index) {
@@ -231,5 +231,5 @@ fn interrupts(open: Fence, line: Str) -> Bool {
 }
 
 fn begins_fragment(fence: Fence) -> Bool {
-  not fence.is_spoiled() and parse_marker(fence.info) is not none
+  not fence.is_spoiled() and markers.in_info(fence.info) is not none
 }

@@ -40,9 +40,9 @@ spec fn is_read_from(lines: [Str], block: Block) -> Bool {
   is_marked_at(lines, opener)
     and is_code_block(lines, opener, block.line + block.pieces.size)
     and fences.opening(lines[opener]) is some(fence)
-    and parse_marker(fence.info) is some((action, name))
-    and block.action == action
-    and block.name == name
+    and markers.in_info(fence.info) is some(marker)
+    and block.action == marker.action
+    and block.name == marker.name
     and every index, piece in block.pieces {
       piece == parse_piece(fence.code_in(lines[block.line + index]))
     }

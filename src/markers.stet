@@ -3,23 +3,42 @@ import ./blocks { Action }
 import ./fences
 import ./quotes
 
-// Reads a fence's info, such as "c extend <<main loop>>". Words before the action are left for
-// the typesetter, and only a caption among them may have a << of its own.
-pub fn parse_marker(info: Str) -> (Action, Text)? {
-  var rest = info
-  while rest.cut_text("<<") is (before, some(after)) {
-    if before.words().last() is some(word)
-        and Action.from_name(word) is some(action)
-        and parse_name(rest[before.size..]) is some(name) {
-      return (action, name)
-    }
+// `front` is all the text that comes before the action.
+pub data Marker { front: Str, action: Action, name: Text }
 
-    is_in_caption = before.count("\"") % 2 == 1
-    if not is_in_caption { break }
-    rest = try after.cut('"').1
+// Reads the action and the name that the text ends with, whatever comes before them.
+pub fn at_end(text: Str) -> Marker? {
+  (before_last, some(_)) = text.cut_last_text("<<") else return none
+  before_name = before_last.trim_suffix("<")  // A name may begin with a < of its own.
+  name = try parse_name(text[before_name.size..])
+  for action in Action.all {
+    if before_name.trim_end().strip_suffix(action.name) is some(front) {
+      return Marker { front, action, name }
+    }
   }
 
   none
+}
+
+// Reads a fence's info, such as "c extend <<main loop>>". Words before the action are left for
+// the typesetter, and only a caption among them may have a << of its own.
+pub fn in_info(info: Str) -> Marker? {
+  marker = try at_end(info)
+  var rest = marker.front
+  while rest.cut_text("<<") is (before, some(after)) {
+    is_in_caption = before.count("\"") % 2 == 1
+    if not is_in_caption { return none }
+    rest = try after.cut('"').1
+  }
+
+  is_in_longer_word = rest.bytes.last() is some(byte) and not byte.is_space()
+  if is_in_longer_word { none } else { marker }
+}
+
+// Takes the marker, and the spaces around it, off the end of a fragment's opening fence.
+pub fn without_marker(fence: Str) -> Str {
+  marker = at_end(fence.trim_end()) else panic("a fragment's fence ends with its marker")
+  marker.front.trim_end()
 }
 
 pub fn parse_name(text: Str) -> Text? {

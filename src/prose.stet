@@ -1,8 +1,7 @@
 // Finds the markers that would be lost because their line opens no fragment.
-import ./blocks { Action }
 import ./comments
 import ./fences { backtick_help }
-import ./markers { has_brackets, opens_marked_block, parse_marker, parse_name, without_quoted }
+import ./markers { Marker, has_brackets, opens_marked_block, without_quoted }
 import ./quotes
 
 pub const quote_help = "a fragment can't be inside a block quote"
@@ -53,12 +52,8 @@ const marks_and_spaces = ascii_set("`~ \t\u{c}")
 
 // Says whether the text ends with a whole marker, and has two marks in a row anywhere before that.
 fn has_marks_and_marker(text: Str) -> Bool {
-  (before_last, some(_)) = text.cut_last_text("<<") else return false
-  front = before_last.trim_suffix("<")  // A name may begin with a < of its own.
-  parse_name(text[front.size..]) is not none
-    and front.trim_end().split_in(marks_and_spaces).last() is some(word)
-    and Action.from_name(word) is not none
-    and (front.contains("``") or front.contains("~~"))
+  Marker { front, .. } = markers.at_end(text) else return false
+  (front.contains("``") or front.contains("~~")) and marks_and_spaces.has(front[front.size - 1])
 }
 
 // Says whether prose ends with marks that have no partner and then a marker. That's so like a fence
@@ -72,7 +67,7 @@ fn ends_like_fence(text: Str, marks: Str) -> Bool {
   runs = text.bytes.split_where(byte => byte != marks[0]).count(run => run.size >= marks.size)
   runs % 2 == 1
     and text.split_text(marks).last() is some(info)
-    and parse_marker(info.trim_start_chars(fence_marks).trim()) is not none
+    and markers.in_info(info.trim_start_chars(fence_marks).trim()) is not none
 }
 
 const fence_marks = ascii_set("`~")
