@@ -70,7 +70,7 @@ fn read_lines(chapter: Size, source: Str, lines: [Str]) -> List<Block> {
     spec first = at
     match section_at(lines, at) {
       :skipped(next) => {
-        if prose.stray_marker_after_comment(lines[next - 1]) is some(message) {
+        if prose.mistake_after_comment(lines[next - 1]) is some(message) {
           findings.push(Finding { source, line: next, message })
         }
 
