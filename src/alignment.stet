@@ -1,6 +1,6 @@
 // Chooses which of a file's lines the reader keeps. This decides how pleasant the changes are to
 // read, and can't make them wrong.
-import ./changes { Kept }
+import ./pairing { Pair, end_of, first_pair }
 import ./programs { File }
 import ./subsequence { by_diff, most_changed_in_exact_diff }
 import ./uses
@@ -8,7 +8,7 @@ import ./uses
 // Lines that come from the same place in the manuscript are paired first, so that a new fragment is
 // printed as its author wrote it, even if it ends like the code before it. That can take one use of
 // a fragment for another, so if it has any line retyped, the uses that stay are tried in its place.
-pub fn kept_lines(before: File, after: File) -> List<Kept> {
+pub fn kept_lines(before: File, after: File) -> List<Pair> {
   anchors = evident_anchors(before, after) else searched_anchors(before, after)
   by_origin = kept_around(anchors, before, after)
   if not retypes_any(by_origin, before, after) { return by_origin }
@@ -27,8 +27,8 @@ pub fn kept_lines(before: File, after: File) -> List<Kept> {
 }
 
 // Compares the text between the anchors, so that a replaced fragment needn't all be typed again.
-fn kept_around(anchors: [Kept], before: File, after: File) -> List<Kept> {
-  var kept = List<Kept>(), start = Kept { before: 0, after: 0 }
+fn kept_around(anchors: [Pair], before: File, after: File) -> List<Pair> {
+  var kept = List<Pair>(), start = first_pair
   for anchor in anchors {
     if anchor != start {
       kept.append(kept_by_text(before.lines[..anchor.before], after.lines[..anchor.after], start))
@@ -42,7 +42,7 @@ fn kept_around(anchors: [Kept], before: File, after: File) -> List<Kept> {
 }
 
 // Says whether the reader would type a line that's just like one that they delete.
-fn retypes_any(kept: [Kept], before: File, after: File) -> Bool {
+fn retypes_any(kept: [Pair], before: File, after: File) -> Bool {
   if kept.size == min(before.lines.size, after.lines.size) { return false }
 
   deleted = Set.of(lines_except(before.lines, kept.map(pair => pair.before)))
@@ -50,7 +50,7 @@ fn retypes_any(kept: [Kept], before: File, after: File) -> Bool {
 }
 
 // Says whether some line with a letter or digit is typed fewer times with `kept` than with `other`.
-fn spares_a_word(kept: [Kept], other: [Kept], after: File) -> Bool {
+fn spares_a_word(kept: [Pair], other: [Pair], after: File) -> Bool {
   var spared = Map<Str, Int>()
   for pair in kept { spared.get_or_insert(after.lines[pair.after], 0) += 1 }
   for pair in other { spared.get_or_insert(after.lines[pair.after], 0) -= 1 }
@@ -70,9 +70,9 @@ fn lines_except(lines: [Text], places: [Size]) -> List<Str> {
 // Comparing a long file whole after every block is too slow, so this function and the next find the
 // same pairs with less work. There's only one way to pair the lines if the two files are alike but
 // for the blocks that just one of them has.
-fn evident_anchors(before: File, after: File) -> List<Kept>? {
+fn evident_anchors(before: File, after: File) -> List<Pair>? {
   (old_blocks, new_blocks) = (blocks_in(before), blocks_in(after))
-  var anchors = List<Kept>(), pair = Kept { before: 0, after: 0 }
+  var anchors = List<Pair>(), pair = first_pair
   while pair.before < before.lines.size or pair.after < after.lines.size {
     if is_same_line(before, after, pair) {
       anchors.push(pair)
@@ -90,13 +90,13 @@ fn evident_anchors(before: File, after: File) -> List<Kept>? {
 }
 
 // Leaves the lines that both files begin and end with out of the search.
-fn searched_anchors(before: File, after: File) -> List<Kept> {
+fn searched_anchors(before: File, after: File) -> List<Pair> {
   (old_lines, new_lines) = (sourced_lines(before), sourced_lines(after))
   (head, tail) = settled_ends(old_lines, new_lines)
-  end = Kept { before: old_lines.size - tail, after: new_lines.size - tail }
-  List.filled_by(head, at => Kept { before: at, after: at })
-    + by_diff(old_lines[..end.before], new_lines[..end.after], Kept { before: head, after: head })
-    + List.filled_by(tail, at => Kept { before: end.before + at, after: end.after + at })
+  end = Pair { before: old_lines.size - tail, after: new_lines.size - tail }
+  List.filled_by(head, at => Pair { before: at, after: at })
+    + by_diff(old_lines[..end.before], new_lines[..end.after], Pair { before: head, after: head })
+    + List.filled_by(tail, at => Pair { before: end.before + at, after: end.after + at })
 }
 
 // Counts the items at each end that `diff` would pair, and that don't affect its other pairs.
@@ -123,7 +123,7 @@ fn blocks_in(file: File) -> Set<Size> {
   blocks
 }
 
-fn is_same_line(before: File, after: File, pair: Kept) -> Bool {
+fn is_same_line(before: File, after: File, pair: Pair) -> Bool {
   pair.before < before.lines.size
     and pair.after < after.lines.size
     and before.origins[pair.before] == after.origins[pair.after]
@@ -138,12 +138,12 @@ fn sourced_lines(file: File) -> List<(programs.Origin, Str)> {
 const most_retyped = 2
 
 // Compares the lines from `start` on.
-fn kept_by_text(before: [Text], after: [Text], start: Kept) -> List<Kept> {
+fn kept_by_text(before: [Text], after: [Text], start: Pair) -> List<Pair> {
   if start.before == before.size or start.after == after.size { return [] }
 
   pairs = by_diff(before, after, start)
-  end = Kept { before: before.size, after: after.size }
-  var kept = List<Kept>()
+  end = end_of(before, after)
+  var kept = List<Pair>()
   for run in unbroken_runs(pairs) {
     is_between_changes = run[0] != start and run[run.size - 1].next() != end
     is_filler = run.size <= most_retyped and not run.any(pair => has_word(after[pair.after]))
@@ -153,8 +153,8 @@ fn kept_by_text(before: [Text], after: [Text], start: Kept) -> List<Kept> {
   kept
 }
 
-fn unbroken_runs(pairs: [Kept]) -> List<[Kept]> {
-  var runs = List<[Kept]>(), first = 0
+fn unbroken_runs(pairs: [Pair]) -> List<[Pair]> {
+  var runs = List<[Pair]>(), first = 0
   for end in 1..=pairs.size {
     if end < pairs.size and pairs[end] == pairs[end - 1].next() { continue }
     runs.push(pairs[first..end])

@@ -1,4 +1,5 @@
 import random
+import ./changes
 import ./samples { block, book_of }
 
 // Returns each change that the second chapter makes to the file a, as "removed -> added".
@@ -194,7 +195,7 @@ test "the shortcuts pair just the lines that a diff of the whole files would" (s
   }
 
   (before, after) = (file_of(old_lines), file_of(new_lines))
-  whole = by_diff(sourced_lines(before), sourced_lines(after), Kept { before: 0, after: 0 })
+  whole = by_diff(sourced_lines(before), sourced_lines(after), first_pair)
   expect searched_anchors(before, after) == whole
   expect if evident_anchors(before, after) is some(anchors) { anchors == whole } else { apart == 0 }
 }

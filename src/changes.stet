@@ -2,6 +2,7 @@
 // around it to fit only one place.
 import unicode
 import ./following { followed }
+import ./pairing { Pair, first_pair }
 import ./reading
 
 // What a reader sees in one listing. They look for `above`, `removed` and `below` in a row, and
@@ -30,23 +31,17 @@ pub fn hidden_among(start: Size, end: Size) -> Hidden {
   Hidden { start: start + shown_at_each_end, end: end - shown_at_each_end }
 }
 
-// The indexes that one line has before and after the changes.
-pub data Kept { before: Size, after: Size }
-
-pub fn Kept.next(self) -> Kept { Kept { before: @before + 1, after: @after + 1 } }
-pub fn Kept.is_short_of(self, end: Kept) -> Bool { @before < end.before and @after < end.after }
-
 // The least number of lines to show on each side of a change.
 pub type Context = Int where it >= 1
 
 // `kept` proposes the lines that the reader needn't touch, in order. The changes are right whatever
 // it holds, since a pair is only used if it's in order and its lines are equal.
-pub fn between(before: [Text], after: [Text], kept: [Kept], context: Context) -> List<Change> {
+pub fn between(before: [Text], after: [Text], kept: [Pair], context: Context) -> List<Change> {
   claim followed(before, result) == some(after)
 
   // This is the reader's file, in which the lines before `done` have been dealt with.
   var file = copy before, looks = looks_of(before), changes = List<Change>()
-  var done = Kept { before: 0, after: 0 }
+  var done = first_pair
   for pair in kept {
     invariant done.before <= before.size and done.after <= after.size
     invariant file == after[..done.after] + before[done.before..]
@@ -64,7 +59,7 @@ pub fn between(before: [Text], after: [Text], kept: [Kept], context: Context) ->
       looks.replace_range(done.after, end, looks_of(added))
     }
 
-    done = Kept { before: pair.before + 1, after: pair.after + 1 }
+    done = pair.next()
   }
 
   if done.before < before.size or done.after < after.size {

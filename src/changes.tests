@@ -104,7 +104,7 @@ test "a later change is located in the file as the earlier ones left it" {
   // The first change types a second "x|y", so those lines no longer locate the second.
   before = lines_of("a|b|c|x|y|d|e")
   after = lines_of("a|x|y|b|c|x|NEW|y|d|e")
-  kept = [(0, 0), (1, 3), (2, 4), (3, 5), (4, 7), (5, 8), (6, 9)].map(pair => Kept {
+  kept = [(0, 0), (1, 3), (2, 4), (3, 5), (4, 7), (5, 8), (6, 9)].map(pair => Pair {
     before: pair.0,
     after: pair.1,
   })

@@ -1,6 +1,6 @@
 // Tells which uses of fragments stay from one version of a file to the next. A line's origin can't,
 // since every use of a fragment has the same ones.
-import ./changes { Kept }
+import ./pairing { Pair, end_of, first_pair }
 import ./programs { File }
 import ./subsequence
 
@@ -12,7 +12,7 @@ type Wording = (Str, Str)
 data Piece { wording: Wording, start: Size, use: Size? }
 
 pub data Staying {
-  lines: List<Kept>,  // These are in order.
+  lines: List<Pair>,  // These are in order.
   has_move: Bool,     // A fragment loses a use in one place, and gains one in another.
 }
 
@@ -23,7 +23,7 @@ pub fn staying(before: File, after: File) -> Staying? {
 
   if before.uses.size == 1 and after.uses.size == 1 { return none }
 
-  var lines = List<Kept>()
+  var lines = List<Pair>()
   var stayed = Set<Wording>()
   var removed = Set<Wording>()
   var added = Set<Wording>()
@@ -39,7 +39,7 @@ pub fn staying(before: File, after: File) -> Staying? {
         stayed.add(earlier.wording)
         waiting.push((first, second))
       } else {
-        lines.push(Kept { before: earlier.start, after: later.start })
+        lines.push(Pair { before: earlier.start, after: later.start })
       }
     }
 
@@ -79,7 +79,7 @@ fn pieces_of(file: File, index: Size) -> List<Piece> {
 
 // Uses that are still in their place among the code are paired first, since that's what tells one
 // from another. Next come those that have only moved past code, and last the code between them.
-fn paired(before: [Piece], after: [Piece]) -> List<Kept> {
+fn paired(before: [Piece], after: [Piece]) -> List<Pair> {
   (old_wording, new_wording) =
     (before.map(piece => piece.wording), after.map(piece => piece.wording))
   pairs = subsequence.longest(old_wording, new_wording)
@@ -92,21 +92,21 @@ fn paired(before: [Piece], after: [Piece]) -> List<Kept> {
 
 // Adds to `pairs` the most that can be made of the chosen pieces between them.
 fn with_gaps_paired(
-  pairs: [Kept],
+  pairs: [Pair],
   before: [Piece],
   after: [Piece],
   is_chosen: fn(Piece) -> Bool,
-) -> List<Kept> {
-  var all = List<Kept>(), start = Kept { before: 0, after: 0 }
+) -> List<Pair> {
+  var all = List<Pair>(), start = first_pair
   for at in 0..=pairs.size {
-    end = pairs.get(at) else Kept { before: before.size, after: after.size }
+    end = pairs.get(at) else end_of(before, after)
     old_places = places(start.before, end.before).filter(place => is_chosen(before[place]))
     new_places = places(start.after, end.after).filter(place => is_chosen(after[place]))
     for pair in subsequence.longest(
       old_places.map(place => before[place].wording),
       new_places.map(place => after[place].wording),
     ) {
-      all.push(Kept { before: old_places[pair.before], after: new_places[pair.after] })
+      all.push(Pair { before: old_places[pair.before], after: new_places[pair.after] })
     }
 
     if at < pairs.size { all.push(end) }
