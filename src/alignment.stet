@@ -1,6 +1,6 @@
 // Chooses which of a file's lines the reader keeps. This decides how pleasant the changes are to
 // read, and can't make them wrong.
-import ./pairing { Pair, end_of, first_pair }
+import ./pairing { Pair, end_of, first_pair, unpaired, with_gaps_filled }
 import ./programs { File }
 import ./subsequence { by_diff, most_changed_in_exact_diff }
 import ./uses
@@ -28,25 +28,18 @@ pub fn kept_lines(before: File, after: File) -> List<Pair> {
 
 // Compares the text between the anchors, so that a replaced fragment needn't all be typed again.
 fn kept_around(anchors: [Pair], before: File, after: File) -> List<Pair> {
-  var kept = List<Pair>(), start = first_pair
-  for anchor in anchors {
-    if anchor != start {
-      kept.append(kept_by_text(before.lines[..anchor.before], after.lines[..anchor.after], start))
-    }
-
-    kept.push(anchor)
-    start = anchor.next()
-  }
-
-  kept + kept_by_text(before.lines, after.lines, start)
+  with_gaps_filled(anchors, end_of(before.lines, after.lines), gap => {
+    kept_by_text(before.lines[..gap.end.before], after.lines[..gap.end.after], gap.start)
+  })
 }
 
 // Says whether the reader would type a line that's just like one that they delete.
 fn retypes_any(kept: [Pair], before: File, after: File) -> Bool {
   if kept.size == min(before.lines.size, after.lines.size) { return false }
 
-  deleted = Set.of(lines_except(before.lines, kept.map(pair => pair.before)))
-  lines_except(after.lines, kept.map(pair => pair.after)).any(line => deleted.has(line))
+  (deleted, typed) = unpaired(kept, end_of(before.lines, after.lines))
+  deleted_lines = Set.of(deleted.map(at => before.lines[at][..]))
+  typed.any(at => deleted_lines.has(after.lines[at]))
 }
 
 // Says whether some line with a letter or digit is typed fewer times with `kept` than with `other`.
@@ -55,16 +48,6 @@ fn spares_a_word(kept: [Pair], other: [Pair], after: File) -> Bool {
   for pair in kept { spared.get_or_insert(after.lines[pair.after], 0) += 1 }
   for pair in other { spared.get_or_insert(after.lines[pair.after], 0) -= 1 }
   spared.any((line, count) => count > 0 and has_word(line))
-}
-
-fn lines_except(lines: [Text], places: [Size]) -> List<Str> {
-  var others = List<Str>(), start = 0
-  for end in places + [lines.size] {
-    for line in lines[start..end] { others.push(line) }
-    start = end + 1
-  }
-
-  others
 }
 
 // Comparing a long file whole after every block is too slow, so this function and the next find the
@@ -139,8 +122,6 @@ const most_retyped = 2
 
 // Compares the lines from `start` on.
 fn kept_by_text(before: [Text], after: [Text], start: Pair) -> List<Pair> {
-  if start.before == before.size or start.after == after.size { return [] }
-
   pairs = by_diff(before, after, start)
   end = end_of(before, after)
   var kept = List<Pair>()

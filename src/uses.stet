@@ -1,6 +1,6 @@
 // Tells which uses of fragments stay from one version of a file to the next. A line's origin can't,
 // since every use of a fragment has the same ones.
-import ./pairing { Pair, end_of, first_pair }
+import ./pairing { Pair, end_of, unpaired, with_gaps_filled }
 import ./programs { File }
 import ./subsequence
 
@@ -43,8 +43,9 @@ pub fn staying(before: File, after: File) -> Staying? {
       }
     }
 
-    removed.extend(uses_except(old_pieces, pairs.map(pair => pair.before)))
-    added.extend(uses_except(new_pieces, pairs.map(pair => pair.after)))
+    (gone, fresh) = unpaired(pairs, end_of(old_pieces, new_pieces))
+    removed.extend(uses_at(gone, old_pieces))
+    added.extend(uses_at(fresh, new_pieces))
   }
 
   if removed == added and not removed.has_any(stayed) { return none }
@@ -86,42 +87,31 @@ fn paired(before: [Piece], after: [Piece]) -> List<Pair> {
   if pairs.size == min(before.size, after.size) { return pairs }
 
   in_place = pairs.filter(pair => before[pair.before].use is not none)
-  with_moved = with_gaps_paired(in_place, before, after, piece => piece.use is not none)
-  with_gaps_paired(with_moved, before, after, piece => piece.use is none)
+  with_moved = with_chosen_paired(in_place, before, after, piece => piece.use is not none)
+  with_chosen_paired(with_moved, before, after, piece => piece.use is none)
 }
 
 // Adds to `pairs` the most that can be made of the chosen pieces between them.
-fn with_gaps_paired(
+fn with_chosen_paired(
   pairs: [Pair],
   before: [Piece],
   after: [Piece],
   is_chosen: fn(Piece) -> Bool,
 ) -> List<Pair> {
-  var all = List<Pair>(), start = first_pair
-  for at in 0..=pairs.size {
-    end = pairs.get(at) else end_of(before, after)
-    old_places = places(start.before, end.before).filter(place => is_chosen(before[place]))
-    new_places = places(start.after, end.after).filter(place => is_chosen(after[place]))
-    for pair in subsequence.longest(
-      old_places.map(place => before[place].wording),
-      new_places.map(place => after[place].wording),
-    ) {
-      all.push(Pair { before: old_places[pair.before], after: new_places[pair.after] })
-    }
-
-    if at < pairs.size { all.push(end) }
-    start = end.next()
-  }
-
-  all
+  with_gaps_filled(pairs, end_of(before, after), gap => {
+    old_places = gap.old_places().filter(at => is_chosen(before[at]))
+    new_places = gap.new_places().filter(at => is_chosen(after[at]))
+    among_chosen = subsequence.longest(
+      old_places.map(at => before[at].wording),
+      new_places.map(at => after[at].wording),
+    )
+    among_chosen.map(pair => Pair {
+      before: old_places[pair.before],
+      after: new_places[pair.after],
+    })
+  })
 }
 
-fn places(start: Size, end: Size) -> List<Size> { List.filled_by(end - start, at => start + at) }
-
-fn uses_except(pieces: [Piece], paired_places: [Size]) -> List<Wording> {
-  var is_paired = List.filled(pieces.size, false)
-  for at in paired_places { is_paired[at] = true }
-  places(0, pieces.size)
-    .filter(at => pieces[at].use is not none and not is_paired[at])
-    .map(at => pieces[at].wording)
+fn uses_at(places: [Size], pieces: [Piece]) -> List<Wording> {
+  places.filter(at => pieces[at].use is not none).map(at => pieces[at].wording)
 }
