@@ -3,6 +3,7 @@ part programs_proofs
 
 import ./blocks { Block }
 import ./book { Book }
+import ./chronology
 import ./copying
 import ./findings { Mistakes }
 import ./reach { reaches }
@@ -37,51 +38,10 @@ pub type Program = Map<Text, File>
 // The pieces that each fragment has at some point in the book.
 type Fragments = Map<Text, List<Origin>>
 
-// The origin names a line of this chapter or an earlier one.
-spec fn is_introduced(blocks: [Block], chapter: Int, origin: Origin) -> Bool {
-  origin.block < blocks.size
-    and blocks[origin.block].chapter <= chapter
-    and origin.index < blocks[origin.block].pieces.size
-}
-
-// The line is the code at its origin, with nothing added but in front.
-spec fn is_copied(blocks: [Block], origin: Origin, line: Text) -> Bool {
-  blocks.get(origin.block) is some(block)
-    and block.pieces.get(origin.index) is some(:code(code))
-    and line.ends_with(code)
-}
-
-spec fn is_traced(blocks: [Block], chapter: Int, file: File) -> Bool {
-  file.origins.size == file.lines.size and every at in 0..file.lines.size {
-    is_introduced(blocks, chapter, file.origins[at])
-      and is_copied(blocks, file.origins[at], file.lines[at])
-  }
-}
-
-spec fn are_introduced(blocks: [Block], chapter: Int, fragments: Fragments) -> Bool {
-  every _, origins in fragments {
-    every origin in origins { is_introduced(blocks, chapter, origin) }
-  }
-}
-
-spec fn creates(block: Block, chapter: Int, path: Text) -> Bool {
-  block.action is :file and block.name == path and block.chapter <= chapter
-}
-
 pub fn assemble(book: Book, chapter: Size) -> Program {
-  // No file or line is missing, added, out of order or wrongly indented.
+  // No file or line is missing, added, out of order or wrongly indented. It follows that nothing
+  // comes from a later chapter, as `chronology.nothing_comes_from_later` proves.
   claim if succeeds { copying.is_program_of(book, chapter, result) }
-
-  // No file and no line comes from a later chapter, and each line is the one that its origin names.
-  claim if succeeds {
-    every path, _ in result {
-      any block in book.blocks { creates(block, chapter, path) }
-    }
-  }
-
-  claim if succeeds {
-    every _, file in result { is_traced(book.blocks, chapter, file) }
-  }
 
   var assembly = Assembly(chapter)
   while assembly.count < book.blocks.size { assembly.advance(book) }
@@ -222,7 +182,6 @@ type Frame { name: Text, indent: Text, next: Size = 0, start: Size = 0, first_in
 // This keeps its own stack, so that includes can nest to any depth.
 fn Assembly.expand(self, book: Book, path: Text) -> File {
   proved require @is_of(book) and @files.has(path)
-  claim if succeeds { is_traced(book.blocks, @chapter, result) }
   claim if succeeds { copying.is_copy_of(book, @count, @chapter, path, result) }
 
   spec whole = copying.copy_of(book, @count, @chapter, path)
@@ -231,21 +190,11 @@ fn Assembly.expand(self, book: Book, path: Text) -> File {
   open.add(path)
   while stack.pop() is some(frame) {
     invariant are_open(stack, open, @fragments)
-    invariant is_traced(book.blocks, @chapter, file)
     invariant copying.lines_in(file) + remaining(book, @count, @chapter, stack) == whole
 
     proof stack_is_short(stack + [frame], open, @fragments)
     pieces = @fragments[frame.name]
-    spec earlier = file
     at = frame.next + add_code(edit file, book, pieces[frame.next..], frame.indent)
-    proof code_is_traced(
-      book,
-      @chapter,
-      earlier,
-      pieces[frame.next..][..at - frame.next],
-      frame.indent,
-      file,
-    )
     proof code_is_copied(
       book,
       @count,
@@ -291,7 +240,11 @@ fn Assembly.expand(self, book: Book, path: Text) -> File {
 // Adds the pieces that come before the first include, and counts them.
 fn add_code(edit file: File, book: Book, pieces: [Origin], indent: Str) -> Size {
   proved require file.origins.size == file.lines.size
-  claim result <= pieces.size and has_code_added(book, old file, pieces[..result], indent, file)
+  claim result <= pieces.size
+    and every origin in pieces[..result] { code_at(book, origin) is not none }
+  claim file.origins.size == file.lines.size
+  claim copying.lines_in(file)
+    == copying.lines_in(old file) + pieces[..result].map(origin => code_line(book, origin, indent))
 
   for at, origin in pieces {
     :code(code) = book.blocks[origin.block].pieces[origin.index] else return at

@@ -5,12 +5,13 @@ part of programs
 pub spec fn Assembly.is_of(self, book: Book) -> Bool {
   @fragments.size <= @count <= book.blocks.size
     and has_pieces(book, @count, @chapter, @fragments)
-    and are_introduced(book.blocks, @chapter, @fragments)
     and (every path: Text {
       @files.has(path) == copying.is_file(book, @count, @chapter, path)
     })
     and every path, at in @files {
-      at < book.blocks.size and creates(book.blocks[at], @chapter, path) and @fragments.has(path)
+      at < book.blocks.size
+        and chronology.creates(book.blocks[at], @chapter, path)
+        and @fragments.has(path)
     }
 }
 
@@ -59,38 +60,6 @@ spec fn code_line(book: Book, origin: Origin, indent: [u8]) -> copying.Line {
 spec fn code_at(book: Book, origin: Origin) -> [u8]? {
   :code(code) = try (try book.blocks.get(origin.block)).pieces.get(origin.index) else return none
   code.bytes
-}
-
-spec fn has_code_added(
-  book: Book,
-  before: File,
-  pieces: [Origin],
-  indent: [u8],
-  after: File,
-) -> Bool {
-  after.origins == before.origins + pieces
-    and after.lines.size == before.lines.size + pieces.size
-    and after.lines[..before.lines.size] == before.lines
-    and every at, origin in pieces {
-      code_at(book, origin) is not none
-        and after.lines[before.lines.size + at] == code_line(book, origin, indent).text
-    }
-}
-
-proof fn code_is_traced(
-  book: Book,
-  chapter: Int,
-  before: File,
-  pieces: [Origin],
-  indent: [u8],
-  after: File,
-) {
-  require is_traced(book.blocks, chapter, before)
-    and has_code_added(book, before, pieces, indent, after)
-  require every origin in pieces { is_introduced(book.blocks, chapter, origin) }
-  claim is_traced(book.blocks, chapter, after)
-  claim copying.lines_in(after)
-    == copying.lines_in(before) + pieces.map(origin => code_line(book, origin, indent))
 }
 
 proof fn code_is_copied(
