@@ -94,27 +94,37 @@ pub fn Assembly.advance(edit self, book: Book) {
   }
 }
 
-// Fails if any block leaves no program, even if a later one mends that. It only looks for what each
-// block could have broken.
+// Fails if any block leaves no program, even if a later one mends that.
 pub fn check_each_block(book: Book, chapter_count: Size) {
   var assembly = Assembly(chapter_count)
   for block in book.blocks {
     assembly.advance(book)
-    var suspects = List<Text>()
-    if block.action is :file {
-      suspects.append(assembly.files.filter((path, _) => path.starts_with(block.name)).keys())
-    }
-
-    if block.pieces.any(piece => piece is :include(_, name) and assembly.has_any_pieces(name)) {
-      suspects.append(book.files_reaching(block.name))
-    }
-
-    for path in suspects.sorted() {
+    for path in assembly.suspects_after(book, block) {
       if not assembly.files.has(path) { continue }
       assembly.check_folders(book, path, block.chapter)
       _ = assembly.expand(book, path)
     }
   }
+}
+
+// Returns the sorted paths of the files that the latest block could have broken. No others need
+// checking, since all were sound before it, and a file can only be broken in these two ways.
+fn Assembly.suspects_after(self, book: Book, block: Block) -> List<Text> {
+  var suspects = List<Text>()
+
+  // A file's folder only becomes a file too if one of the two is new. Either way, the inner path
+  // begins with the new one.
+  if block.action is :file {
+    suspects.append(@files.filter((path, _) => path.starts_with(block.name)).keys())
+  }
+
+  // A file only comes to reach a circle through one of the block's own includes, and an include of
+  // a fragment with no pieces leads nowhere.
+  if block.pieces.any(piece => piece is :include(_, name) and @has_any_pieces(name)) {
+    suspects.append(book.files_reaching(block.name))
+  }
+
+  suspects.sorted()
 }
 
 fn Assembly.has_any_pieces(self, name: Text) -> Bool {
@@ -175,9 +185,19 @@ fn folder_among(path: Str, files: Map<Text, Size>) -> Text? {
   none
 }
 
-// A fragment that's being expanded, with the index of its next piece. `start` and `first_inner` are
-// for its Use.
-type Frame { name: Text, indent: Text, next: Size = 0, start: Size = 0, first_inner: Size = 0 }
+// A use that's being expanded, and so has no end yet, with the index of its fragment's next piece.
+type Frame { use: Use, next: Size = 0 }
+
+// Returns the frame of a use that begins after the file's last line.
+fn Frame.new(take name: Text, take indent: Text, file: File) -> Frame {
+  start = file.lines.size
+  Frame { use: Use { name, indent, start, end: start, first_inner: file.uses.size } }
+}
+
+// Ends a use at the file's last line, and records it if it has any lines.
+fn File.end_use(edit self, take use: Use) {
+  if use.start < @lines.size { @uses.push(Use { ..use, end: @lines.size }) }
+}
 
 // This keeps its own stack, so that includes can nest to any depth.
 fn Assembly.expand(self, book: Book, path: Text) -> File {
@@ -186,36 +206,24 @@ fn Assembly.expand(self, book: Book, path: Text) -> File {
 
   spec whole = copying.copy_of(book, @count, @chapter, path)
   var file = File {}
-  var stack: List<Frame> = [Frame { name: path, indent: "" }], open = Set<Text>()
+  var stack: List<Frame> = [Frame(path, "", file)], open = Set<Text>()
   open.add(path)
   while stack.pop() is some(frame) {
     invariant are_open(stack, open, @fragments)
     invariant copying.lines_in(file) + remaining(book, @count, @chapter, stack) == whole
 
     proof stack_is_short(stack + [frame], open, @fragments)
-    pieces = @fragments[frame.name]
-    at = frame.next + add_code(edit file, book, pieces[frame.next..], frame.indent)
-    proof code_is_copied(
-      book,
-      @count,
-      @chapter,
-      pieces[frame.next..],
-      at - frame.next,
-      frame.indent,
-      book.blocks.size - stack.size,
-    )
-    origin = pieces.get(at) else {
-      open.swap_remove(frame.name)
-      Frame { name, indent, start, first_inner, .. } = take frame
-      end = file.lines.size
-      if start < end {
-        file.uses.push(Use { name, indent, start, end, first_inner })
-      }
-
+    pieces = @fragments[frame.use.name][frame.next..]
+    run = add_code(edit file, book, pieces, frame.use.indent)
+    spec depth = book.blocks.size - stack.size
+    proof code_is_copied(book, @count, @chapter, pieces, run, frame.use.indent, depth)
+    origin = pieces.get(run) else {
+      open.swap_remove(frame.use.name)
+      file.end_use(take frame.use)
       continue
     }
 
-    stack.push(Frame { ..frame, next: at + 1 })
+    stack.push(Frame { ..frame, next: frame.next + run + 1 })
     block = book.blocks[origin.block]
     :include(indent, name) = block.pieces[origin.index] else panic("code ends at an include")
 
@@ -226,12 +234,7 @@ fn Assembly.expand(self, book: Book, path: Text) -> File {
     }
 
     open.add(name)
-    stack.push(Frame {
-      name,
-      indent: frame.indent + indent,
-      start: file.lines.size,
-      first_inner: file.uses.size,
-    })
+    stack.push(Frame(name, frame.use.indent + indent, file))
   }
 
   file
@@ -256,7 +259,8 @@ fn add_code(edit file: File, book: Book, pieces: [Origin], indent: Str) -> Size 
 }
 
 fn cycle_message(stack: [Frame], name: Str) -> Text {
-  start = stack.find_where(frame => frame.name == name) else panic("an open fragment has a frame")
-  names = stack[start..].map(frame => "<<{frame.name}>>")
+  start =
+    stack.find_where(frame => frame.use.name == name) else panic("an open fragment has a frame")
+  names = stack[start..].map(frame => "<<{frame.use.name}>>")
   "a fragment can't include itself: {names.join(" includes ")} includes <<{name}>>"
 }

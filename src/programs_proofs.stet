@@ -34,21 +34,28 @@ spec fn remaining(book: Book, count: Int, chapter: Int, stack: [Frame]) -> [copy
 }
 
 spec fn rest_of(book: Book, count: Int, chapter: Int, frame: Frame, depth: Int) -> [copying.Line] {
-  pieces = copying.pieces_of(book, count, chapter, frame.name)
-  copying.copied(book, count, chapter, pieces[min(frame.next, pieces.size)..], frame.indent, depth)
+  pieces = copying.pieces_of(book, count, chapter, frame.use.name)
+  copying.copied(
+    book,
+    count,
+    chapter,
+    pieces[min(frame.next, pieces.size)..],
+    frame.use.indent,
+    depth,
+  )
 }
 
 // No fragment is on the stack twice, and each one that's there is open.
 spec fn are_open(stack: [Frame], open: Set<Text>, fragments: Fragments) -> Bool {
-  stack.all_distinct(frame => frame.name)
-    and every frame in stack { open.has(frame.name) and fragments.has(frame.name) }
+  stack.all_distinct(frame => frame.use.name)
+    and every frame in stack { open.has(frame.use.name) and fragments.has(frame.use.name) }
 }
 
 proof fn stack_is_short(stack: [Frame], open: Set<Text>, fragments: Fragments) {
   require are_open(stack, open, fragments)
   claim stack.size <= fragments.size
 
-  pigeonhole(stack, frame => frame.name, fragments.entry_list().map(entry => entry.key))
+  pigeonhole(stack, frame => frame.use.name, fragments.entry_list().map(entry => entry.key))
 }
 
 // The line that a piece gives, if it's code.
