@@ -19,14 +19,14 @@ pub data Change {
 }
 
 // The indexes of the lines that a listing only counts.
-pub data Hidden { start: Size, end: Size } where start <= end
+pub data Hidden { start: Size, end: Size } where start < end
 
 const most_deleted_in_full = 6
 const shown_at_each_end = 2
 
-// Says which lines are hidden if those from `start` to `end` are deleted.
-pub fn hidden_among(start: Size, end: Size) -> Hidden {
-  if end - start <= most_deleted_in_full { return Hidden { start, end: start } }
+// Says which lines are hidden, if any, when those from `start` to `end` are deleted.
+pub fn hidden_among(start: Size, end: Size) -> Hidden? {
+  if end - start <= most_deleted_in_full { return none }
 
   Hidden { start: start + shown_at_each_end, end: end - shown_at_each_end }
 }
@@ -125,8 +125,7 @@ fn locate(
     while bottom < file.size and file[bottom - 1].is_blank() { bottom += 1 }
 
     // A reader has to know where to begin before they count any lines.
-    hidden = hidden_among(start, end)
-    sought_end = if hidden.start < hidden.end { hidden.start } else { bottom }
+    sought_end = hidden_among(start, end)?.start else bottom
 
     // Wider context has no new lookalikes, so the search resumes at the last one that was found.
     lookalike = find_lookalike(looks, top, sought_end, max(resume_at - (start - top), 0))

@@ -11,7 +11,8 @@ pub spec fn sought(change: Change) -> [Text] { change.above + change.removed + c
 // Those that they choose a place by, which end where the listing begins to count.
 pub spec fn leading(change: Change) -> [Text] {
   hidden = changes.hidden_among(change.above.size, change.above.size + change.removed.size)
-  if hidden.start < hidden.end { sought(change)[..hidden.start] } else { sought(change) }
+    else return sought(change)
+  sought(change)[..hidden.start]
 }
 
 // On a page, a reader can't judge any white space at either end of a line.

@@ -204,9 +204,9 @@ fn add_deleted_rows(edit rows: List<Text>, lines: [Text]) {
   claim deleted_by(rows) == deleted_by(old rows) + lines.size
   claim typed_by(rows) == typed_by(old rows)
 
-  hidden = changes.hidden_among(0, lines.size)
+  hidden = changes.hidden_among(0, lines.size) else return add_rows(edit rows, '-', lines)
   add_rows(edit rows, '-', lines[..hidden.start])
-  if hidden.start < hidden.end { rows.push(counting_row(hidden.end - hidden.start)) }
+  rows.push(counting_row(hidden.end - hidden.start))
   add_rows(edit rows, '-', lines[hidden.end..])
 }
 

@@ -45,7 +45,7 @@ spec fn listing_for(change: Change) -> Listing {
 }
 
 spec fn shortened(removed: [Text]) -> [[u8]?] {
-  hidden = changes.hidden_among(0, removed.size)
+  hidden = changes.hidden_among(0, removed.size) else return reading.seen(removed)
   reading.seen(removed[..hidden.start])
     + reading.unseen(hidden.end - hidden.start)
     + reading.seen(removed[hidden.end..])
