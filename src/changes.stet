@@ -39,13 +39,12 @@ pub type Context = Int where it >= 1
 pub fn between(before: [Text], after: [Text], kept: [Pair], context: Context) -> List<Change> {
   claim followed(before, result) == some(after)
 
-  // This is the reader's file, in which the lines before `done` have been dealt with.
-  var file = copy before, looks = looks_of(before), changes = List<Change>()
-  var done = first_pair
+  // The lines before `done` have been dealt with.
+  var file = ReadersFile(before), changes = List<Change>(), done = first_pair
   for pair in kept {
     invariant done.before <= before.size and done.after <= after.size
-    invariant file == after[..done.after] + before[done.before..]
-    invariant followed(before, changes) == some(file[..])
+    invariant file.lines == after[..done.after] + before[done.before..]
+    invariant followed(before, changes) == some(file.lines[..])
 
     if not (done.before <= pair.before < before.size and done.after <= pair.after < after.size) {
       continue
@@ -54,23 +53,26 @@ pub fn between(before: [Text], after: [Text], kept: [Pair], context: Context) ->
     if before[pair.before] != after[pair.after] { continue }
     if pair != done {
       end = done.after + pair.before - done.before
-      added = after[done.after..pair.after]
-      changes.push(make(edit file, looks, done.after, end, added, context))
-      looks.replace_range(done.after, end, looks_of(added))
+      changes.push(file.make(done.after, end, after[done.after..pair.after], context))
     }
 
     done = pair.next()
   }
 
   if done.before < before.size or done.after < after.size {
-    changes.push(make(edit file, looks, done.after, file.size, after[done.after..], context))
+    changes.push(file.make(done.after, file.lines.size, after[done.after..], context))
   }
 
   changes
 }
 
-// Returns what a reader can make out of each line. Every change searches these, so they're only
-// trimmed once.
+// The file as the changes so far have left it. `looks` has what a reader can make out of each line.
+// Every change searches those, so they're only trimmed once.
+type ReadersFile { lines: List<Text>, looks: List<Str> }
+  claim are_looks_of(@lines, @looks)
+
+fn ReadersFile.new(lines: [Text]) -> ReadersFile { ReadersFile { lines, looks: looks_of(lines) } }
+
 fn looks_of(lines: [Text]) -> List<Str> {
   claim are_looks_of(lines, result)
 
@@ -82,61 +84,47 @@ spec fn are_looks_of(lines: [Text], looks: [Str]) -> Bool {
 }
 
 // Puts `added` in place of the lines from `start` to `end`, and returns the change that says so.
-fn make(
-  edit file: List<Text>,
-  looks: [Str],
-  start: Size,
-  end: Size,
-  added: [Text],
-  context: Context,
-) -> Change {
-  require start <= end <= file.size
-  proved require are_looks_of(file, looks)
-  claim file == (old file)[..start] + added + (old file)[end..]
-  claim following.made(old file, result) == some(file[..])
+fn ReadersFile.make(edit self, start: Size, end: Size, added: [Text], context: Context) -> Change {
+  from added
+  require start <= end <= @lines.size
+  claim @lines == (old @lines)[..start] + added + (old @lines)[end..]
+  claim following.made(old @lines, result) == some(@lines[..])
 
-  change = locate(file, looks, start, end, added, context)
-  file.replace_range(start, end, added)
+  change = @locate(start, end, added, context)
+  @lines.replace_range(start, end, copy added)
+  @looks.replace_range(start, end, looks_of(added))
   change
 }
 
 // Widens the context until it fits one place. The whole file always does, since it's shown with its
 // top and its end.
-fn locate(
-  file: [Text],
-  looks: [Str],
-  start: Size,
-  end: Size,
-  added: [Text],
-  context: Context,
-) -> Change {
-  require start <= end <= file.size
-  proved require are_looks_of(file, looks)
+fn ReadersFile.locate(self, start: Size, end: Size, added: [Text], context: Context) -> Change {
+  require start <= end <= @lines.size
   claim terminates
-  claim following.made(file, result) == some(file[..start] + added + file[end..])
+  claim following.made(@lines, result) == some(@lines[..start] + added + @lines[end..])
 
   var margin = context, resume_at = 0
   loop {
-    decreases max(file.size - margin, 0)
+    decreases max(@lines.size - margin, 0)
 
     // A blank line at the edge of a listing can't be seen, so the context goes on past it.
-    var top = max(start - margin, 0), bottom = end + min(margin, file.size - end)
-    while top > 0 and file[top].is_blank() { top -= 1 }
-    while bottom < file.size and file[bottom - 1].is_blank() { bottom += 1 }
+    var top = max(start - margin, 0), bottom = end + min(margin, @lines.size - end)
+    while top > 0 and @lines[top].is_blank() { top -= 1 }
+    while bottom < @lines.size and @lines[bottom - 1].is_blank() { bottom += 1 }
 
     // A reader has to know where to begin before they count any lines.
     sought_end = hidden_among(start, end)?.start else bottom
 
     // Wider context has no new lookalikes, so the search resumes at the last one that was found.
-    lookalike = find_lookalike(looks, top, sought_end, max(resume_at - (start - top), 0))
+    lookalike = find_lookalike(@looks, top, sought_end, max(resume_at - (start - top), 0))
       else return Change {
         start: top,
         at_top: top == 0,
-        above: file[top..start],
-        removed: file[start..end],
+        above: @lines[top..start],
+        removed: @lines[start..end],
         added,
-        below: file[end..bottom],
-        at_end: bottom == file.size,
+        below: @lines[end..bottom],
+        at_end: bottom == @lines.size,
       }
 
     resume_at = lookalike + (start - top)

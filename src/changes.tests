@@ -7,13 +7,9 @@ fn marked(change: Change, lines: [Text]) -> Text {
   "{if change.at_top { "^" } else { "" }}{lines.join("|")}{if change.at_end { "$" } else { "" }}"
 }
 
-fn located(file: [Text], start: Size, end: Size, added: [Text], context: Context) -> Change {
-  locate(file, looks_of(file), start, end, added, context)
-}
-
 // Returns the change that inserts a line.
 fn insertion(file: Str, at: Size, context: Context = 1) -> Text {
-  change = located(lines_of(file), at, at, ["NEW"], context)
+  change = ReadersFile(lines_of(file)).locate(at, at, ["NEW"], context)
   marked(change, change.above + change.added + change.below)
 }
 
@@ -56,7 +52,8 @@ test "white space at a line's ends makes no difference to the context" (lines: L
   })
 
   for at in 0..=lines.size {
-    (wanted, change) = (located(bare, at, at, ["NEW"], 1), located(spaced, at, at, ["NEW"], 1))
+    (wanted, change) =
+      (ReadersFile(bare).locate(at, at, ["NEW"], 1), ReadersFile(spaced).locate(at, at, ["NEW"], 1))
     expect change.above == spaced[wanted.start..at]
     expect change.below == spaced[at..at + wanted.below.size]
   }
@@ -74,7 +71,7 @@ test "context doesn't end on a line that can't be seen" {
 
 // Returns the context of the change that deletes these lines, with a * in their place.
 fn deletion(file: Str, start: Size, end: Size) -> Text {
-  change = located(lines_of(file), start, end, [], 1)
+  change = ReadersFile(lines_of(file)).locate(start, end, [], 1)
   marked(change, change.above + ["*"] + change.below)
 }
 
