@@ -103,28 +103,29 @@ fn ReadersFile.locate(self, start: Size, end: Size, added: [Text], context: Cont
   claim terminates
   claim following.made(@lines, result) == some(@lines[..start] + added + @lines[end..])
 
+  (lines, looks) = (@lines[..], @looks[..])
   var margin = context, resume_at = 0
   loop {
-    decreases max(@lines.size - margin, 0)
+    decreases max(lines.size - margin, 0)
 
     // A blank line at the edge of a listing can't be seen, so the context goes on past it.
-    var top = max(start - margin, 0), bottom = end + min(margin, @lines.size - end)
-    while top > 0 and @lines[top].is_blank() { top -= 1 }
-    while bottom < @lines.size and @lines[bottom - 1].is_blank() { bottom += 1 }
+    var top = max(start - margin, 0), bottom = end + min(margin, lines.size - end)
+    while top > 0 and lines[top].is_blank() { top -= 1 }
+    while bottom < lines.size and lines[bottom - 1].is_blank() { bottom += 1 }
 
     // A reader has to know where to begin before they count any lines.
     sought_end = hidden_among(start, end)?.start else bottom
 
     // Wider context has no new lookalikes, so the search resumes at the last one that was found.
-    lookalike = find_lookalike(@looks, top, sought_end, max(resume_at - (start - top), 0))
+    lookalike = find_lookalike(looks, top, sought_end, max(resume_at - (start - top), 0))
       else return Change {
         start: top,
         at_top: top == 0,
-        above: @lines[top..start],
-        removed: @lines[start..end],
+        above: lines[top..start],
+        removed: lines[start..end],
         added,
-        below: @lines[end..bottom],
-        at_end: bottom == @lines.size,
+        below: lines[end..bottom],
+        at_end: bottom == lines.size,
       }
 
     resume_at = lookalike + (start - top)

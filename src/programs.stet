@@ -223,9 +223,10 @@ fn Assembly.expand(self, book: Book, path: Text) -> File {
       continue
     }
 
-    stack.push(Frame { ..frame, next: frame.next + run + 1 })
     block = book.blocks[origin.block]
-    :include(indent, name) = block.pieces[origin.index] else panic("code ends at an include")
+    :include(more, name) = block.pieces[origin.index] else panic("code ends at an include")
+    indent = frame.use.indent + more
+    stack.push(Frame { ..frame, next: frame.next + run + 1 })
 
     // A fragment that a later block defines has no lines yet.
     if not @fragments.has(name) { continue }
@@ -234,7 +235,7 @@ fn Assembly.expand(self, book: Book, path: Text) -> File {
     }
 
     open.add(name)
-    stack.push(Frame(name, frame.use.indent + indent, file))
+    stack.push(Frame(name, indent, file))
   }
 
   file
