@@ -5,7 +5,7 @@ part listings_proofs
 import ./changes { Change }
 import ./following
 import ./programs { Program }
-import ./reading { Held, Listing, Step, deleted_by, page_of, typed_by }
+import ./reading { Direction, Held, Listing, deleted_by, page_of, typed_by }
 import ./updates { Update }
 
 type Mark = u8 where it is ' ' | '+' | '-'
@@ -19,7 +19,7 @@ pub fn text(chapter: Size, updates: Map<Text, Update>) -> Text {
       }
     }
   } by {
-    steps_lead_there(before, updates, after)
+    directions_lead_there(before, updates, after)
   }
 
   joined(lines_of(chapter, updates))
@@ -34,7 +34,7 @@ fn joined(lines: [Text]) -> Text {
 }
 
 fn lines_of(chapter: Size, updates: Map<Text, Update>) -> List<Text> {
-  claim not result.is_empty() and says(result, steps_of(updates.entry_list()))
+  claim not result.is_empty() and says(result, directions_of(updates.entry_list()))
 
   var lines: List<Text> = ["# Changes in chapter {chapter}"]
   if updates.is_empty() { add_paragraph(edit lines, "The program doesn't change.") }
@@ -52,22 +52,22 @@ pub fn step(updates: Map<Text, Update>) -> List<Text> {
     every after: Program {
       if every path: Text { following.leads_to(before, updates, after, path) } {
         every path: Text {
-          reading.followed(reading.held(before, path), page_of(result).steps, path)
+          reading.followed(reading.held(before, path), page_of(result).directions, path)
             == reading.held(after, path)
         }
       }
     }
   } by {
-    steps_lead_there(before, updates, after)
+    directions_lead_there(before, updates, after)
   }
 
   // They leave any other file alone.
   claim every path: Text {
     every had: Held {
-      updates.has(path) or reading.followed(had, page_of(result).steps, path) == had
+      updates.has(path) or reading.followed(had, page_of(result).directions, path) == had
     }
   } by {
-    only_own_steps_count(had, updates.entry_list(), path)
+    only_own_directions_count(had, updates.entry_list(), path)
   }
 
   var lines = List<Text>()
@@ -81,7 +81,7 @@ type Naming = in_heading | in_sentence
 fn add_updates(edit lines: List<Text>, updates: Map<Text, Update>, naming: Naming) {
   proved require says(lines, [])
   claim lines.size >= (old lines).size
-  claim says(lines, steps_of(updates.entry_list()))
+  claim says(lines, directions_of(updates.entry_list()))
 
   for path, update in updates { add_update(edit lines, path, update, naming) }
 }
@@ -89,7 +89,7 @@ fn add_updates(edit lines: List<Text>, updates: Map<Text, Update>, naming: Namin
 fn add_update(edit lines: List<Text>, path: Str, update: Update, naming: Naming) {
   proved require page_of(lines).is_clear()
   claim lines.size >= (old lines).size
-  claim says(lines, page_of(old lines).steps + steps_for(path, update))
+  claim says(lines, page_of(old lines).directions + directions_for(path, update))
 
   if naming is :in_heading {
     add_paragraph(edit lines, "## {code_span(path)}")
@@ -107,7 +107,7 @@ fn add_update(edit lines: List<Text>, path: Str, update: Update, naming: Naming)
     }
     :change(changes) => for at, change in changes {
       invariant naming is :in_sentence or page_of(lines).path == path
-      invariant says(lines, page_of(old lines).steps + edits_for(path, changes[..at]))
+      invariant says(lines, page_of(old lines).directions + edits_for(path, changes[..at]))
 
       add_instruction(edit lines, path, change, naming)
       add_listing(edit lines, rows_of(change))

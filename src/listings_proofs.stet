@@ -1,22 +1,22 @@
-// The steps that the updates stand for, and the lemmas that say where those steps lead.
+// The directions that the updates stand for, and the lemmas that say where those directions lead.
 part of listings
 
-spec fn steps_of(entries: [MapEntry<Text, Update>]) -> [Step] {
+spec fn directions_of(entries: [MapEntry<Text, Update>]) -> [Direction] {
   last = entries.last() else return []
-  steps_of(entries[..entries.size - 1]) + steps_for(last.key, last.value)
+  directions_of(entries[..entries.size - 1]) + directions_for(last.key, last.value)
 }
 
-spec fn steps_for(path: [u8], update: Update) -> [Step] {
+spec fn directions_for(path: [u8], update: Update) -> [Direction] {
   match update {
-    :delete => [Step { path, action: :delete }]
-    :create(lines) => [Step { path, action: :create }]
+    :delete => [Direction { path, operation: :delete }]
+    :create(lines) => [Direction { path, operation: :create }]
       + if lines.is_empty() {
         []
       } else {
         [
-          Step {
+          Direction {
             path,
-            action: :edit_by(Listing {
+            operation: :edit_by(Listing {
               at_top: false,
               at_end: false,
               sought: [],
@@ -29,10 +29,10 @@ spec fn steps_for(path: [u8], update: Update) -> [Step] {
   }
 }
 
-spec fn edits_for(path: [u8], changes: [Change]) -> [Step] {
+spec fn edits_for(path: [u8], changes: [Change]) -> [Direction] {
   last = changes.last() else return []
   edits_for(path, changes[..changes.size - 1])
-    + [Step { path, action: :edit_by(listing_for(last)) }]
+    + [Direction { path, operation: :edit_by(listing_for(last)) }]
 }
 
 spec fn listing_for(change: Change) -> Listing {
@@ -60,62 +60,62 @@ spec fn with_lines(listing: Listing, mark: u8, lines: [Text]) -> Listing {
 }
 
 // The text has been read as far as a place between two paragraphs.
-spec fn says(lines: [Text], steps: [Step]) -> Bool {
-  reading.page_of(lines).is_clear() and reading.page_of(lines).steps == steps
+spec fn says(lines: [Text], directions: [Direction]) -> Bool {
+  reading.page_of(lines).is_clear() and reading.page_of(lines).directions == directions
 }
 
-proof fn steps_lead_there(before: Program, updates: Map<Text, Update>, after: Program) {
+proof fn directions_lead_there(before: Program, updates: Map<Text, Update>, after: Program) {
   require every path: Text { following.leads_to(before, updates, after, path) }
   claim every path: Text {
-    reading.followed(reading.held(before, path), steps_of(updates.entry_list()), path)
+    reading.followed(reading.held(before, path), directions_of(updates.entry_list()), path)
       == reading.held(after, path)
   } by {
-    steps_lead_there_at(before, updates, after, path)
+    directions_lead_there_at(before, updates, after, path)
   }
 }
 
-proof fn steps_lead_there_at(
+proof fn directions_lead_there_at(
   before: Program,
   updates: Map<Text, Update>,
   after: Program,
   path: Text,
 ) {
   require following.leads_to(before, updates, after, path)
-  claim reading.followed(reading.held(before, path), steps_of(updates.entry_list()), path)
+  claim reading.followed(reading.held(before, path), directions_of(updates.entry_list()), path)
     == reading.held(after, path)
 
   start = reading.held(before, path)
-  only_own_steps_count(start, updates.entry_list(), path)
+  only_own_directions_count(start, updates.entry_list(), path)
   if updates.get(path) is some(:change(changes)) and before.get(path) is some(file) {
     edits_make_changes(file.lines, changes, path)
   }
 }
 
-proof fn only_own_steps_count(start: Held, entries: [MapEntry<Text, Update>], path: Text) {
+proof fn only_own_directions_count(start: Held, entries: [MapEntry<Text, Update>], path: Text) {
   require entries.all_distinct(entry => entry.key)
   claim every entry in entries {
     if entry.key == path {
-      reading.followed(start, steps_of(entries), path)
-        == reading.followed(start, steps_for(path, entry.value), path)
+      reading.followed(start, directions_of(entries), path)
+        == reading.followed(start, directions_for(path, entry.value), path)
     }
   }
 
   claim if every entry in entries { entry.key != path } {
-    reading.followed(start, steps_of(entries), path) == start
+    reading.followed(start, directions_of(entries), path) == start
   }
 
   if entries.last() is some(last) {
     earlier = entries[..entries.size - 1]
-    only_own_steps_count(start, earlier, path)
-    followed_in_turn(start, steps_of(earlier), steps_for(last.key, last.value), path)
-    prove every step in steps_for(last.key, last.value) { step.path == last.key }
+    only_own_directions_count(start, earlier, path)
+    followed_in_turn(start, directions_of(earlier), directions_for(last.key, last.value), path)
+    prove every direction in directions_for(last.key, last.value) { direction.path == last.key }
   }
 }
 
-proof fn followed_in_turn(start: Held, first: [Step], second: [Step], path: [u8]) {
+proof fn followed_in_turn(start: Held, first: [Direction], second: [Direction], path: [u8]) {
   claim reading.followed(start, first + second, path)
     == reading.followed(reading.followed(start, first, path), second, path)
-  claim if every step in second { step.path != path } {
+  claim if every direction in second { direction.path != path } {
     reading.followed(start, first + second, path) == reading.followed(start, first, path)
   }
 }

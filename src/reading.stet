@@ -8,7 +8,7 @@ import ./programs { Program }
 pub spec fn leads_to(before: Program, text: [u8], after: Program) -> Bool {
   page = page_of(text.parts('\n'))
   page.is_clear() and every path: Text {
-    followed(held(before, path), page.steps, path) == held(after, path)
+    followed(held(before, path), page.directions, path) == held(after, path)
   }
 }
 
@@ -19,20 +19,21 @@ pub spec fn held(program: Program, path: Text) -> Held {
   if program.get(path) is some(file) { :file(file.lines) } else { :nothing }
 }
 
-pub spec data Step { path: [u8], action: Action }
-pub spec type Action = delete | create | edit_by(Listing)
+// One thing that the text says to do to one file. A block's step may have several, or none.
+pub spec data Direction { path: [u8], operation: Operation }
+pub spec type Operation = delete | create | edit_by(Listing)
 
 // A sought line is none if the listing only counts it, so that it could be anything.
 pub spec data Listing { at_top: Bool, at_end: Bool, sought: [[u8]?], replacement: [[u8]] }
 
-pub spec fn followed(start: Held, steps: [Step], path: [u8]) -> Held {
-  step = steps.last() else return start
-  had = followed(start, steps[..steps.size - 1], path)
-  if step.path == path { done(had, step.action) } else { had }
+pub spec fn followed(start: Held, directions: [Direction], path: [u8]) -> Held {
+  direction = directions.last() else return start
+  had = followed(start, directions[..directions.size - 1], path)
+  if direction.path == path { done(had, direction.operation) } else { had }
 }
 
-pub spec fn done(had: Held, action: Action) -> Held {
-  match action {
+pub spec fn done(had: Held, operation: Operation) -> Held {
+  match operation {
     :delete => if had is :file(_) { :nothing } else { :lost }
     :create => if had is :nothing { :file([]) } else { :lost }
     :edit_by(listing) => if had is :file(lines) { edited(lines, listing) } else { :lost }
@@ -75,7 +76,7 @@ pub spec fn trimmed(line: [u8]) -> [u8] {
 
 // What the reader has understood of some lines.
 pub spec data Page {
-  steps: [Step],
+  directions: [Direction],
   path: [u8],        // This is from the latest heading or sentence that names one.
   sentence: [u8],    // This is the latest one, which introduces the next listing.
   fence: Int,        // This is the number of backticks that opened a listing, or 0 outside one.
@@ -85,13 +86,20 @@ pub spec data Page {
 
 pub spec fn Page.is_clear(self) -> Bool { @fence == 0 and @rows.is_empty() and not @is_garbled }
 
-pub spec fn Page.adding(self, action: Action) -> Page {
-  Page { ..self, steps: @steps + [Step { path: @path, action }] }
+pub spec fn Page.adding(self, operation: Operation) -> Page {
+  Page { ..self, directions: @directions + [Direction { path: @path, operation }] }
 }
 
 pub spec fn page_of(lines: [[u8]]) -> Page {
-  line = lines.last()
-    else return Page { steps: [], path: "", sentence: "", fence: 0, rows: [], is_garbled: false }
+  line = lines.last() else return Page {
+    directions: [],
+    path: "",
+    sentence: "",
+    fence: 0,
+    rows: [],
+    is_garbled: false,
+  }
+
   page = page_of(lines[..lines.size - 1])
   if page.fence == 0 { after_prose(page, line) } else { after_row(page, line) }
 }

@@ -93,7 +93,7 @@ spec fn is_step(book: Book, block: Int, chapter: Int, lines: [Text]) -> Bool {
 
   page = reading.page_of(lines)
   page.is_clear() and every path: Text {
-    reading.followed(held_after(book, block, chapter, path), page.steps, path)
+    reading.followed(held_after(book, block, chapter, path), page.directions, path)
       == held_after(book, block + 1, chapter, path)
   }
 }
@@ -135,7 +135,7 @@ fn next_step(
   to_type = updates.between(before, after, context)
   lines = listings.step(to_type)
   prove every path: Text {
-    reading.followed(reading.held(before, path), reading.page_of(lines).steps, path)
+    reading.followed(reading.held(before, path), reading.page_of(lines).directions, path)
       == reading.held(after, path)
   }
 

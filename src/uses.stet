@@ -9,15 +9,16 @@ type Wording = (Str, Str)
 
 // One of a fragment's own lines, or all that one of its includes stands for. It begins at the
 // file's line `start`, and `use` is an index into the file's uses.
-data Piece { wording: Wording, start: Size, use: Size? }
+data Segment { wording: Wording, start: Size, use: Size? }
 
 pub data Staying {
   lines: List<Pair>,  // These are in order.
   has_move: Bool,     // A fragment loses a use in one place, and gains one in another.
 }
 
-// Pairs the pieces of the two files, and then those of each use that stays. Returns none if no use
-// is added or removed, apart from those of fragments that have only moved, with no use left behind.
+// Pairs the segments of the two files, and then those of each use that stays. Returns none if no
+// use is added or removed, apart from those of fragments that have only moved, with no use left
+// behind.
 pub fn staying(before: File, after: File) -> Staying? {
   require not before.uses.is_empty() and not after.uses.is_empty()
 
@@ -31,10 +32,10 @@ pub fn staying(before: File, after: File) -> Staying? {
   // This keeps its own stack, so that includes can nest to any depth.
   var waiting: List<(Size, Size)> = [(before.uses.size - 1, after.uses.size - 1)]
   while waiting.pop() is some((old_use, new_use)) {
-    (old_pieces, new_pieces) = (pieces_of(before, old_use), pieces_of(after, new_use))
-    pairs = paired(old_pieces, new_pieces)
+    (old_segments, new_segments) = (segments_of(before, old_use), segments_of(after, new_use))
+    pairs = paired(old_segments, new_segments)
     for pair in pairs {
-      (earlier, later) = (old_pieces[pair.before], new_pieces[pair.after])
+      (earlier, later) = (old_segments[pair.before], new_segments[pair.after])
       if (earlier.use, later.use) is (some(first), some(second)) {
         stayed.add(earlier.wording)
         waiting.push((first, second))
@@ -43,9 +44,9 @@ pub fn staying(before: File, after: File) -> Staying? {
       }
     }
 
-    (gone, fresh) = unpaired(pairs, end_of(old_pieces, new_pieces))
-    removed.extend(uses_at(gone, old_pieces))
-    added.extend(uses_at(fresh, new_pieces))
+    (gone, fresh) = unpaired(pairs, end_of(old_segments, new_segments))
+    removed.extend(uses_at(gone, old_segments))
+    added.extend(uses_at(fresh, new_segments))
   }
 
   if removed == added and not removed.has_any(stayed) { return none }
@@ -54,13 +55,13 @@ pub fn staying(before: File, after: File) -> Staying? {
   Staying { lines, has_move: removed.has_any(added) }
 }
 
-fn pieces_of(file: File, index: Size) -> List<Piece> {
+fn segments_of(file: File, index: Size) -> List<Segment> {
   whole = file.uses[index]
-  var pieces = List<Piece>(), end = whole.end, next = index
+  var segments = List<Segment>(), end = whole.end, next = index
   while end > whole.start {
     if next > whole.first_inner and file.uses[next - 1].end == end {
       inner = file.uses[next - 1]
-      pieces.push(Piece {
+      segments.push(Segment {
         wording: (inner.name[..], inner.indent[..]),
         start: inner.start,
         use: next - 1,
@@ -70,33 +71,33 @@ fn pieces_of(file: File, index: Size) -> List<Piece> {
       next = inner.first_inner
     } else {
       end -= 1
-      pieces.push(Piece { wording: ("", file.lines[end][..]), start: end, use: none })
+      segments.push(Segment { wording: ("", file.lines[end][..]), start: end, use: none })
     }
   }
 
-  pieces.reverse()
-  pieces
+  segments.reverse()
+  segments
 }
 
 // Uses that are still in their place among the code are paired first, since that's what tells one
 // from another. Next come those that have only moved past code, and last the code between them.
-fn paired(before: [Piece], after: [Piece]) -> List<Pair> {
+fn paired(before: [Segment], after: [Segment]) -> List<Pair> {
   (old_wording, new_wording) =
-    (before.map(piece => piece.wording), after.map(piece => piece.wording))
+    (before.map(segment => segment.wording), after.map(segment => segment.wording))
   pairs = subsequence.longest(old_wording, new_wording)
   if pairs.size == min(before.size, after.size) { return pairs }
 
   in_place = pairs.filter(pair => before[pair.before].use is not none)
-  with_moved = with_chosen_paired(in_place, before, after, piece => piece.use is not none)
-  with_chosen_paired(with_moved, before, after, piece => piece.use is none)
+  with_moved = with_chosen_paired(in_place, before, after, segment => segment.use is not none)
+  with_chosen_paired(with_moved, before, after, segment => segment.use is none)
 }
 
-// Adds to `pairs` the most that can be made of the chosen pieces between them.
+// Adds to `pairs` the most that can be made of the chosen segments between them.
 fn with_chosen_paired(
   pairs: [Pair],
-  before: [Piece],
-  after: [Piece],
-  is_chosen: fn(Piece) -> Bool,
+  before: [Segment],
+  after: [Segment],
+  is_chosen: fn(Segment) -> Bool,
 ) -> List<Pair> {
   with_gaps_filled(pairs, end_of(before, after), gap => {
     old_places = gap.old_places().filter(at => is_chosen(before[at]))
@@ -112,6 +113,6 @@ fn with_chosen_paired(
   })
 }
 
-fn uses_at(places: [Size], pieces: [Piece]) -> List<Wording> {
-  places.filter(at => pieces[at].use is not none).map(at => pieces[at].wording)
+fn uses_at(places: [Size], segments: [Segment]) -> List<Wording> {
+  places.filter(at => segments[at].use is not none).map(at => segments[at].wording)
 }
