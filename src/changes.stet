@@ -1,7 +1,7 @@
 // Works out the changes that turn one version of a file into the next, each with enough lines
 // around it to fit only one place.
 import unicode
-import ./following { followed }
+import ./following { made_in_turn }
 import ./pairing { Pair, first_pair }
 import ./reading
 
@@ -37,14 +37,14 @@ pub type Context = Int where it >= 1
 // `kept` proposes the lines that the reader needn't touch, in order. The changes are right whatever
 // it holds, since a pair is only used if it's in order and its lines are equal.
 pub fn between(before: [Text], after: [Text], kept: [Pair], context: Context) -> List<Change> {
-  claim followed(before, result) == some(after)
+  claim made_in_turn(before, result) == some(after)
 
   // The lines before `done` have been dealt with.
   var file = ReadersFile(before), changes = List<Change>(), done = first_pair
   for pair in kept {
     invariant done.before <= before.size and done.after <= after.size
     invariant file.lines == after[..done.after] + before[done.before..]
-    invariant followed(before, changes) == some(file.lines[..])
+    invariant made_in_turn(before, changes) == some(file.lines[..])
 
     if not (done.before <= pair.before < before.size and done.after <= pair.after < after.size) {
       continue

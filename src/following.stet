@@ -1,5 +1,8 @@
-// What it means for a reader to follow a listing. The claims are stated in these terms, and none of
-// this is part of the built program.
+// What it means to make a change, before it's printed. changes.stet and updates.stet are proved in
+// these terms, which know each change's place and its hidden lines. That's half of the proof that a
+// reader can follow the listings. The other half, in listings_proofs.stet, shows that changes which
+// can be made as here are printed so that the reader in reading.stet can follow them. None of this
+// is part of the built program.
 import ./changes { Change }
 import ./programs { Program }
 import ./reading { trimmed }
@@ -47,13 +50,13 @@ pub spec fn made(file: [Text], change: Change) -> [Text]? {
 }
 
 // Returns the file after all of the changes, or none if the reader would be lost at any of them.
-pub spec fn followed(file: [Text], changes: [Change]) -> [Text]? {
+pub spec fn made_in_turn(file: [Text], changes: [Change]) -> [Text]? {
   last = changes.last() else return file
-  made(try followed(file, changes[..changes.size - 1]), last)
+  made(try made_in_turn(file, changes[..changes.size - 1]), last)
 }
 
-// A reader who has `before` and follows the updates ends with just what `after` has at this path.
-pub spec fn leads_to(
+// The updates turn what `before` has at this path into just what `after` has there.
+pub spec fn turns_into(
   before: Program,
   updates: Map<Text, Update>,
   after: Program,
@@ -66,7 +69,7 @@ pub spec fn leads_to(
     :delete => had is not none and wanted is none
     :create(lines) => had is none and wanted == some(lines[..])
     :change(changes) =>
-      had is some(lines) and wanted is not none and followed(lines, changes) == wanted
+      had is some(lines) and wanted is not none and made_in_turn(lines, changes) == wanted
   }
 }
 

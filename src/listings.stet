@@ -14,7 +14,7 @@ pub fn text(chapter: Size, updates: Map<Text, Update>) -> Text {
   // If the updates lead from one program to another, so does the printed text.
   claim every before: Program {
     every after: Program {
-      if every path: Text { following.leads_to(before, updates, after, path) } {
+      if every path: Text { following.turns_into(before, updates, after, path) } {
         reading.leads_to(before, result, after)
       }
     }
@@ -50,7 +50,7 @@ pub fn step(updates: Map<Text, Update>) -> List<Text> {
   // If the updates lead from one program to another, so do the printed lines.
   claim every before: Program {
     every after: Program {
-      if every path: Text { following.leads_to(before, updates, after, path) } {
+      if every path: Text { following.turns_into(before, updates, after, path) } {
         every path: Text {
           reading.followed(reading.held(before, path), page_of(result).directions, path)
             == reading.held(after, path)

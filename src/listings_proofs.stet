@@ -65,7 +65,7 @@ spec fn says(lines: [Text], directions: [Direction]) -> Bool {
 }
 
 proof fn directions_lead_there(before: Program, updates: Map<Text, Update>, after: Program) {
-  require every path: Text { following.leads_to(before, updates, after, path) }
+  require every path: Text { following.turns_into(before, updates, after, path) }
   claim every path: Text {
     reading.followed(reading.held(before, path), directions_of(updates.entry_list()), path)
       == reading.held(after, path)
@@ -80,7 +80,7 @@ proof fn directions_lead_there_at(
   after: Program,
   path: Text,
 ) {
-  require following.leads_to(before, updates, after, path)
+  require following.turns_into(before, updates, after, path)
   claim reading.followed(reading.held(before, path), directions_of(updates.entry_list()), path)
     == reading.held(after, path)
 
@@ -121,14 +121,14 @@ proof fn followed_in_turn(start: Held, first: [Direction], second: [Direction], 
 }
 
 proof fn edits_make_changes(file: [Text], changes: [Change], path: [u8]) {
-  claim if following.followed(file, changes) is some(lines) {
+  claim if following.made_in_turn(file, changes) is some(lines) {
     reading.followed(:file(file), edits_for(path, changes), path) == :file(lines)
   }
 
   if changes.last() is some(last) {
     earlier = changes[..changes.size - 1]
     edits_make_changes(file, earlier, path)
-    if following.followed(file, earlier) is some(lines) { edit_makes_change(lines, last) }
+    if following.made_in_turn(file, earlier) is some(lines) { edit_makes_change(lines, last) }
   }
 }
 

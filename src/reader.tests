@@ -1,5 +1,6 @@
-// A reader who has only the printed listings, and types what they say. It shares no code with the
-// program, and fails the test if a listing is unclear.
+// A reader who has only the printed listings, types what they say, and fails the test if one is
+// unclear. It shares no code with the program, or with the reader that the proofs are about, in
+// reading.stet. Unlike that one, it also checks line numbers and how a deletion is shortened.
 import unicode
 
 pub type Files = Map<Text, List<Text>>

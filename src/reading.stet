@@ -1,5 +1,7 @@
-// What a reader does who has only the printed text. The claims are stated in these terms, which
-// share nothing with the code that prints it, and none of this is part of the built program.
+// What a reader does who has only the printed text. The promises about listings are stated in these
+// terms, which share nothing with the code that prints them. following.stet is a stage on the way
+// there, about changes that aren't printed yet. reader.tests is a separate reader who can be run,
+// and so also checks what isn't proved. None of this is part of the built program.
 import unicode
 import ./programs { Program }
 

@@ -9,7 +9,7 @@ pub type Update = delete | create(List<Text>) | change(List<Change>)
 // Returns an update for each path that needs one. Deletions come first, since a new folder may need
 // a deleted file's name.
 pub fn between(before: Program, after: Program, context: Context) -> Map<Text, Update> {
-  claim every path: Text { following.leads_to(before, result, after, path) }
+  claim every path: Text { following.turns_into(before, result, after, path) }
 
   var updates = Map<Text, Update>()
   for path, _ in before {
@@ -29,7 +29,7 @@ pub fn between(before: Program, after: Program, context: Context) -> Map<Text, U
       if _rest.has(other) {
         not updates.has(other)
       } else {
-        following.leads_to(before, updates, after, other)
+        following.turns_into(before, updates, after, other)
       }
     }
 
