@@ -1,16 +1,19 @@
 import random
-import ./changes
+import ./changes { Change }
 import ./programs
 import ./samples { block, book_of }
 
-// Returns each change that the second chapter makes to the file a, as "removed -> added".
-fn edits(first: Str, second: Str) -> List<Text> {
+// Returns the changes that the second chapter makes to the file a.
+fn changes_in(first: Str, second: Str) -> List<Change> {
   whole = book_of([first, second])
   one = programs.assemble(whole, 1)
   two = programs.assemble(whole, 2)
-  kept = kept_lines(one["a"], two["a"])
-  changes.between(one["a"].lines, two["a"].lines, kept, 1)
-    .map(change => "{change.removed.join("|")} -> {change.added.join("|")}")
+  changes.between(one["a"].lines, two["a"].lines, kept_lines(one["a"], two["a"]), 1)
+}
+
+// Writes each of them as "removed -> added".
+fn edits(first: Str, second: Str) -> List<Text> {
+  changes_in(first, second).map(change => "{change.removed.join("|")} -> {change.added.join("|")}")
 }
 
 test "a new fragment is printed as it was written, though it resembles its neighbor" {
@@ -40,12 +43,11 @@ test "a line whose indentation changes is typed again" {
 // Returns the lines with a letter or digit that the second chapter has the reader delete, and those
 // that it has them type, in sorted order.
 fn deleted_and_typed(first: Str, second: Str) -> (List<Text>, List<Text>) {
-  all = edits(first, second).map(edit_text => edit_text.split_text(" -> ").map(side => "{side}"))
-  (worded(all.map(sides => sides[0])), worded(all.map(sides => sides[1])))
+  all = changes_in(first, second)
+  (worded(all.flat_map(change => change.removed)), worded(all.flat_map(change => change.added)))
 }
 
-fn worded(code: [Text]) -> List<Text> {
-  lines = code.join("|").split('|').map(line => "{line}")
+fn worded(lines: [Text]) -> List<Text> {
   lines.filter(line => line.bytes.any(byte => byte.is_letter() or byte.is_digit())).sorted()
 }
 
@@ -59,6 +61,8 @@ table Include | line: Str     | code: Str {
   wrapper     | "<<wrapper>>" | "x0"
   bracket     | "<<bracket>>" | ")"
 }
+
+fn Include.lines(self) -> List<Text> { @code.split('|').map(line => "{line}") }
 
 // The file has <<body>> twice if `is_doubled`.
 fn first_chapter(body: [Text], is_doubled: Bool) -> Text {
@@ -85,7 +89,8 @@ test "if a block only adds includes, or only removes them, no word is retyped" (
     line: Text = match rng.below(8) {
       0 | 1 => {
         more.push(include.line)
-        extra.grow_by(if is_doubled { 2 } else { 1 }, include.code)
+        extra.append(include.lines())
+        if is_doubled { extra.append(include.lines()) }
         continue
       }
       2 | 3 => include.line
@@ -119,7 +124,7 @@ test "if uses come and go and none moves, only they and the changed lines are ty
     match rng.below(10) {
       0 | 1 if is_gaining[Int(include)] => {
         new_body.push(include.line)
-        fresh.push(include.code)
+        fresh.append(include.lines())
       }
       0 | 1 => old_body.push(include.line)
       2 => old_body.push("old{at}")

@@ -1,9 +1,4 @@
-import ./samples { block, book_of }
-
-fn mistakes_in(chapters: [Text]) -> List<Text> {
-  _ = book_of(chapters) catch e { return e.findings.map(finding => finding.text()) }
-  []
-}
+import ./samples { block, book_of, mistakes_in }
 
 test "a fragment may be included before it's defined, but has to be defined somewhere" {
   expect mistakes_in([block("file <<a>>", "<<later>>|<<never>>"), block("define <<later>>")])

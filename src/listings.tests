@@ -1,8 +1,6 @@
 import ./programs
 import ./reader { Files, follow }
-import ./samples { Code, ShortDraft, block, book_of, sample_of }
-
-type SmallContext = Int where 1 <= it <= 3
+import ./samples { Code, ShortBook, SmallContext, block, book_of, sample_of }
 
 // Returns each chapter's listings, once a reader has followed them to that chapter's files.
 fn followed_listings(chapters: [Text], context: Int) -> List<Text> {
@@ -121,16 +119,15 @@ test "a hidden line's backticks don't lengthen the fence, and a long count has c
   )
 }
 
-// Nested includes multiply, so a longer book can have a file of over 100,000 lines.
-type ShortBook = List<ShortDraft> where it.size <= 20
-
 test "a reader can follow any book" (drafts: ShortBook, context: SmallContext) {
   chapters = sample_of(drafts).chapters
   expect followed_listings(chapters, context).size == chapters.size
 }
 
+type Repeats = Int where 1 <= it <= 3
+
 // A line of a file in which few lines change, so that most changes have lookalikes.
-data Revised { code: Code, repeats: SmallContext, is_dropped: Bool, followed_by: Code? }
+data Revised { code: Code, repeats: Repeats, is_dropped: Bool, followed_by: Code? }
 
 test "a reader can follow any revision of a repetitive file" (
   lines: List<Revised>,

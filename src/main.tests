@@ -4,7 +4,7 @@ import server/scenarios {
   write_file,
 }
 import ./reader
-import ./samples { Name, block, copy_out, long_book, sample_of }
+import ./samples { Name, SmallContext, block, copy_out, long_book, sample_of }
 
 const one = """
   # Hello
@@ -591,8 +591,6 @@ test "a circle of includes is reported where it closes, though a later block men
     }
   })
 }
-
-type SmallContext = Int where 1 <= it <= 3
 
 test "each folder of a long book has its own program, map and changes" (
   seed: u64,

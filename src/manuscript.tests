@@ -1,15 +1,13 @@
 import ./blocks { Action, Piece }
 import ./markup_model { Line, Marks, Other, Prefix, reading_of }
 import ./prose { quote_help, stray_help }
+import ./samples { findings_in, mistakes_in }
 
-fn blocks_in(lines: [Str]) -> List<Block> { read(1, "one.md", lines.join("\n")) }
+fn blocks_in(lines: [Str]) -> List<Block> { read(1, "1.md", lines.join("\n")) }
 
 fn pieces_in(lines: [Str]) -> List<Piece> { blocks_in(lines).flat_map(block => block.pieces) }
 
-fn mistakes_in(lines: [Str]) -> List<Text> {
-  _ = blocks_in(lines) catch e { return e.findings.map(finding => finding.text()) }
-  []
-}
+fn mistakes_among(lines: [Str]) -> List<Text> { mistakes_in([lines.join("\n")]) }
 
 test "a marked block is read with its place, and the rest is passed over" {
   blocks = blocks_in([
@@ -26,7 +24,7 @@ test "a marked block is read with its place, and the rest is passed over" {
   expect blocks == [
     Block {
       chapter: 1,
-      source: "one.md",
+      source: "1.md",
       line: 5,
       action: :extend,
       name: "main loop",
@@ -38,7 +36,7 @@ test "a marked block is read with its place, and the rest is passed over" {
 
 test "every kind of line ending is read alike" {
   text = "\u{feff}```file <<a>>\nx\n\n```\n".replace("\n", each("\n", "\r\n", "\r"))
-  expect read(1, "one.md", text)[0].pieces == [:code("x"), :code("")]
+  expect read(1, "1.md", text)[0].pieces == [:code("x"), :code("")]
 }
 
 test "only a name that's alone on its line is an include" {
@@ -76,7 +74,7 @@ test "a slip in a marker is reported" {
     "define <<a>> <<b>>",
     "define <<a\tb>>",
   )
-  expect mistakes_in(["", "```{info}", "```"]) == ["one.md:2: {marker_help}"]
+  expect mistakes_among(["", "```{info}", "```"]) == ["1.md:2: {marker_help}"]
 }
 
 test "an action without its double brackets is reported" {
@@ -90,7 +88,7 @@ test "an action without its double brackets is reported" {
     `text title="a" delete alt="b"`,
     `text title="How to define a list`,
   )
-  expect mistakes_in(["", "```{info}", "goodbye", "```"]) == ["one.md:2: {marker_help}"]
+  expect mistakes_among(["", "```{info}", "goodbye", "```"]) == ["1.md:2: {marker_help}"]
 }
 
 test "an action in a caption or in a longer word begins an ordinary block" {
@@ -115,19 +113,20 @@ test "a slip in a comment, or one that's shown as code, isn't reported" {
 }
 
 test "markup that would hide a fragment is reported" {
-  expect mistakes_in(["```sh", "ls", "```c file <<a>>", "```", "> ```c file <<b>>", "~~~"]) == [
-    "one.md:1: this code block isn't closed before the fragment on line 3",
-    "one.md:5: a fragment can't be inside a block quote",
-    "one.md:6: this code block is never closed",
+  expect mistakes_among(["```sh", "ls", "```c file <<a>>", "```", "> ```c file <<b>>", "~~~"]) == [
+    "1.md:1: this code block isn't closed before the fragment on line 3",
+    "1.md:5: a fragment can't be inside a block quote",
+    "1.md:6: this code block is never closed",
   ]
-  expect mistakes_in(["<!--", "```file <<a>>", "```"]) == ["one.md:1: this comment is never closed"]
+  expect mistakes_among(["<!--", "```file <<a>>", "```"])
+    == ["1.md:1: this comment is never closed"]
 }
 
 test "a marked fence in a block quote is reported, even if the quote is in a list" {
   prefix = each("> ", ">", " > > ", "> - ", "- > ", "> 1. > ")
   info = each("c extend <<a>>", "c extend a")
-  expect mistakes_in(["", "{prefix}```{info}"])
-    == ["one.md:2: a fragment can't be inside a block quote"]
+  expect mistakes_among(["", "{prefix}```{info}"])
+    == ["1.md:2: a fragment can't be inside a block quote"]
 }
 
 test "a slip in a quoted comment, or one that's shown as quoted code, isn't reported" {
@@ -137,8 +136,8 @@ test "a slip in a quoted comment, or one that's shown as quoted code, isn't repo
 }
 
 test "double brackets are reported even in a quoted comment or quoted code" {
-  expect mistakes_in([each("> <!--", "> ````"), "> ```extend <<a>>"])
-    == ["one.md:2: a fragment can't be inside a block quote"]
+  expect mistakes_among([each("> <!--", "> ````"), "> ```extend <<a>>"])
+    == ["1.md:2: a fragment can't be inside a block quote"]
 }
 
 test "a quoted block or comment hides no slip after its own end or its quote's" {
@@ -150,8 +149,8 @@ test "a quoted block or comment hides no slip after its own end or its quote's" 
     ("> <!--", ""),
     ("> <!-- a note -->", ">"),
   )
-  expect mistakes_in([opener, ending, "> ```extend a"])
-    == ["one.md:3: a fragment can't be inside a block quote"]
+  expect mistakes_among([opener, ending, "> ```extend a"])
+    == ["1.md:3: a fragment can't be inside a block quote"]
 }
 
 table Token | text: Str {
@@ -173,7 +172,7 @@ table Token | text: Str {
 test "any text is read or refused, with a real place" (info: List<Token>, body: List<Token>) {
   text =
     "```{info.map(token => token.text).join("")}\n{body.map(token => token.text).join("")}\n```"
-  blocks = read(1, "one.md", text) catch e {
+  blocks = read(1, "1.md", text) catch e {
     expect e.findings.all(finding => not text.lines()[finding.line - 1].is_blank())
     return
   }
@@ -295,7 +294,7 @@ test "every marked fence is a fragment or a mistake, and no other is" (chapter: 
     }
   }
 
-  blocks = read(1, "one.md", lines.join("\n")) catch e {
+  blocks = read(1, "1.md", lines.join("\n")) catch e {
     expect e.findings.map(finding => finding.line) == mistakes
     return
   }
@@ -308,17 +307,17 @@ test "every marked fence is a fragment or a mistake, and no other is" (chapter: 
 test "a block that's left open doesn't hide a fragment in a list's item" {
   (opener, item) = each(("```sh", "1. "), ("1. ```sh", "2. "), ("- ```sh", "  - "))
   closer = " ".repeat(item.size) + "```"
-  expect mistakes_in([opener, "", "{item}```c file <<a>>", "", closer])
-    == ["one.md:1: this code block isn't closed before the fragment on line 3"]
+  expect mistakes_among([opener, "", "{item}```c file <<a>>", "", closer])
+    == ["1.md:1: this code block isn't closed before the fragment on line 3"]
 }
 
 test "nor does one that's left open in an item hide any marked fence after that item" {
   fence = each("~~~c file <<a>>", "2. ```c file <<a>>", "> ~~~c file <<a>>")
-  expect mistakes_in(["1. ````sh", "   ls", fence, "````"])[0]
-    == "one.md:1: this code block isn't closed before the fragment on line 3"
-  expect mistakes_in(["1. ```sh", "   ls", "2. ```c extend a", "   ```"]) == [
-    "one.md:1: this code block isn't closed before the fragment on line 3",
-    "one.md:3: {marker_help}",
+  expect mistakes_among(["1. ````sh", "   ls", fence, "````"])[0]
+    == "1.md:1: this code block isn't closed before the fragment on line 3"
+  expect mistakes_among(["1. ```sh", "   ls", "2. ```c extend a", "   ```"]) == [
+    "1.md:1: this code block isn't closed before the fragment on line 3",
+    "1.md:3: {marker_help}",
   ]
 }
 
@@ -331,12 +330,12 @@ test "a block can still show a list or a quote of fragments" {
 
 test "a marked fence that another backtick spoils is reported" {
   info = each("c define <<the `main` loop>>", "c title=\"`x`\" extend <<a>>", "c extend `a`")
-  expect mistakes_in(["```{info}", "x", "```", "```sh", "ls", "```"])
-    == ["one.md:1: {backtick_help}"]
-  expect mistakes_in(["> ```{info}"]) == ["one.md:1: {quote_help}"]
+  expect mistakes_among(["```{info}", "x", "```", "```sh", "ls", "```"])
+    == ["1.md:1: {backtick_help}"]
+  expect mistakes_among(["> ```{info}"]) == ["1.md:1: {quote_help}"]
   if info.contains("<<") {
-    expect mistakes_in(["```sh", "```{info}", "```"])[0]
-      == "one.md:1: this code block isn't closed before the fragment on line 2"
+    expect mistakes_among(["```sh", "```{info}", "```"])[0]
+      == "1.md:1: this code block isn't closed before the fragment on line 2"
   }
 }
 
@@ -372,7 +371,7 @@ test "however many blocks are left open, no fragment is lost silently" (chapter:
     if not block.is_left_open { lines.push("{block.nesting.rest}```") }
   }
 
-  blocks = read(1, "one.md", lines.join("\n")) catch _ {
+  blocks = read(1, "1.md", lines.join("\n")) catch _ {
     expect chapter.any(block => block.is_left_open or block.kind is :backtick_in_name)
     return
   }
@@ -385,7 +384,7 @@ test "however many blocks are left open, no fragment is lost silently" (chapter:
 fn expect_modeled(take lines: List<Line>) {
   loop {
     expected = reading_of(lines)
-    blocks = read(1, "one.md", lines.map(line => line.text()).join("\n")) catch e {
+    blocks = read(1, "1.md", lines.map(line => line.text()).join("\n")) catch e {
       expect e.findings.map(finding => finding.line) == expected.mistakes
       lines.remove(expected.mistakes[0] - 1)
       continue
@@ -471,10 +470,10 @@ test "a fragment's code comes back exactly, however its margin is typed" (
 
 test "a fragment that's left open in an item doesn't take in the prose after it" {
   opener = each("1. ```c file <<a>>", "   ```c file <<a>>")
-  expect mistakes_in([opener, "   x", "", "2. Run it:", "", "   ```sh", "   ls", "   ```"])
+  expect mistakes_among([opener, "   x", "", "2. Run it:", "", "   ```sh", "   ls", "   ```"])
     == [holds_fence(1, 6)]
-  expect mistakes_in([opener, "   x", "", "2. Run it:", "", "   ```"])
-    == ["one.md:1: line 4 is indented less than this fence, so indent it or close the block first"]
+  expect mistakes_among([opener, "   x", "", "2. Run it:", "", "   ```"])
+    == ["1.md:1: line 4 is indented less than this fence, so indent it or close the block first"]
 }
 
 test "blank lines, closing fences and ordinary code needn't be indented like their fence" {
@@ -496,7 +495,7 @@ test "a fragment has only its own lines, closed or not" {
     lines.append(["", "1. Prose."])
   }
 
-  blocks = read(1, "one.md", lines.join("\n")) catch _ {
+  blocks = read(1, "1.md", lines.join("\n")) catch _ {
     expect chapter.any(block => block.is_left_open or block.kind is :backtick_in_name)
     return
   }
@@ -513,28 +512,28 @@ test "a fragment has only its own lines, closed or not" {
 
 test "a marker on a line that isn't quite a fence is reported" {
   front = each("a. ```", ":   ```", "\u{a0}```", "Add `x`: ```", "``", "```title=\"a ``` mark\" ")
-  expect mistakes_in(["{front}c extend <<a>>", "x", "```", "```sh", "ls", "```"])
-    == ["one.md:1: this marker's line isn't a fence, so begin it with ``` or ~~~"]
+  expect mistakes_among(["{front}c extend <<a>>", "x", "```", "```sh", "ls", "```"])
+    == ["1.md:1: this marker's line isn't a fence, so begin it with ``` or ~~~"]
 }
 
 fn lost_block(line: Str) -> List<Text> {
-  mistakes_in([line, "two();", "```", "", "```sh", "make", "```"])
+  mistakes_among([line, "two();", "```", "", "```sh", "make", "```"])
 }
 
 test "so it is if its marks have a partner, or are between quotes" {
   line =
     each("For a 5\" screen: ```c title=\"a.c\" extend <<a.c>>", "Add ``two'': ```c extend <<a.c>>")
-  expect lost_block(line) == ["one.md:1: {stray_help}"]
+  expect lost_block(line) == ["1.md:1: {stray_help}"]
 }
 
 test "or if a fence's backticks come again on its line" {
   line =
     each("```py extend <<skip ``` fences>>", "``` ```c extend <<a.c>>", "```c extend <<a.c>>```")
-  expect lost_block(line) == ["one.md:1: {backtick_help}"]
+  expect lost_block(line) == ["1.md:1: {backtick_help}"]
 }
 
 test "or if it follows the end of a quoted comment" {
-  expect lost_block("> <!-- note\n> --> ```c extend <<a.c>>") == ["one.md:2: {stray_help}"]
+  expect lost_block("> <!-- note\n> --> ```c extend <<a.c>>") == ["1.md:2: {stray_help}"]
 }
 
 test "prose can still mention a marker" {
@@ -579,7 +578,7 @@ test "whatever is in front of a marker's marks, it's a fragment or it's reported
     "{closer}sh",
     closer,
   ]
-  blocks = read(1, "one.md", lines.join("\n")) catch e {
+  blocks = read(1, "1.md", lines.join("\n")) catch e {
     expect e.findings[0].line == 1
     return
   }
@@ -629,11 +628,7 @@ table Setting       | before: Str            | after: Str | is_hidden: Bool {
 }
 
 fn reported_lines(line: Str, setting: Setting) -> List<Size> {
-  _ = blocks_in([setting.before + line + setting.after]) catch e {
-    return e.findings.map(finding => finding.line)
-  }
-
-  []
+  findings_in([setting.before + line + setting.after]).map(finding => finding.line)
 }
 
 test "a line that ends with a marker is a mistake if it has two marks anywhere before that" (
@@ -657,14 +652,14 @@ test "if it begins with three backticks, more may follow the marker" (scraps: Li
 
 test "a slip that's only between quotes in a name doesn't excuse unpartnered marks" {
   line = each("Add ```c extend <<operator \"<<\">>", "Add ~~~c extend <<operator `>>`>>")
-  expect lost_block(line) == ["one.md:1: {stray_help}"]
+  expect lost_block(line) == ["1.md:1: {stray_help}"]
 }
 
 test "unpartnered marks and a marker are reported even on a quoted comment's first line" {
-  expect mistakes_in([
+  expect mistakes_among([
     "```c file <<a.c>>\none();\n```\n",
     "> <!-- ```c extend <<a.c>>\n> two();\n> -->",
-  ]) == ["one.md:5: {stray_help}"]
+  ]) == ["1.md:5: {stray_help}"]
 }
 
 test "marks in a comment don't count, quoted or not" {
@@ -682,8 +677,8 @@ test "a block in a comment that begins a list's item isn't part of the book" {
 }
 
 test "an indented comment doesn't hide a fragment that's outside it" {
-  expect mistakes_in(["    <!--", "", "```file <<a>>", "x", "```", "", "    -->"])
-    == ["one.md:1: this comment isn't closed before the fragment on line 3"]
+  expect mistakes_among(["    <!--", "", "```file <<a>>", "x", "```", "", "    -->"])
+    == ["1.md:1: this comment isn't closed before the fragment on line 3"]
 }
 
 test "a comment with a stray space in front still hides a fragment" {
@@ -696,12 +691,12 @@ test "a caption can hold double brackets" {
 }
 
 fn holds_fence(opener: Int, inner: Int) -> Text {
-  "one.md:{opener}: this fragment holds an opening fence on line {inner}, "
+  "1.md:{opener}: this fragment holds an opening fence on line {inner}, "
     + "so close the block or lengthen its fence"
 }
 
 test "a fragment that's left open at the margin doesn't take in the prose after it" {
-  expect mistakes_in([
+  expect mistakes_among([
     "```python file <<a.py>>",
     "print(1)",
     "",
@@ -711,7 +706,7 @@ test "a fragment that's left open at the margin doesn't take in the prose after 
     "python a.py",
     "```",
   ]) == [holds_fence(1, 6)]
-  expect mistakes_in([
+  expect mistakes_among([
     "# One",
     "",
     "~~~python file <<a.py>>",
@@ -724,7 +719,7 @@ test "a fragment that's left open at the margin doesn't take in the prose after 
 }
 
 test "a fragment isn't cut short by a code block of its own" {
-  expect mistakes_in([
+  expect mistakes_among([
     "# One",
     "",
     "```md file <<README.md>>",
@@ -771,14 +766,14 @@ test "a fragment that holds a code block is read whole, or refused if that block
   lines.append(["{nesting.rest}{own}", "{own}sh", own])
 
   if inner.starts_with(own) and placement is :margin | :listed {
-    expect mistakes_in([lines.join("\n")]) == [holds_fence(1, 2)]
+    expect mistakes_among([lines.join("\n")]) == [holds_fence(1, 2)]
   } else {
     expect pieces_in([lines.join("\n")]) == code.map(line => Piece.code(line))
   }
 }
 
 fn hides_fence(opener: Int, hidden: Int) -> Text {
-  "one.md:{opener}: this comment hides the fragment on line {hidden} and has a second <!--, "
+  "1.md:{opener}: this comment hides the fragment on line {hidden} and has a second <!--, "
     + "so close it with --> first"
 }
 
@@ -787,7 +782,7 @@ test "a comment that's left open doesn't hide a fragment up to the next comment'
     ("python extend <<a.py>>", "<!-- another note -->"),
     ("python extend a.py", "That's all. <!-- is it? -->"),
   )
-  expect mistakes_in([
+  expect mistakes_among([
     "```python file <<a.py>>\nprint(1)\n```\n",
     "<!-- check this\n",
     "```{info}\nprint(2)\n```\n",

@@ -1,13 +1,9 @@
+import ./findings { Finding }
 import ./samples { ShortDraft, Name, block, book_of, copy_out, sample_of }
 
 // Returns each file of a chapter's program, with a | between its lines.
 fn files_in(chapters: [Text], chapter: Size) -> List<Text> {
   assemble(book_of(chapters), chapter).map((path, file) => "{path}: {file.lines.join("|")}")
-}
-
-fn mistake_in(chapters: [Text], chapter: Size) -> Text? {
-  _ = files_in(chapters, chapter) catch e { return e.findings[0].text() }
-  none
 }
 
 test "each chapter has what has been introduced so far" {
@@ -34,15 +30,20 @@ test "a fragment can't include itself" {
     block("file <<a>>", "<<b>>") + block("define <<b>>", "<<c>>"),
     block("define <<c>>", "x|<<b>>"),
   ]
-  expect mistake_in(chapters, 1) is none
-  expect mistake_in(chapters, 2)
-    == "2.md:3: a fragment can't include itself: <<b>> includes <<c>> includes <<b>>"
+  message = "a fragment can't include itself: <<b>> includes <<c>> includes <<b>>"
+  expect files_in(chapters, 1) == ["a: "]
+  expect files_in(chapters, 2) fails Mistakes {
+    findings: [Finding { source: "2.md", line: 3, message }],
+  }
 }
 
 test "a name can't be a file and a folder in one chapter" {
   chapters = [block("file <<a/b>>"), block("file <<a/b/c>>"), block("delete <<a/b>>")]
-  expect mistake_in(chapters, 2)
-    == "2.md:1: <<a/b>> is a file in chapter 2, so it can't also be a folder"
+  message = "<<a/b>> is a file in chapter 2, so it can't also be a folder"
+  expect files_in(chapters, 2) fails Mistakes {
+    findings: [Finding { source: "2.md", line: 1, message }],
+  }
+
   expect files_in(chapters, 3) == ["a/b/c: "]
 }
 

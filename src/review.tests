@@ -1,4 +1,4 @@
-import ./samples { Verb, block, book_of, chapter_per_block }
+import ./samples { Verb, block, book_of, chapter_per_block, mistakes_in }
 
 fn warned_places(chapters: [Text]) -> List<Text> {
   warnings(book_of(chapters), chapters.size).map(finding => "{finding.source}:{finding.line}")
@@ -29,31 +29,26 @@ test "nor is a first attempt that its own chapter replaces or deletes" {
   expect warned_places([block("file <<a>>", "x") + block("delete <<a>>", "|")]) == []
 }
 
-fn mistake_in(chapters: [Text]) -> Text? {
-  _ = warned_places(chapters) catch e { return e.findings[0].text() }
-  none
-}
-
 test "a name can't be a file and a folder, even until a later block" {
   (file, inner) = (block("file <<util>>", "x();"), block("file <<util/a.c>>", "x();"))
   message = "<<util>> is a file in chapter 1, so it can't also be a folder"
-  expect mistake_in([file + inner + block("delete <<util>>"), ""]) == "1.md:4: {message}"
-  expect mistake_in([inner + file + block("delete <<util/a.c>>")]) == "1.md:1: {message}"
-  expect mistake_in([file + block("delete <<util>>") + inner + block("file <<uti>>")]) is none
+  expect mistakes_in([file + inner + block("delete <<util>>"), ""]) == ["1.md:4: {message}"]
+  expect mistakes_in([inner + file + block("delete <<util/a.c>>")]) == ["1.md:1: {message}"]
+  expect mistakes_in([file + block("delete <<util>>") + inner + block("file <<uti>>")]) == []
 }
 
 test "nor can a fragment include itself, if a file reaches it at that point" {
   (file, circle) = (block("file <<a>>", "<<b>>"), block("define <<b>>", "<<b>>"))
   mended = block("replace <<b>>", "x")
   message = "a fragment can't include itself: <<b>> includes <<b>>"
-  expect mistake_in([file + circle + mended]) == "1.md:5: {message}"
-  expect mistake_in([circle, file + mended]) == "1.md:2: {message}"
-  expect mistake_in([circle + mended + file]) is none
+  expect mistakes_in([file + circle + mended]) == ["1.md:5: {message}"]
+  expect mistakes_in([circle, file + mended]) == ["1.md:2: {message}"]
+  expect mistakes_in([circle + mended + file]) == []
 }
 
 test "of two mistakes that one block makes, the earlier path's is reported" {
   text = block("file <<a/b>>") + block("file <<a>>", "<<a>>") + block("delete <<a>>")
-  expect mistake_in([text]) == "1.md:4: a fragment can't include itself: <<a>> includes <<a>>"
+  expect mistakes_in([text]) == ["1.md:4: a fragment can't include itself: <<a>> includes <<a>>"]
 }
 
 table Tangled | path: Str | is_file: Bool {
@@ -106,10 +101,10 @@ test "the first block that leaves no program is reported, as if it ended a chapt
   split = chapter_per_block(book_of([text]))
   for count in 1..=split.blocks.size {
     _ = programs.assemble(split, count) catch e {
-      expect mistake_in([text]) == e.findings[0].text().replace("chapter {count}", "chapter 1")
+      expect mistakes_in([text]) == [e.findings[0].text().replace("chapter {count}", "chapter 1")]
       return
     }
   }
 
-  expect mistake_in([text]) is none
+  expect mistakes_in([text]) == []
 }

@@ -1,8 +1,10 @@
-// Helpers that write small books for tests.
+// Helpers that write small books for tests, and check them.
 import random
 import ./blocks { Block }
 import ./book { Book }
+import ./findings { Finding }
 import ./manuscript
+import ./review
 
 // Returns a fenced block. `code` has a | between its lines.
 pub fn block(marker: Str, code: Str = "") -> Text {
@@ -18,6 +20,16 @@ pub fn book_of(chapters: [Text]) -> Book {
   }
 
   Book(chapters, blocks)
+}
+
+// Returns the mistakes that `check` would report, with no warnings.
+pub fn findings_in(chapters: [Text]) -> List<Finding> {
+  _ = review.warnings(book_of(chapters), chapters.size) catch e { return e.findings }
+  []
+}
+
+pub fn mistakes_in(chapters: [Text]) -> List<Text> {
+  findings_in(chapters).map(finding => finding.text())
 }
 
 // Returns the book as it would be if every block were a chapter of its own.
@@ -56,6 +68,11 @@ pub type Entry = code(Code) | include(is_indented: Bool, Name)
 pub type Verb = extend | replace | delete
 pub data Draft { name: Name, verb: Verb, entries: List<Entry>, ends_chapter: Bool }
 pub type ShortDraft = Draft where it.entries.size <= 6  // Nested includes multiply.
+
+// Nested includes multiply, so a longer book can have a file of over 100,000 lines.
+pub type ShortBook = List<ShortDraft> where it.size <= 20
+
+pub type SmallContext = Int where 1 <= it <= 3
 
 // A line of a fragment in the model, and where it's printed.
 pub data Printed { entry: Entry, place: Text }

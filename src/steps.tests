@@ -1,9 +1,6 @@
-import ./samples { ShortDraft, block, book_of, chapter_per_block, long_book, sample_of }
-
-type SmallContext = Int where 1 <= it <= 3
-
-// Nested includes multiply, so a longer book can have a file of over 100,000 lines.
-type ShortBook = List<ShortDraft> where it.size <= 20
+import ./samples {
+  ShortBook, SmallContext, block, book_of, chapter_per_block, long_book, sample_of,
+}
 
 // Rewords changes.md as a step.
 fn without_headings(changes_md: Str) -> List<Text> {
