@@ -1,3 +1,4 @@
+import ./placements { Placement, Unquoted }
 import ./reader
 import ./samples { Draft, Name, ShortDraft, book_of, copy_out, sample_of }
 
@@ -83,14 +84,6 @@ test "a chapter with no block is copied" {
   expect text_of([written]) == written
 }
 
-// A block's first line begins with `first`, and its others with `rest`.
-table Nesting | first: Str | rest: Str | column: Size {
-  margin      | ""         | ""        | 0
-  spaced      | "  "       | "  "      | 2
-  numbered    | "10. "     | "\t"      | 4
-  nested      | "- *\t"    | "    "    | 4
-}
-
 table Prose | text: Str {
   words     | "Words.  "
   empty     | ""
@@ -99,21 +92,21 @@ table Prose | text: Str {
   cut       | "<!--\n```file <<cut>>\n```\n-->"
 }
 
-data Passage { prose: List<Prose>, nesting: Nesting, draft: ShortDraft }
+data Passage { prose: List<Prose>, placement: Unquoted, draft: ShortDraft }
 type Passages = List<Passage> where it.size <= 20  // Nested includes multiply.
 
 // These go around each block, so that the test can find its step.
 const above_block = "Type:\n"
 const below_block = "Done.\n"
 
-fn nested(block: Str, nesting: Nesting) -> Text {
-  nesting.first + block.replace("\n", "\n{nesting.rest}") + "\n"
+fn placed(block: Str, placement: Placement) -> Text {
+  placement.first + block.replace("\n", "\n{placement.rest}") + "\n"
 }
 
-fn unnested(step: Str, nesting: Nesting) -> Text {
+fn unplaced(step: Str, placement: Placement) -> Text {
   var text = ""
   for index, line in step.lines() {
-    margin = if index == 0 { nesting.first } else { " ".repeat(nesting.column) }
+    margin = if index == 0 { placement.first } else { " ".repeat(placement.column) }
     expect line.is_empty() or line.starts_with(margin)
     text.add("{line.trim_prefix(margin)}\n")
   }
@@ -134,7 +127,7 @@ test "a reader of the text has the blocks so far after each step, and sees all o
   prose = passages.map(passage => passage.prose.map(line => "{line.text}\n").join(""))
   var chapters: List<Text> = [""]
   for at, passage in passages {
-    block = nested(sample.chapters[at], passage.nesting)
+    block = placed(sample.chapters[at], passage.placement)
     chapters[chapters.size - 1].add("{prose[at]}{above_block}{block}{below_block}")
     if passage.draft.ends_chapter { chapters.push("") }
   }
@@ -150,11 +143,11 @@ test "a reader of the text has the blocks so far after each step, and sees all o
     rest = later
 
     wanted = files_in(sample.notebooks[at])
-    expect indented_step.starts_with(passage.nesting.first + nothing_to_type) == (files == wanted)
+    expect indented_step.starts_with(passage.placement.first + nothing_to_type) == (files == wanted)
     if files == wanted { continue }
 
     // Every row is a line that the reader has just before this step or just after it.
-    step = unnested(indented_step, passage.nesting)
+    step = unplaced(indented_step, passage.placement)
     so_far = Set.of((files.values() + wanted.values()).flat_map(lines => lines))
     for row in step.lines() {
       if row.get(0) is some(' ' | '+' | '-') { expect so_far.has(row[min(row.size, 2)..]) }

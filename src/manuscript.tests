@@ -1,5 +1,6 @@
 import ./blocks { Action, Piece }
 import ./markup_model { Line, Marks, Other, Prefix, reading_of }
+import ./placements { Placement, Shallow, shallow_placements }
 import ./prose { quote_help, stray_help }
 import ./samples { findings_in, mistakes_in }
 
@@ -234,17 +235,6 @@ fn Info.is_valid(self) -> Bool {
   @has_name and (@after_lone_quote is not none or @words.last() is some(:action(_)))
 }
 
-// Where a block is. Its first line begins with `first`, and the others with `rest`.
-table Placement | first: Str | rest: Str {
-  margin        | ""         | ""
-  indented      | "    "     | "    "
-  listed        | "1. "      | "   "
-  quoted        | "> "       | "> "
-  list_in_quote | "> - "     | ">   "
-  quote_in_list | "- > "     | "  > "
-  quoted_twice  | "> 1. >"   | ">    >"
-}
-
 // What's around a block, which makes it no part of the book.
 table Wrapper | opener: Str | closer: Str {
   comment     | "<!--"      | "-->"
@@ -281,7 +271,7 @@ test "every marked fence is a fragment or a mistake, and no other is" (chapter: 
     lines.append(drawn.lines())
     if not drawn.info.is_marked() { continue }
 
-    is_quoted = drawn.placement.first.has('>')
+    is_quoted = drawn.placement.is_quoted()
     if drawn.wrapper is none {
       line = lines.size - 2
       if drawn.info.is_valid() and not is_quoted {
@@ -344,14 +334,6 @@ test "a name can hold backticks after tildes, and inline code isn't a fence" {
   expect blocks_in([each("```extend <<a>>``` adds to a `file`.", "```sh `ls`")]).is_empty()
 }
 
-// These are the places from which a fence of the same length can close another's block.
-table Nesting | first: Str | rest: Str {
-  margin      | ""         | ""
-  bulleted    | "- "       | "  "
-  numbered    | "1. "      | "   "
-  continued   | "   "      | "   "
-}
-
 table Kind         | info: Str {
   fragment         | "c extend <<a>>"
   backtick_in_name | "c extend <<`a`>>"
@@ -359,16 +341,16 @@ table Kind         | info: Str {
   bare             | ""
 }
 
-data Careless { kind: Kind, nesting: Nesting, is_left_open: Bool }
+data Careless { kind: Kind, placement: Shallow, is_left_open: Bool }
 
 test "however many blocks are left open, no fragment is lost silently" (chapter: List<Careless>) {
   var lines = List<Text>(), written = List<(Size, Piece)>()
   for block in chapter {
-    lines.push("{block.nesting.first}```{block.kind.info}")
+    lines.push("{block.placement.first}```{block.kind.info}")
     code = "step{lines.size}();"
     if block.kind is :fragment | :backtick_in_name { written.push((lines.size, :code(code))) }
-    lines.push("{block.nesting.rest}{code}")
-    if not block.is_left_open { lines.push("{block.nesting.rest}```") }
+    lines.push("{block.placement.rest}{code}")
+    if not block.is_left_open { lines.push("{block.placement.rest}```") }
   }
 
   blocks = read(1, "1.md", lines.join("\n")) catch _ {
@@ -484,14 +466,18 @@ test "blank lines, closing fences and ordinary code needn't be indented like the
 // This tries every pair of blocks, since a longer chapter is nearly always refused for something.
 test "a fragment has only its own lines, closed or not" {
   chapter = List.filled_by(2, _ => {
-    Careless { kind: each(Kind.all), nesting: each(Nesting.all), is_left_open: each(false, true) }
+    Careless {
+      kind: each(Kind.all),
+      placement: each(shallow_placements()),
+      is_left_open: each(false, true),
+    }
   })
 
   var lines = List<Text>()
   for block in chapter {
-    lines.push("{block.nesting.first}```{block.kind.info}")
-    lines.push("{block.nesting.rest}step();")
-    if not block.is_left_open { lines.push("{block.nesting.rest}```") }
+    lines.push("{block.placement.first}```{block.kind.info}")
+    lines.push("{block.placement.rest}step();")
+    if not block.is_left_open { lines.push("{block.placement.rest}```") }
     lines.append(["", "1. Prose."])
   }
 
@@ -501,9 +487,9 @@ test "a fragment has only its own lines, closed or not" {
   }
 
   // A lone bare fence looks just like the one that's missing, so it ends a fragment at the margin.
-  if chapter[0] == Careless { kind: :fragment, nesting: :margin, is_left_open: true }
+  if chapter[0] == Careless { kind: :fragment, placement: :margin, is_left_open: true }
       and chapter[1]
-        is Careless { kind: :bare, nesting: :margin | :continued, is_left_open: true } {
+        is Careless { kind: :bare, placement: :margin | :spaced | :continued, is_left_open: true } {
     expect blocks[0].pieces == [:code("step();"), :code(""), :code("1. Prose.")]
   } else {
     expect blocks.all(block => block.pieces == [:code("step();")])
@@ -759,13 +745,16 @@ test "an ordinary block can still show an opening fence" {
 // The last block pairs up with any closing fence that's left over, so that nothing stays open.
 test "a fragment that holds a code block is read whole, or refused if that block would end it" {
   (own, inner) = (each(Marks.all).text, each(Marks.all).text)
-  (nesting, placement) = (each(Nesting.all), each(Placement.all))
-  code: List<Text> = ["{placement.first}{inner}sh", "{placement.rest}{inner}", "More"]
-  var lines: List<Text> = ["{nesting.first}{own}md file <<a>>"]
-  for line in code { lines.push(nesting.rest + line) }
-  lines.append(["{nesting.rest}{own}", "{own}sh", own])
+  outer = each(shallow_placements())
 
-  if inner.starts_with(own) and placement is :margin | :listed {
+  // A tab's width would depend on the outer block's margin.
+  placement = each(Placement.all.filter(place => place is not :tabbed | :nested))
+  code: List<Text> = ["{placement.first}{inner}sh", "{placement.rest}{inner}", "More"]
+  var lines: List<Text> = ["{outer.first}{own}md file <<a>>"]
+  for line in code { lines.push(outer.rest + line) }
+  lines.append(["{outer.rest}{own}", "{own}sh", own])
+
+  if inner.starts_with(own) and placement.is_shallow() {
     expect mistakes_among([lines.join("\n")]) == [holds_fence(1, 2)]
   } else {
     expect pieces_in([lines.join("\n")]) == code.map(line => Piece.code(line))
