@@ -6,7 +6,7 @@ import ./comments
 import ./fences { Fence, backtick_help }
 import ./findings { Finding, Mistakes }
 import ./includes { parse_piece }
-import ./markers { Marker, has_brackets, is_marked, opens_marked_block }
+import ./markers { Marker, has_brackets, is_marked, marker_help, opens_marked_block }
 import ./prose
 import ./quotes
 
@@ -115,8 +115,6 @@ fn read_lines(chapter: Size, source: Str, lines: [Str]) -> List<Block> {
   if not findings.is_empty() { fail Mistakes { findings } }
   blocks
 }
-
-const marker_help = "expected file, define, extend, replace or delete, and then one <<name>>"
 
 fn outdent_help(line: Int) -> Text {
   "line {line} is indented less than this fence, so indent it or close the block first"

@@ -1,14 +1,9 @@
-import ./blocks { Action, Piece }
+import ./blocks { Piece }
+import ./markup { blocks_in, holds_fence, mistakes_among, pieces_in }
 import ./markup_model { Line, Marks, Other, Prefix, reading_of }
 import ./placements { Placement, Shallow, shallow_placements }
-import ./prose { quote_help, stray_help }
+import ./prose { stray_help }
 import ./samples { findings_in, mistakes_in }
-
-fn blocks_in(lines: [Str]) -> List<Block> { read(1, "1.md", lines.join("\n")) }
-
-fn pieces_in(lines: [Str]) -> List<Piece> { blocks_in(lines).flat_map(block => block.pieces) }
-
-fn mistakes_among(lines: [Str]) -> List<Text> { mistakes_in([lines.join("\n")]) }
 
 test "a marked block is read with its place, and the rest is passed over" {
   blocks = blocks_in([
@@ -40,13 +35,6 @@ test "every kind of line ending is read alike" {
   expect read(1, "1.md", text)[0].pieces == [:code("x"), :code("")]
 }
 
-test "only a name that's alone on its line is an include" {
-  expect pieces_in(["```file <<a>>", "x = <<a>>", "<<a>> <<b>>", "<<>>", "@x", "```"])
-    == [:code("x = <<a>>"), :code("<<a>> <<b>>"), :code("<<>>"), :code("@x")]
-  expect pieces_in(["```file <<a>>", "  @<<A, B>>", "@@<<a>>", "```"])
-    == [:code("  <<A, B>>"), :code("@<<a>>")]
-}
-
 test "a fence's own indentation isn't part of the code" {
   expect pieces_in(["1. ```c file <<a>>", "   if (x)", "     y;", "", "   ```"])
     == [:code("if (x)"), :code("  y;"), :code("")]
@@ -62,55 +50,6 @@ test "a block in a comment isn't part of the book" {
     "<!-- a note -->", "```file <<a>>", "kept", "```",
     "<!--", "```extend <<a>>", "dropped", "```", "-->",
   ]) == [:code("kept")]
-}
-
-test "a slip in a marker is reported" {
-  info = each(
-    "c extnd <<a>>",
-    "<<a>>",
-    "define <<a>",
-    "define <a>>",
-    "define <<>>",
-    "define <<a>> x",
-    "define <<a>> <<b>>",
-    "define <<a\tb>>",
-  )
-  expect mistakes_among(["", "```{info}", "```"]) == ["1.md:2: {marker_help}"]
-}
-
-test "an action without its double brackets is reported" {
-  info = each(
-    "text replace <greeting>",
-    "extend greeting",
-    "text replace «greeting»",
-    "extend",
-    `text title="Saying goodbye" extend greeting`,
-    `text replace "greeting"`,
-    `text title="a" delete alt="b"`,
-    `text title="How to define a list`,
-  )
-  expect mistakes_among(["", "```{info}", "goodbye", "```"]) == ["1.md:2: {marker_help}"]
-}
-
-test "an action in a caption or in a longer word begins an ordinary block" {
-  info = each(
-    `text title="How to define a list"`,
-    `text title="a" alt="to delete it" 3"`,
-    "text file=notes.txt",
-    "makefile",
-    `text file"notes"`,
-    `text "notes"file`,
-    `text fi""le`,
-    "text\u{c}file\u{a0}notes",
-  )
-  expect blocks_in(["```{info}", "x", "```"]).is_empty()
-}
-
-test "a slip in a comment, or one that's shown as code, isn't reported" {
-  expect blocks_in(["<!--", "```text extend greeting", "cut", "```", "-->"]).is_empty()
-  expect blocks_in(["````text", "```text extend greeting", "shown", "```", "````"]).is_empty()
-  expect pieces_in([`~~~~text title="We replace it" file <<a>>`, "~~~text extend greeting", "~~~~"])
-    == [:code("~~~text extend greeting")]
 }
 
 test "markup that would hide a fragment is reported" {
@@ -181,119 +120,6 @@ test "any text is read or refused, with a real place" (info: List<Token>, body: 
   expect blocks.all(block => text.lines()[block.line - 1].contains("<<"))
 }
 
-// A generated fence's info is built from parts, so the test knows what it says without reading it.
-table Lookalike | text: Str {
-  language      | "text"
-  longer        | "makefile"
-  setting       | "file=notes.txt"
-  capital       | "Extend"
-  single        | "<a>"
-  curly         | "«a»"
-}
-
-table Subject | text: Str {
-  word        | "it"
-  opening     | "<<"
-  closing     | ">>"
-  fragment    | "<<b>>"
-}
-
-type Word = action(Action) | lookalike(Lookalike) | caption(Action, Subject)
-type Words = List<Word> where it.size <= 4
-
-fn Word.text(self) -> Text {
-  match self {
-    :action(action) => action.name
-    :lookalike(lookalike) => lookalike.text
-    :caption(action, subject) => "title=\"to {action.name} {subject.text}\""
-  }
-}
-
-data Info {
-  words: Words,
-  after_lone_quote: Action?,  // A quote that has no partner doesn't begin a caption.
-  has_name: Bool,
-  has_tabs: Bool,
-}
-
-fn Info.text(self) -> Text {
-  var parts = @words.map(word => word.text())
-  if @after_lone_quote is some(action) { parts.push("3\" {action.name}") }
-  if @has_name { parts.push("<<a>>") }
-  parts.join(if @has_tabs { "\t" } else { " " })
-}
-
-fn Info.has_brackets(self) -> Bool {
-  @has_name or @words.any(word => word is :caption(_, subject) and subject is not :word)
-}
-
-fn Info.is_marked(self) -> Bool {
-  @has_brackets() or @after_lone_quote is not none or @words.any(word => word is :action(_))
-}
-
-fn Info.is_valid(self) -> Bool {
-  @has_name and (@after_lone_quote is not none or @words.last() is some(:action(_)))
-}
-
-// What's around a block, which makes it no part of the book.
-table Wrapper | opener: Str | closer: Str {
-  comment     | "<!--"      | "-->"
-  shown       | "````text"  | "````"
-}
-
-data Drawn {
-  info: Info,
-  placement: Placement,
-  wrapper: Wrapper?,
-  follows_prose: Bool,
-  has_tildes: Bool,
-}
-
-fn Drawn.lines(self) -> List<Text> {
-  marks = if @has_tildes { "~~~" } else { "```" }
-  var lines: List<Text> = ["{marks}{@info.text()}", "code", marks]
-  if @wrapper is some(wrapper) {
-    lines.insert(0, wrapper.opener)
-    if @follows_prose { lines.insert(0, "Prose.") }
-    lines.push(wrapper.closer)
-  }
-
-  for index, edit line in lines {
-    line.insert(0, if index == 0 { @placement.first } else { @placement.rest })
-  }
-
-  lines
-}
-
-test "every marked fence is a fragment or a mistake, and no other is" (chapter: List<Drawn>) {
-  var lines = List<Text>(), fragments = List<Size>(), mistakes = List<Size>()
-  for drawn in chapter {
-    lines.append(drawn.lines())
-    if not drawn.info.is_marked() { continue }
-
-    is_quoted = drawn.placement.is_quoted()
-    if drawn.wrapper is none {
-      line = lines.size - 2
-      if drawn.info.is_valid() and not is_quoted {
-        fragments.push(line)
-      } else {
-        mistakes.push(line)
-      }
-    } else if is_quoted and drawn.info.has_brackets() {
-      mistakes.push(lines.size - 3)  // In a quote, no wrapper excuses double brackets.
-    }
-  }
-
-  blocks = read(1, "1.md", lines.join("\n")) catch e {
-    expect e.findings.map(finding => finding.line) == mistakes
-    return
-  }
-
-  expect mistakes == []
-  expect blocks.map(block => block.line) == fragments
-  expect blocks.all(block => block.name == "a")
-}
-
 test "a block that's left open doesn't hide a fragment in a list's item" {
   (opener, item) = each(("```sh", "1. "), ("1. ```sh", "2. "), ("- ```sh", "  - "))
   closer = " ".repeat(item.size) + "```"
@@ -316,22 +142,6 @@ test "a block can still show a list or a quote of fragments" {
   lines = shown.map(line => "   {line}")
   expect pieces_in(["1. ````md file <<a>>", lines.join("\n"), "   ````"])
     == shown.map(line => Piece.code(line))
-}
-
-test "a marked fence that another backtick spoils is reported" {
-  info = each("c define <<the `main` loop>>", "c title=\"`x`\" extend <<a>>", "c extend `a`")
-  expect mistakes_among(["```{info}", "x", "```", "```sh", "ls", "```"])
-    == ["1.md:1: {backtick_help}"]
-  expect mistakes_among(["> ```{info}"]) == ["1.md:1: {quote_help}"]
-  if info.contains("<<") {
-    expect mistakes_among(["```sh", "```{info}", "```"])[0]
-      == "1.md:1: this code block isn't closed before the fragment on line 2"
-  }
-}
-
-test "a name can hold backticks after tildes, and inline code isn't a fence" {
-  expect blocks_in(["~~~c define <<`a`>>", "~~~"])[0].name == "`a`"
-  expect blocks_in([each("```extend <<a>>``` adds to a `file`.", "```sh `ls`")]).is_empty()
 }
 
 table Kind         | info: Str {
@@ -669,16 +479,6 @@ test "an indented comment doesn't hide a fragment that's outside it" {
 
 test "a comment with a stray space in front still hides a fragment" {
   expect blocks_in([" <!--", "```file <<a>>", "x", "```", "-->"]).is_empty()
-}
-
-test "a caption can hold double brackets" {
-  name = each("print", "<head> tags", `say "hi"`)
-  expect blocks_in(["```cpp title=\"operator<<\" define <<{name}>>", "```"])[0].name == name
-}
-
-fn holds_fence(opener: Int, inner: Int) -> Text {
-  "1.md:{opener}: this fragment holds an opening fence on line {inner}, "
-    + "so close the block or lengthen its fence"
 }
 
 test "a fragment that's left open at the margin doesn't take in the prose after it" {

@@ -3,6 +3,8 @@ import ./blocks { Action }
 import ./fences
 import ./quotes
 
+pub const marker_help = "expected file, define, extend, replace or delete, and then one <<name>>"
+
 // `front` is all the text that comes before the action.
 pub data Marker { front: Str, action: Action, name: Text }
 
