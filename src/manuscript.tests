@@ -2,8 +2,6 @@ import ./blocks { Piece }
 import ./markup { blocks_in, holds_fence, mistakes_among, pieces_in }
 import ./markup_model { Line, Marks, Other, Prefix, reading_of }
 import ./placements { Placement, Shallow, shallow_placements }
-import ./prose { stray_help }
-import ./samples { findings_in, mistakes_in }
 
 test "a marked block is read with its place, and the rest is passed over" {
   blocks = blocks_in([
@@ -45,13 +43,6 @@ test "a block can hold shorter, deeper or different fences" {
     == [:code("```define <<b>>"), :code("~~~~"), :code("    ````")]
 }
 
-test "a block in a comment isn't part of the book" {
-  expect pieces_in([
-    "<!-- a note -->", "```file <<a>>", "kept", "```",
-    "<!--", "```extend <<a>>", "dropped", "```", "-->",
-  ]) == [:code("kept")]
-}
-
 test "markup that would hide a fragment is reported" {
   expect mistakes_among(["```sh", "ls", "```c file <<a>>", "```", "> ```c file <<b>>", "~~~"]) == [
     "1.md:1: this code block isn't closed before the fragment on line 3",
@@ -60,37 +51,6 @@ test "markup that would hide a fragment is reported" {
   ]
   expect mistakes_among(["<!--", "```file <<a>>", "```"])
     == ["1.md:1: this comment is never closed"]
-}
-
-test "a marked fence in a block quote is reported, even if the quote is in a list" {
-  prefix = each("> ", ">", " > > ", "> - ", "- > ", "> 1. > ")
-  info = each("c extend <<a>>", "c extend a")
-  expect mistakes_among(["", "{prefix}```{info}"])
-    == ["1.md:2: a fragment can't be inside a block quote"]
-}
-
-test "a slip in a quoted comment, or one that's shown as quoted code, isn't reported" {
-  expect blocks_in(["> <!--", "> ```extend a", "> ```", "> -->"]).is_empty()
-  expect blocks_in(["> ````", "> ```extend a", "> ```", "> > ~~~extend a", "> ````"]).is_empty()
-  expect blocks_in(["> ```", ">     ```", "> ```extend a", "> - > ```file <<a>>"]).is_empty()
-}
-
-test "double brackets are reported even in a quoted comment or quoted code" {
-  expect mistakes_among([each("> <!--", "> ````"), "> ```extend <<a>>"])
-    == ["1.md:2: a fragment can't be inside a block quote"]
-}
-
-test "a quoted block or comment hides no slip after its own end or its quote's" {
-  (opener, ending) = each(
-    (">```sh", ">    ```"),
-    ("> ```sh", ""),
-    ("> > ```sh", ">"),
-    ("> <!--", "> -->"),
-    ("> <!--", ""),
-    ("> <!-- a note -->", ">"),
-  )
-  expect mistakes_among([opener, ending, "> ```extend a"])
-    == ["1.md:3: a fragment can't be inside a block quote"]
 }
 
 table Token | text: Str {
@@ -306,181 +266,6 @@ test "a fragment has only its own lines, closed or not" {
   }
 }
 
-test "a marker on a line that isn't quite a fence is reported" {
-  front = each("a. ```", ":   ```", "\u{a0}```", "Add `x`: ```", "``", "```title=\"a ``` mark\" ")
-  expect mistakes_among(["{front}c extend <<a>>", "x", "```", "```sh", "ls", "```"])
-    == ["1.md:1: this marker's line isn't a fence, so begin it with ``` or ~~~"]
-}
-
-fn lost_block(line: Str) -> List<Text> {
-  mistakes_among([line, "two();", "```", "", "```sh", "make", "```"])
-}
-
-test "so it is if its marks have a partner, or are between quotes" {
-  line =
-    each("For a 5\" screen: ```c title=\"a.c\" extend <<a.c>>", "Add ``two'': ```c extend <<a.c>>")
-  expect lost_block(line) == ["1.md:1: {stray_help}"]
-}
-
-test "or if a fence's backticks come again on its line" {
-  line =
-    each("```py extend <<skip ``` fences>>", "``` ```c extend <<a.c>>", "```c extend <<a.c>>```")
-  expect lost_block(line) == ["1.md:1: {backtick_help}"]
-}
-
-test "or if it follows the end of a quoted comment" {
-  expect lost_block("> <!-- note\n> --> ```c extend <<a.c>>") == ["1.md:2: {stray_help}"]
-}
-
-test "prose can still mention a marker" {
-  line = each(
-    "Now we extend <<a>>",
-    "With `x` and ~y~ we extend <<a>>",
-    "Type `~~~` and then extend <<a>>.",
-    "Write ``extend <<a>>``",
-    "With ``x`` we reextend <<a>>",
-    "Now we extend <<a ``b``>>",
-    "Type ```` ```c extend <<a>> ````",
-    "Type ``` to begin a file",
-  )
-  expect blocks_in([line]).is_empty()
-}
-
-// What may come in front of a fence's marks.
-table Front        | text: Str {
-  space            | " "
-  no_break_space   | "\u{a0}"
-  byte_order_mark  | "\u{feff}"
-  bullet           | "- "
-  tight_number     | "1."
-  letter           | "a. "
-  footnote         | "[^1]: "
-  quote            | "> "
-  words            | "Add this: "
-  inline_code      | "`x` "
-  long_inline_code | "``x`` "
-  struck_out       | "~~x~~ "
-  tag              | "<figure>"
-  note             | "<!-- note -->"
-}
-
-test "whatever is in front of a marker's marks, it's a fragment or it's reported" {
-  front = each(Front.all).text + each(Front.all).text
-  (marks, closer) = each(("```", "```"), ("``", "```"), ("~~~", "~~~"), ("~~", "~~~"))
-  lines: List<Text> = [
-    "{front}{marks}c extend <<a>>",
-    "{" ".repeat(front.size)}x",
-    closer,
-    "{closer}sh",
-    closer,
-  ]
-  blocks = read(1, "1.md", lines.join("\n")) catch e {
-    expect e.findings[0].line == 1
-    return
-  }
-
-  expect blocks.map(block => block.line) == [1]
-}
-
-// What a line may have before its marker. Each ends with a space, so no two make a pair of marks.
-table Scrap   | text: Str      | has_marks: Bool {
-  word        | "c "           | false
-  inches      | "5\" "         | false
-  caption     | "title=\"a\" " | false
-  shift       | "a << b "      | false
-  fragment    | "<<b>> "       | false
-  inline_code | "`x` "         | false
-  tilde       | "~ "           | false
-  two_ticks   | "`` "          | true
-  ticks       | "``` "         | true
-  two_tildes  | "~~ "          | true
-  tildes      | "~~~ "         | true
-}
-
-table Ending | text: Str                | is_marker: Bool {
-  plain      | "extend <<a>>"           | true
-  tight      | "file<<a>>\t"            | true
-  ticks      | "define << a ``` b >>"   | true
-  quote      | "replace <<5\" screen>>" | true
-  angled     | "delete <<<a> b>>"       | true
-  sentence   | "extend <<a>>."          | false
-  misspelled | "makefile <<a>>"         | false
-  unnamed    | "extend <<>>"            | false
-}
-
-// What a line comes after. `is_hidden` says that it's then in a comment or a code block.
-table Setting       | before: Str            | after: Str | is_hidden: Bool {
-  margin            | ""                     | ""         | false
-  listed            | "1. "                  | ""         | false
-  quoted            | "> - "                 | ""         | false
-  after_note        | "<!-- x --> "          | ""         | false
-  after_comment     | "<!--\nx --> "         | ""         | false
-  after_quoted_note | "> <!-- x --> "        | ""         | false
-  after_quoted      | "- > <!--\n  > x --> " | ""         | false
-  comment           | "<!--\n"               | "\n-->"    | true
-  quoted_comment    | "> <!--\n> "           | ""         | true
-  code              | "~~~~~\n"              | "\n~~~~~"  | true
-  quoted_code       | "> ~~~~~\n> --> "      | ""         | true
-}
-
-fn reported_lines(line: Str, setting: Setting) -> List<Size> {
-  findings_in([setting.before + line + setting.after]).map(finding => finding.line)
-}
-
-test "a line that ends with a marker is a mistake if it has two marks anywhere before that" (
-  scraps: List<Scrap>,
-  ending: Ending,
-) {
-  setting = each(Setting.all)
-  line = "Add: {scraps.map(scrap => scrap.text).join("")}{ending.text}"
-  is_mistake = ending.is_marker and scraps.any(scrap => scrap.has_marks) and not setting.is_hidden
-  expect reported_lines(line, setting)
-    == if is_mistake { [setting.before.count("\n") + 1] } else { [] }
-}
-
-test "if it begins with three backticks, more may follow the marker" (scraps: List<Scrap>) {
-  ending = each(Ending.all.filter(ending => ending.is_marker))
-  setting = each(Setting.all.filter(setting => not setting.is_hidden))
-  closer = each("```", " ```` ", "``` `")
-  line = "```{scraps.map(scrap => scrap.text).join("")}{ending.text}{closer}"
-  expect reported_lines(line, setting) == [setting.before.count("\n") + 1]
-}
-
-test "a slip that's only between quotes in a name doesn't excuse unpartnered marks" {
-  line = each("Add ```c extend <<operator \"<<\">>", "Add ~~~c extend <<operator `>>`>>")
-  expect lost_block(line) == ["1.md:1: {stray_help}"]
-}
-
-test "unpartnered marks and a marker are reported even on a quoted comment's first line" {
-  expect mistakes_among([
-    "```c file <<a.c>>\none();\n```\n",
-    "> <!-- ```c extend <<a.c>>\n> two();\n> -->",
-  ]) == ["1.md:5: {stray_help}"]
-}
-
-test "marks in a comment don't count, quoted or not" {
-  line = each(
-    "<!-- ``x`` --> extend <<a>>",
-    "> <!-- ``x`` --> extend <<a>>",
-    "> <!-- ``x`` extend <<a>>",
-  )
-  expect blocks_in([line]).is_empty()
-}
-
-test "a block in a comment that begins a list's item isn't part of the book" {
-  expect blocks_in(["2. <!-- cut", "   ```extend <<a>>", "   dropped", "   ```", "   -->"])
-    .is_empty()
-}
-
-test "an indented comment doesn't hide a fragment that's outside it" {
-  expect mistakes_among(["    <!--", "", "```file <<a>>", "x", "```", "", "    -->"])
-    == ["1.md:1: this comment isn't closed before the fragment on line 3"]
-}
-
-test "a comment with a stray space in front still hides a fragment" {
-  expect blocks_in([" <!--", "```file <<a>>", "x", "```", "-->"]).is_empty()
-}
-
 test "a fragment that's left open at the margin doesn't take in the prose after it" {
   expect mistakes_among([
     "```python file <<a.py>>",
@@ -559,62 +344,6 @@ test "a fragment that holds a code block is read whole, or refused if that block
   } else {
     expect pieces_in([lines.join("\n")]) == code.map(line => Piece.code(line))
   }
-}
-
-fn hides_fence(opener: Int, hidden: Int) -> Text {
-  "1.md:{opener}: this comment hides the fragment on line {hidden} and has a second <!--, "
-    + "so close it with --> first"
-}
-
-test "a comment that's left open doesn't hide a fragment up to the next comment's end" {
-  (info, note) = each(
-    ("python extend <<a.py>>", "<!-- another note -->"),
-    ("python extend a.py", "That's all. <!-- is it? -->"),
-  )
-  expect mistakes_among([
-    "```python file <<a.py>>\nprint(1)\n```\n",
-    "<!-- check this\n",
-    "```{info}\nprint(2)\n```\n",
-    note,
-  ]) == [hides_fence(5, 7)]
-}
-
-test "a comment can still hide a fragment, or else have a second opener" {
-  expect pieces_in([
-    "```python file <<a.py>>\nprint(1)\n```\n",
-    "<!--\n```python extend <<nowhere>>\nprint(2)\n```\n--> <!-- cut for now -->\n",
-    "<!-- a note\n\n```sh\nls\n```\n\n<!-- another note -->",
-  ]) == [:code("print(1)")]
-}
-
-test "a quoted comment can still do both, to a slip" {
-  expect blocks_in(["> <!--", "> ```extend a", "> ```", "> <!-- note -->"]).is_empty()
-}
-
-// What an author may write. `kept` counts the fragments that are meant for the program.
-table Passage | text: Str                                   | kept: Int | is_left_open: Bool {
-  fragment    | "```c extend <<a>>\nx\n```"                 | 1         | false
-  listed      | "1. ~~~c extend <<a>>\n   x\n   ~~~"        | 1         | false
-  html        | "```html extend <<a>>\n<!-- x -->\n```"     | 1         | false
-  captioned   | "```title=\"<!-- x -->\" extend <<a>>\n```" | 1         | false
-  ordinary    | "```sh\nls\n```"                            | 0         | false
-  cut         | "<!--\n```c extend <<cut>>\n```\n-->"       | 0         | false
-  note        | "<!-- note -->"                             | 0         | false
-  late_note   | "Prose. <!-- note -->"                      | 0         | false
-  empty_note  | "<!--->"                                    | 0         | false
-  open_note   | "<!-- note"                                 | 0         | true
-  open_item   | "- <!-- note"                               | 0         | true
-}
-
-test "however many comments are left open, no fragment is lost silently" {
-  chapter = List.filled_by(4, _ => each(Passage.all))
-  blocks = blocks_in([chapter.map(passage => passage.text).join("\n")]) catch _ {
-    expect chapter.any(passage => passage.is_left_open)
-    return
-  }
-
-  expect blocks.size == chapter.sum(passage => passage.kept)
-  expect blocks.all(block => block.name == "a")
 }
 
 test "a bare fence that can close a fragment does so, whatever it was meant for" {

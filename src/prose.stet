@@ -4,8 +4,8 @@ import ./fences { backtick_help }
 import ./markers { Marker, without_quoted }
 import ./quotes
 
-pub const quote_help = "a fragment can't be inside a block quote"
-pub const stray_help = "this marker's line isn't a fence, so begin it with ``` or ~~~"
+const quote_help = "a fragment can't be inside a block quote"
+const stray_help = "this marker's line isn't a fence, so begin it with ``` or ~~~"
 
 // Says what's wrong with one line of a section, which is a single line of prose, or else a code
 // block or a comment in a block quote.
