@@ -6,7 +6,7 @@ import server/scenarios {
 import ./reader
 import ./samples { Name, SmallContext, block, copy_out, long_book, sample_of }
 
-const one = """
+pub const hello = """
   # Hello
   ```python file <<src/main.py>>
   def main():
@@ -17,25 +17,26 @@ const one = """
   ```
   """
 
-const two = """
+pub const goodbye = """
   # Goodbye
   ```python extend <<body>>
   leave()
   ```
   """
 
-fn with_book(scene: fn()) {
+// Starts a machine that has these two chapters, as one.md and two.md.
+pub fn with_book(one: Str, two: Str, scene: fn()) {
   scenarios.run(main, autostart: false, files: [("one.md", one), ("two.md", two)], scene)
 }
 
 test "check is silent about a sound book" with scenarios {
-  with_book(() => {
+  with_book(hello, goodbye, () => {
     expect run_command("check one.md two.md") == CommandResult {}
   })
 }
 
 test "every chapter's mistakes are reported" with scenarios {
-  with_book(() => {
+  with_book(hello, goodbye, () => {
     write_file("a.md", "```\n")
     write_file("b.md", "\n<!--\n")
     expect run_command("check a.md one.md b.md") == CommandResult {
@@ -46,7 +47,7 @@ test "every chapter's mistakes are reported" with scenarios {
 }
 
 test "a warning doesn't stop a build" with scenarios {
-  with_book(() => {
+  with_book(hello, goodbye, () => {
     write_file("spare.md", block("define <<spare>>", "x"))
     stderr = "spare.md:1: warning: this code of <<spare>> is in no chapter's program\n"
     expect run_command("check one.md spare.md") == CommandResult { stderr }
@@ -58,7 +59,7 @@ test "a warning doesn't stop a build" with scenarios {
 }
 
 test "a wrong command line or an unreadable chapter exits with 2" with scenarios {
-  with_book(() => {
+  with_book(hello, goodbye, () => {
     expect run_command("check x.md")
       == CommandResult { exit_code: 2, stderr: "listings: \"x.md\": no such file or folder\n" }
     write_file("bytes.md", [0xff])
@@ -68,14 +69,14 @@ test "a wrong command line or an unreadable chapter exits with 2" with scenarios
 }
 
 test "a chapter can't be given twice" with scenarios {
-  with_book(() => {
+  with_book(hello, goodbye, () => {
     expect run_command("check one.md two.md ./two.md")
       == CommandResult { exit_code: 2, stderr: "listings: ./two.md is given twice\n" }
   })
 }
 
 test "build writes each chapter's program and map" with scenarios {
-  with_book(() => {
+  with_book(hello, goodbye, () => {
     expect run_command("build one.md two.md --out o") == CommandResult {}
     expect read_file("o/chapters/01/program/src/main.py") == "def main():\n  greet()\n"
     expect read_file("o/chapters/02/program/src/main.py") == "def main():\n  greet()\n  leave()\n"
@@ -90,7 +91,7 @@ test "build writes each chapter's program and map" with scenarios {
 }
 
 test "build writes each chapter's changes, with the context that's asked for" with scenarios {
-  with_book(() => {
+  with_book(hello, goodbye, () => {
     heading = "# Changes in chapter 2\n\n## `src/main.py`\n\nAt line 3, add 1 line:\n\n```diff\n"
     ending = "    greet()\n+   leave()\n@ end of file\n```\n"
     expect run_command("build one.md two.md -o o") == CommandResult {}
@@ -127,10 +128,7 @@ const first_try = """
 
   """
 
-fn with_first_try(scene: fn()) {
-  more = "# More\n\n```c extend <<body>>\nthree();\n```\n\nDone.\n"
-  scenarios.run(main, autostart: false, files: [("one.md", first_try), ("two.md", more)], scene)
-}
+const more = "# More\n\n```c extend <<body>>\nthree();\n```\n\nDone.\n"
 
 test "text prints the chapter that's asked for, and build writes the same" with scenarios {
   stdout = """
@@ -171,7 +169,7 @@ test "text prints the chapter that's asked for, and build writes the same" with 
     ```
 
     """
-  with_first_try(() => {
+  with_book(first_try, more, () => {
     expect run_command("text one.md two.md --chapter 1") == CommandResult { stdout }
     expect run_command("build one.md two.md -o o") == CommandResult {}
     expect read_file("o/chapters/01/text.md") == stdout
@@ -181,7 +179,7 @@ test "text prints the chapter that's asked for, and build writes the same" with 
 test "otherwise it prints the last, and both take the context that's asked for" with scenarios {
   stdout = "# More\n\nIn `a.c`, at line 3, add 1 line:\n\n"
     + "```diff\n    two();\n+   three();\n  \}\n@ end of file\n```\n\nDone.\n"
-  with_first_try(() => {
+  with_book(first_try, more, () => {
     expect run_command("text one.md two.md --context 1") == CommandResult { stdout }
     expect run_command("build one.md two.md -o o --context 1") == CommandResult {}
     expect read_file("o/chapters/02/text.md") == stdout
@@ -189,17 +187,14 @@ test "otherwise it prints the last, and both take the context that's asked for" 
 }
 
 test "a step changes each file that has its fragment, in the order of their paths" with scenarios {
-  with_book(() => {
-    write_file(
-      "one.md",
-      block("c file <<b.c>>", "<<head>>|b();") + block("c file <<a.c>>", "a();|\t<<head>>"),
-    )
-    write_file("two.md", "Both files get it.\n\n" + block("c define <<head>>", "h();"))
-    stdout = "Both files get it.\n\n"
-      + "In `a.c`, at line 2, add 1 line:\n\n"
-      + "```diff\n@ top of file\n  a();\n+ \th();\n@ end of file\n```\n\n"
-      + "In `b.c`, at line 1, add 1 line:\n\n"
-      + "```diff\n@ top of file\n+ h();\n  b();\n@ end of file\n```\n"
+  first = block("c file <<b.c>>", "<<head>>|b();") + block("c file <<a.c>>", "a();|\t<<head>>")
+  second = "Both files get it.\n\n" + block("c define <<head>>", "h();")
+  stdout = "Both files get it.\n\n"
+    + "In `a.c`, at line 2, add 1 line:\n\n"
+    + "```diff\n@ top of file\n  a();\n+ \th();\n@ end of file\n```\n\n"
+    + "In `b.c`, at line 1, add 1 line:\n\n"
+    + "```diff\n@ top of file\n+ h();\n  b();\n@ end of file\n```\n"
+  with_book(first, second, () => {
     expect run_command("text one.md two.md --chapter 2") == CommandResult { stdout }
   })
 }
@@ -216,7 +211,7 @@ fn with_body(body: Str) -> Text {
 
 // Checks what `text` prints for the second chapter, and that a build writes the same listings.
 fn expect_second_text(first: Str, second: Str, stdout: Str, options: Str = "") {
-  scenarios.run(main, autostart: false, files: [("one.md", first), ("two.md", second)], () => {
+  with_book(first, second, () => {
     expect run_command("text one.md two.md {options}") == CommandResult { stdout }
     expect run_command("build one.md two.md -o o {options}") == CommandResult {}
     expect read_file("o/chapters/02/text.md") == stdout
@@ -540,8 +535,7 @@ test "prose that mentions a marker, and code that's far from an include, are cop
 }
 
 test "text prints nothing if a later chapter has a mistake" with scenarios {
-  with_first_try(() => {
-    write_file("two.md", "# More\n\n" + block("c extend <<bdy>>", "three();"))
+  with_book(first_try, "# More\n\n" + block("c extend <<bdy>>", "three();"), () => {
     expect run_command("text one.md two.md --chapter {each(1, 3)}") == CommandResult {
       exit_code: 1,
       stderr: "two.md:3: can't extend <<bdy>>, which isn't defined at this point\n",
@@ -551,7 +545,7 @@ test "text prints nothing if a later chapter has a mistake" with scenarios {
 
 test "a chapter that the book doesn't have exits with 2" with scenarios {
   chapter = each(-1, 0, 3, Int.max_value())
-  with_first_try(() => {
+  with_book(first_try, more, () => {
     expect run_command("text one.md two.md --chapter {chapter}") == CommandResult {
       exit_code: 2,
       stderr: "listings: there's no chapter {chapter}, since the book has 2\n",
@@ -560,13 +554,10 @@ test "a chapter that the book doesn't have exits with 2" with scenarios {
 }
 
 test "every command reports a mistake that a later block mends" with scenarios {
-  with_book(() => {
-    write_file(
-      "one.md",
-      block("c file <<util>>", "x();")
-        + block("c file <<util/a.c>>", "x();")
-        + block("delete <<util>>"),
-    )
+  clash = block("c file <<util>>", "x();")
+    + block("c file <<util/a.c>>", "x();")
+    + block("delete <<util>>")
+  with_book(clash, goodbye, () => {
     expect run_command(each("check one.md", "text one.md", "build one.md -o o")) == CommandResult {
       exit_code: 1,
       stderr: "one.md:4: <<util>> is a file in chapter 1, so it can't also be a folder\n",
@@ -576,15 +567,12 @@ test "every command reports a mistake that a later block mends" with scenarios {
 
 test "a circle of includes is reported where it closes, though a later block mends it"
     with scenarios {
-  with_book(() => {
-    write_file(
-      "one.md",
-      block("c file <<a.c>>", "<<outer>>")
-        + block("c define <<outer>>", "<<inner>>")
-        + block("c define <<inner>>", "x();|<<outer>>")
-        + block("c replace <<inner>>", "x();"),
-    )
-    circle = "<<outer>> includes <<inner>> includes <<outer>>"
+  tangled = block("c file <<a.c>>", "<<outer>>")
+    + block("c define <<outer>>", "<<inner>>")
+    + block("c define <<inner>>", "x();|<<outer>>")
+    + block("c replace <<inner>>", "x();")
+  circle = "<<outer>> includes <<inner>> includes <<outer>>"
+  with_book(tangled, goodbye, () => {
     expect run_command("check one.md") == CommandResult {
       exit_code: 1,
       stderr: "one.md:9: a fragment can't include itself: {circle}\n",
@@ -598,7 +586,7 @@ test "each folder of a long book has its own program, map and changes" (
 ) with scenarios {
   set_time_limit(120s)
   sample = sample_of(long_book(seed))
-  with_book(() => {
+  with_book(hello, goodbye, () => {
     sources = List.filled_by(sample.chapters.size, index => "{index + 1}.md")
     for index, text in sample.chapters { write_file(sources[index], text) }
     expect run_command("build {sources.join(" ")} -o o --context {context}").exit_code == 0
@@ -635,7 +623,7 @@ fn expect_folder_holds(folder: Str, notebook: samples.Notebook, typed: reader.Fi
 }
 
 test "a file that moves to a later chapter doesn't linger in the earlier one" with scenarios {
-  with_book(() => {
+  with_book(hello, goodbye, () => {
     write_file("prose.md", "No code yet.")
     write_file("o/notes", "mine")
     expect run_command("build one.md two.md prose.md -o o") == CommandResult {}
@@ -648,7 +636,7 @@ test "a file that moves to a later chapter doesn't linger in the earlier one" wi
 }
 
 test "a mistake in a late chapter leaves the old output" with scenarios {
-  with_book(() => {
+  with_book(hello, goodbye, () => {
     write_file("loop.md", block("extend <<body>>", "<<body>>"))
     expect run_command("build one.md two.md -o o") == CommandResult {}
     expect run_command("build one.md loop.md -o o") == CommandResult {
@@ -661,7 +649,7 @@ test "a mistake in a late chapter leaves the old output" with scenarios {
 }
 
 test "every marker without its brackets is reported, and the old output stays" with scenarios {
-  with_book(() => {
+  with_book(hello, goodbye, () => {
     write_file(
       "slips.md",
       """
@@ -689,7 +677,7 @@ test "every marker without its brackets is reported, and the old output stays" w
 
 test "a fragment and a comment that end late are reported, and the old output stays"
     with scenarios {
-  with_book(() => {
+  with_book(hello, goodbye, () => {
     write_file(
       "late.md",
       """
@@ -723,7 +711,7 @@ test "a fragment and a comment that end late are reported, and the old output st
 }
 
 test "an author's own files are never replaced" with scenarios {
-  with_book(() => {
+  with_book(hello, goodbye, () => {
     write_file("mine/chapters/draft.md", "precious")
     expect run_command("build one.md -o mine") == CommandResult {
       exit_code: 2,
@@ -733,13 +721,13 @@ test "an author's own files are never replaced" with scenarios {
     expect read_file("mine/chapters/draft.md") == "precious"
 
     expect run_command("build one.md -o o") == CommandResult {}
-    write_file("o/chapters/two.md", two)
+    write_file("o/chapters/two.md", goodbye)
     expect run_command("build one.md o/chapters/two.md -o o") == CommandResult {
       exit_code: 2,
       stderr: "listings: o/chapters/two.md is inside o/chapters, which a build replaces\n",
     }
 
-    expect read_file("o/chapters/two.md") == two
+    expect read_file("o/chapters/two.md") == goodbye
   })
 }
 
@@ -751,12 +739,12 @@ table Concurrent | arguments: Str {
 test "two builds at once act as if one ran after the other" (first: Concurrent, second: Concurrent)
     with scenarios {
   set_time_limit(300s)
-  with_book(() => check_concurrent(first.arguments, second.arguments))
+  with_book(hello, goodbye, () => check_concurrent(first.arguments, second.arguments))
 }
 
 test "so do two rebuilds, on a disk that can't swap two names" with scenarios {
   set_time_limit(300s)
-  with_book(() => {
+  with_book(hello, goodbye, () => {
     main_host().edit_disk(disk => disk.supports_swaps = false)
     expect run_command("build one.md two.md -o o --context 1") == CommandResult {}
     check_concurrent(Concurrent.short.arguments, Concurrent.long.arguments)
@@ -765,7 +753,7 @@ test "so do two rebuilds, on a disk that can't swap two names" with scenarios {
 
 test "whatever fails, the output is the old one or the new one" with scenarios {
   set_time_limit(300s)
-  with_book(() => {
+  with_book(hello, goodbye, () => {
     if each(false, true) { expect run_command("build one.md -o o") == CommandResult {} }
     check_all_or_nothing("build one.md two.md -o o")
   })
