@@ -167,7 +167,7 @@ test "a use that moves past the fragment's other uses doesn't shuffle the code b
     == ["x0 -> ", " -> x0"]
 }
 
-test "nor does one more use, in code that goes into a fragment of its own" {
+test "one more use is all that's typed, in code that goes into a fragment of its own" {
   first = first_chapter(["1", "2", "<<short>>", "3", "<<short>>", "4"], false)
   second = block("define <<part>>", "1|<<short>>|2|<<short>>|3|<<short>>|4")
     + block("replace <<body>>", "<<part>>")

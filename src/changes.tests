@@ -27,7 +27,7 @@ test "indentation and trailing spaces don't tell two places apart" {
   expect insertion("a|b|x|y|c|  x|y |d|e", 3) == "b|x|NEW|y|c"
 }
 
-test "nor does a no-break space at a line's end" {
+test "a no-break space at a line's end doesn't tell two places apart" {
   expect insertion("a|b|x|y|c|x|y\u{a0}|d|e", 3) == "b|x|NEW|y|c"
 }
 
@@ -79,7 +79,7 @@ test "any of six deleted lines tells two places apart" {
   expect deletion("a|b|x|1|2|3|4|5|6|y|c|x|1|2|other|4|5|6|y|d", 3, 9) == "x|*|y"
 }
 
-test "of seven, only the first two do" {
+test "of seven deleted lines, only the first two tell two places apart" {
   at = each(0..7)
   var other = lines_of("1|2|3|4|5|6|7")
   other[at] = "other"

@@ -67,7 +67,7 @@ test "a shown block keeps the lines after its opening fence as they are" {
     == "-\tThere's nothing to type here.\n\n    ~~~~ c\n{rest}\n"
 }
 
-test "it loses its marker and the spaces around that, and nothing else" {
+test "a shown block loses its marker and the spaces around that, and nothing else" {
   info = each("", " c  linenos", "define", `c title="to define <<a>>"`, "é")
   marker = each("define <<a>>", "define<<a>>", "\tdefine \t<< a >> \t", "define <<<b> define>>")
   expect text_of(["```{info} {marker}", "", "```"]) == "{nothing_to_type}\n\n```{info}\n\n```\n"

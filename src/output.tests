@@ -69,7 +69,7 @@ test "a disk error leaves the old output or the new one, on any disk" {
   expect version_shown() == "new" or (version_shown() == "old" and not has_succeeded)
 }
 
-test "if the disk also fails to put the old output back, the next build does" {
+test "if a failed rebuild can't put the old output back, the next build does" {
   build_old_version(each(DiskKind.without_swap, :network))
   Fs.failing_changes = [each(0..most_changes), each(0..3)]
   _ = tries_version("new")

@@ -9,7 +9,7 @@ test "code that no file includes is warned of" {
     == ["1.md:1", "1.md:4"]
 }
 
-test "so is code for a fragment that's no longer included" {
+test "code for a fragment that's no longer included is warned of" {
   expect warned_places([
     block("file <<a>>", "<<b>>") + block("define <<b>>", "x"),
     block("replace <<a>>", "y"),
@@ -17,14 +17,14 @@ test "so is code for a fragment that's no longer included" {
   ]) == ["3.md:1"]
 }
 
-test "code that a later chapter includes isn't, unless it has been replaced by then" {
+test "code that a later chapter includes isn't warned of, unless it's replaced by then" {
   early = block("define <<b>>", "x")
   late = block("file <<a>>", "<<b>>")
   expect warned_places([early, late]) == []
   expect warned_places([early, late + block("replace <<b>>", "y")]) == ["1.md:1"]
 }
 
-test "nor is a first attempt that its own chapter replaces or deletes" {
+test "a first attempt that its own chapter replaces or deletes isn't warned of" {
   expect warned_places([block("file <<a>>", "x") + block("replace <<a>>", "y")]) == []
   expect warned_places([block("file <<a>>", "x") + block("delete <<a>>", "|")]) == []
 }
@@ -37,7 +37,7 @@ test "a name can't be a file and a folder, even until a later block" {
   expect mistakes_in([file + block("delete <<util>>") + inner + block("file <<uti>>")]) == []
 }
 
-test "nor can a fragment include itself, if a file reaches it at that point" {
+test "a fragment that a file reaches can't include itself, even until a later block" {
   (file, circle) = (block("file <<a>>", "<<b>>"), block("define <<b>>", "<<b>>"))
   mended = block("replace <<b>>", "x")
   message = "a fragment can't include itself: <<b>> includes <<b>>"

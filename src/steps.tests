@@ -42,7 +42,7 @@ test "a step has the changes that its block would have as a chapter" (
   expect_modeled(sample_of(drafts).chapters, context)
 }
 
-test "and so it has in a long book" {
+test "in a long book, each step has the changes that its block would have as a chapter" {
   expect_modeled(sample_of(long_book(each(1, 2, 3))).chapters, 2)
 }
 
