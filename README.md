@@ -1,15 +1,86 @@
 # listings
 
-Assembles a programming book's named code fragments into the complete program as it stands after each chapter. It also prints the changes that a reader must type, for a whole chapter or as steps in its text, and maps every generated line back to the manuscript.
+In a book that builds a program gradually, the printed steps have to add up. This command takes a manuscript whose code blocks are marked as named fragments, and assembles the complete program as it stands after each chapter. It also prints the changes that a reader must type, and maps every generated line back to the manuscript.
 
-## Running it
-Build it with `stet build`, which writes tmp/main. Give it the chapters' files in reading order:
+## A first book
+Build the command with `stet build`, which writes tmp/main. Then save this chapter as one.md. It starts a file, which includes a fragment named `body`:
 
-    tmp/main check example/*.md
+````markdown
+# Hello
+
+```python file <<hello.py>>
+def main():
+    <<body>>
+
+main()
+```
+
+```python define <<body>>
+print("Hello")
+```
+````
+
+Save this one as two.md. It adds a line to that fragment:
+
+````markdown
+# Goodbye
+
+It's polite to say goodbye too.
+
+```python extend <<body>>
+print("Goodbye")
+```
+````
+
+Build the book, with its chapters in reading order, and look at the program after the second:
+
+```sh
+tmp/main build one.md two.md --out tmp/book
+cat tmp/book/chapters/02/program/hello.py
+```
+
+```text
+def main():
+    print("Hello")
+    print("Goodbye")
+
+main()
+```
+
+In that chapter's text, the marked block has become a step for the reader to type:
+
+```sh
+cat tmp/book/chapters/02/text.md
+```
+
+````text
+# Goodbye
+
+It's polite to say goodbye too.
+
+In `hello.py`, at line 3, add 1 line:
+
+```diff
+@ top of file
+  def main():
+      print("Hello")
++     print("Goodbye")
+
+  main()
+@ end of file
+```
+````
+
+There's a longer book in example/. Before you rely on the command, read [what can be lost without a report](#what-can-be-lost-without-a-report) and [what's proved](#whats-proved-and-whats-only-tested).
+
+## The commands
+Each command takes the chapters' files, which are numbered from 1 in the order that you give them. A chapter may come from a pipe, as in `<(cat one.md)`.
+
     tmp/main build example/*.md --out tmp/book
+    tmp/main check example/*.md
     tmp/main text example/*.md --chapter 2
 
-`check` only reports mistakes, as `FILE:LINE: message`. `build` also writes a folder for each chapter:
+`build` writes a folder for each chapter. Each build replaces the whole `chapters` folder, so [keep nothing of your own there](#files-in-the-output-folder).
 
 | In tmp/book/chapters/02/ | |
 |-|-|
@@ -18,9 +89,11 @@ Build it with `stet build`, which writes tmp/main. Give it the chapters' files i
 | text.md | Chapter 2 as you wrote it, with [a step in place of each marked block](#a-chapters-text) |
 | map.tsv | A row for each generated line: `file`, `line`, `manuscript`, `manuscript_line` and `fragment` |
 
-`text` checks the whole book, and then prints one chapter's text.md and writes no file. Without `--chapter N` it prints the last. It takes `--context N`, as `build` does.
+`check` only reports mistakes, as `FILE:LINE: message`. The other two commands first check the whole book in the same way.
 
-Each build replaces the whole `chapters` folder. A chapter may come from a pipe, as in `<(cat one.md)`. The exit code is 1 for a mistake in the manuscript, and 2 for a wrong command line, a chapter number that the book doesn't have, or a file that can't be read or written.
+`text` prints one chapter's text.md, and writes no file. Without `--chapter N` it prints the last. It takes `--context N`, as `build` does.
+
+The exit code is 1 for a mistake in the manuscript. It's 2 for a wrong command line, a chapter number that the book doesn't have, or a file that can't be read or written.
 
 ## Marking fragments
 Chapters are Markdown. A code block is a fragment if its opening fence ends with an action and a name:
@@ -40,6 +113,58 @@ Chapters are Markdown. A code block is a fragment if its opening fence ends with
 
 A `<<name>>` that's alone on its line includes that fragment, indented as the line is. If a later block defines it, it stands for nothing until then. If none does, that's a mistake, so in an unfinished book, define it with an empty block. Write `@<<name>>` for code that only looks like an include.
 
+## Reading the changes
+This listing is from changes.md, for chapter 3 of the book in example/:
+
+    At line 3, add 1 line:
+
+    ```diff
+    @ top of file
+      import sys
+      from collections import Counter
+    + from chart import bar
+
+
+      def main():
+    ```
+
+Each row has a two-character margin. Find the unmarked and `-` lines, delete the `-` lines and type the `+` lines. Make the changes in order, since each shows the file as the earlier ones left it. There are at least two lines of context on each side where the file has them, or N with `--context N`, and more if it takes more to fit only one place. White space at a line's ends never tells two places apart, whatever kind it is.
+
+If you add or remove uses of a fragment, and move none, readers don't type the other uses again, or the unchanged code between them, even if other lines change too. A line with no letter or digit may still be retyped to join two changes.
+
+A listing that deletes seven or more lines shows the first two and the last two, and counts the rest:
+
+    At line 4, replace 9 lines with 1 line:
+
+    ```diff
+      b();
+      c();
+    - d1();
+    - d2();
+    @ 5 more lines to delete
+    - d8();
+    - d9();
+    + n();
+      x();
+      y();
+    ```
+
+Delete exactly that many lines between the ones that are shown, counting blank ones too. The sentence counts all of them. You needn't count to find the place, since the listing has enough context for the rows above the count to fit only one. Context and the lines to type are never shortened.
+
+## A chapter's text
+The text is your manuscript with each marked block replaced by its step: what a reader types to get from the program before that block to the program after it. Every other line is copied. The listings are those that changes.md would have if the block were a chapter of its own, but there are no headings, so each sentence names its file:
+
+    In `a.c`, at line 3, add 1 line:
+    Create `a.c`:
+    Create `a.c`, and leave it empty.
+    Delete `a.c`.
+
+A block that changes no file, such as a fragment that nothing includes yet, gives "There's nothing to type here." If it has any lines, it's then shown as you wrote it, without its marker. Its code is typed at the step that brings it into a file.
+
+A step stays in its list item, indented as its fence was. An empty line is added where it would touch another step or a line that isn't blank.
+
+## Mistakes that are reported
+### Includes and paths
 A line is reported if it would include a name that the book defines but for one missing bracket, as in `<<name>` or `<name>>`, or for white space that isn't ASCII at its ends, such as a no-break space, or both. An `@` doesn't escape such a line, and stays in the code, so if you mean it as code, rename the fragment.
 
 There has to be a program after every block. So it's a mistake if a fragment that a file reaches includes itself, or a name is both a file and a folder, even if a later block mends it.
@@ -84,76 +209,60 @@ These can still add code:
 - **A fragment in a comment that begins in the middle of a line,** or in one that an earlier `-->` has already ended.
 
 These can do either:
-- **A slip in an include,** such as `<<name>>;`, `<name>`, or a missing bracket together with a misspelled name. The line is copied as code, and the fragment isn't included. You only get a warning if the fragment is in no chapter's program.
+- **A slip in an include,** such as `<<name>>;`, `<name>`, a zero-width space beside it, or a missing bracket together with a misspelled name. The line is copied as code, and the fragment isn't included. You only get a warning if the fragment is in no chapter's program.
 - **A slip that makes other valid markup,** such as `replace` for `extend`, another fragment's name, or a missing `@` before code that looks like an include.
 
-## Reading the changes
-This is from the example's chapter 3:
-
-    At line 3, add 1 line:
-
-    ```diff
-    @ top of file
-      import sys
-      from collections import Counter
-    + from chart import bar
-
-
-      def main():
-    ```
-
-Each row has a two-character margin. Find the unmarked and `-` lines, delete the `-` lines and type the `+` lines. Make the changes in order, since each shows the file as the earlier ones left it. There are at least two lines of context on each side where the file has them, or N with `--context N`, and more if it takes more to fit only one place. White space at a line's ends never tells two places apart, whatever kind it is.
-
-If you add or remove uses of a fragment, and move none, readers don't type the other uses again, or the unchanged code between them. A line with no letter or digit may still be retyped to join two changes.
-
-A listing that deletes seven or more lines shows the first two and the last two, and counts the rest:
-
-    At line 4, replace 9 lines with 1 line:
-
-    ```diff
-      b();
-      c();
-    - d1();
-    - d2();
-    @ 5 more lines to delete
-    - d8();
-    - d9();
-    + n();
-      x();
-      y();
-    ```
-
-Delete exactly that many lines between the ones that are shown, counting blank ones too. The sentence counts all of them. You needn't count to find the place, since the listing has enough context for the rows above the count to fit only one. Context and the lines to type are never shortened.
-
-## A chapter's text
-The text is your manuscript with each marked block replaced by its step: what a reader types to get from the program before that block to the program after it. Every other line is copied. The listings are those that changes.md would have if the block were a chapter of its own, but there are no headings, so each sentence names its file:
-
-    In `a.c`, at line 3, add 1 line:
-    Create `a.c`:
-    Create `a.c`, and leave it empty.
-    Delete `a.c`.
-
-A block that changes no file, such as a fragment that nothing includes yet, gives "There's nothing to type here." If it has any lines, it's then shown as you wrote it, without its marker. Its code is typed at the step that brings it into a file.
-
-A step stays in its list item, indented as its fence was. An empty line is added where it would touch another step or a line that isn't blank.
-
 ## What's proved, and what's only tested
-The proofs are about builds that succeed. That a sound book is accepted, and that a build ends, are only tested. So are splitting a chapter into lines, and what one line means: whether it's a fence, a marker, a comment or an include, and how much of its indentation is the fence's. Every row below relies on those, and [some slips](#slips-that-arent-reported) still lose or add code.
+The proofs are about builds that succeed. That a sound book is accepted, and that a build ends, are only tested.
 
-| Proved | Where the proof stops |
-|-|-|
-| **No marked fence is passed over.** Each one outside a code block or comment gives one block, in order, with every line up to its closing fence. No block or comment is left open (src/manuscript_rules.stet). | Reporting a fence in a block quote, or a marker on a line that isn't a fence, is only tested. |
-| **No fragment holds an opening fence like its own,** with the same mark, at least as many of them and at most three columns deeper. **No comment that hides a marked fence has a second `<!--`,** outside block quotes (src/manuscript_rules.stet). | A bare fence counts as closing the fragment, even if you meant it to open a block. Counting a line's `<!--`, and which lines a report names, are only tested. |
-| **Each chapter's program is exactly what the blocks up to that chapter add up to:** the same files, with the same lines, order and indentation. Nothing comes from a later chapter, and each line is traced to the block's line that it's copied from (src/copying.stet). | Printing that trace as map.tsv, with its line numbers, is only tested. |
-| **A reader who has only changes.md gets from one chapter's files to the next one's exactly,** including indentation, new files and deleted files. Every line to type is printed in full. Each listing fits just one place in their file at that moment, even if they ignore any white space at a line's ends, and go only by the rows above an `@ 5 more lines to delete`. Its sentence gives the right numbers of lines to delete and to add (src/reading.stet). | Two places may differ only in their blank lines, and the reader has to count to find where a long deletion ends. These are only tested: which characters are white space, a sentence's line number, which lines a long deletion shows, how much is retyped, the amount of context and the order of the files. That no code or path holds a line feed is checked as each changes.md is written. |
-| **A reader who follows a block's step gets from the program before that block to the program after it exactly,** including indentation. Each listing fits just one place, and its sentence gives the right numbers of lines. A block with nothing to type changes no file (src/steps.stet). | It stops where the row above does. That the listings are the very ones that changes.md would have, and that no row shows code from a later block, are only tested. |
-| **A chapter's text has every line outside its marked blocks, unchanged and in order, and each block's step where the block stood.** Nothing else is added but the empty lines beside a step. `text` prints just that, and only once the whole book has passed its checks (src/chapter_text.stet, src/main.stet). | A step's indentation and list marker, and what's shown for a block with nothing to type, are only tested. |
-| **The nth file that's given is chapter n,** and folder n gets all of that chapter's files, its map, its changes and its text, and no other file (src/main.stet, src/folders.stet). | Saving each of those files to the disk is only tested. |
-| **`check` and `text` change no file,** and `build` changes none until the whole book has passed its checks (src/main.stet, src/review.stet). | That the checks find every mistake in names, paths and includes is only tested. |
+Every proof also relies on how a chapter is split into lines, and on what one line means: whether it's a fence, a marker, a comment or an include, and how much of its indentation is the fence's. Those are only tested, and [some slips](#slips-that-arent-reported) still lose or add code.
 
-That a build leaves the whole new output or the old one is only tested. That includes writing and syncing all of the new output before it's put in place. The runtime refuses any write outside `--out`.
+### Reading the manuscript
+These are proved, in the terms of src/manuscript_rules.stet:
+- No marked fence is passed over. Each one outside a code block or comment gives one block, in order, with every line up to its closing fence.
+- No block or comment is left open.
+- No fragment holds an opening fence like its own, with the same mark, at least as many of them and at most three columns deeper. A bare fence counts as closing the fragment, even if you meant it to open a block.
+- Outside block quotes, no comment that hides a marked fence has a second `<!--`.
 
-How the rest is tested:
+It's only tested that a fence in a block quote is reported, and a marker on a line that isn't a fence. So are counting a line's `<!--`, and which lines a report names.
+
+### Each chapter's program
+These are proved:
+- The program is exactly what the blocks up to that chapter add up to. It has the same files, with the same lines, order and indentation (src/copying.stet).
+- No file or line comes from a later chapter, and each line is traced to the block's line that it's copied from (src/chronology.stet).
+
+Printing that trace as map.tsv, with its line numbers, is only tested.
+
+### The changes and the steps
+These are proved, of the reader in src/reading.stet:
+- A reader who has only changes.md gets from one chapter's files to the next one's exactly, including indentation, new files and deleted files.
+- A reader who follows a block's step gets from the program before that block to the program after it, just as exactly. A block with nothing to type changes no file (src/steps.stet).
+- Every line to type is printed in full, and each sentence gives the right numbers of lines to delete and to add.
+- Each listing fits just one place in the reader's file at that moment. That holds even if they ignore any white space at a line's ends, and go only by the rows above an `@ 5 more lines to delete`.
+
+Two places may still differ only in their blank lines, and the reader has to count to find where a long deletion ends. That no code or path holds a line feed is checked as each changes.md is written.
+
+These are only tested:
+- Which characters are white space.
+- A sentence's line number, and the order of the files.
+- Which lines a long deletion shows, how much is retyped, and the amount of context.
+- That a step's listings are the very ones that changes.md would have, and that no row shows code from a later block.
+
+### The text
+These are proved, in src/chapter_text.stet and src/main.stet:
+- A chapter's text has every line outside its marked blocks, unchanged and in order, and each block's step where the block stood. Nothing else is added but the empty lines beside a step.
+- `text` prints just that, and only once the whole book has passed its checks.
+
+A step's indentation and list marker, and what's shown for a block with nothing to type, are only tested.
+
+### The output folder
+These are proved, in src/main.stet, src/folders.stet and src/review.stet:
+- The nth file that's given is chapter n. Folder n gets all of that chapter's files, its map, its changes and its text, and no other file.
+- `check` and `text` change no file, and `build` changes none until the whole book has passed its checks.
+
+It's only tested that those checks find every mistake in names, paths and includes, and that each file is saved to the disk. So is the rule that a build leaves the whole new output or the old one, which includes writing and syncing all of the new output before it's put in place. The runtime refuses any write outside `--out`.
+
+### How the rest is tested
 - **Reading the Markdown and reporting mistakes.** Generated chapters have fences, lists, quotes and comments in any order, closed or not. Their fragments and the lines of their mistakes have to be just those of a separate model. Known code has to come back exactly from margins that mix tabs and spaces. Generated lines have any marks and quotes before a marker, and each mix of brackets and edges is tried around an include. The other mistakes in names, paths and includes have examples. In generated books whose names include each other freely, the first block that leaves no program has to be reported.
 - **Whole books.** Generated books of 150 blocks go through the command. Each folder's program and map are compared with a simple model, and a simulated reader follows its changes.
 - **Retyping.** In generated books with nested, repeated and similar fragments, uses are added and removed, with or without other changes. Only their lines and the changed ones may be typed, apart from lines with no letter or digit.
