@@ -183,7 +183,7 @@ A fence with neither an action nor double brackets is taken for an ordinary bloc
 ### Fragments and comments that end in the wrong place
 A fragment is reported if it holds an opening fence whose closing fence would end it. Either you forgot to close it, or it has code blocks of its own and needs a longer fence than theirs.
 
-A comment that hides a fence with a marker or a slip is reported if it has a second `<!--` before its `-->`. That usually means that you forgot to close it. To leave out a fragment whose own code has `<!--`, take its marker off.
+A comment that hides a fence with a marker or a slip is reported if it has a second `<!--` anywhere before its `-->`, even in the hidden code. That usually means that you forgot to close it. To leave out a fragment whose own code has `<!--`, take its marker off.
 
 ## What can be lost without a report
 ### Files in the output folder

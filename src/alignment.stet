@@ -20,7 +20,7 @@ pub fn kept_lines(before: File, after: File) -> List<Pair> {
 
 // The pairing by use wins if it leaves less to type. If no use has moved, it also wins by sparing a
 // word at the cost of some braces, since the reader is then promised that the unchanged code isn't
-// retyped (NOTES.md). Otherwise the pairing by origin stands, which shows code as it was written.
+// retyped. Otherwise the pairing by origin stands, since it shows code as it was written.
 fn is_better_by_use(by_use: [Pair], by_origin: [Pair], has_move: Bool, after: File) -> Bool {
   by_use.size > by_origin.size or (not has_move and spares_a_word(by_use, by_origin, after))
 }
