@@ -53,22 +53,8 @@ proof fn copy_is_traced(book: Book, count: Int, chapter: Int, path: Text, file: 
   require copying.is_copy_of(book, count, chapter, path, file)
   claim is_traced(book.blocks, chapter, file)
 
-  pieces_are_introduced(book, count, chapter, path)
   pieces = copying.pieces_of(book, count, chapter, path)
   lines_are_traced(book, count, chapter, pieces, "", book.blocks.size)
-  prove every at in 0..file.lines.size {
-    copying.lines_in(file)[at] == copying.Line { text: file.lines[at], origin: file.origins[at] }
-  }
-}
-
-proof fn pieces_are_introduced(book: Book, count: Int, chapter: Int, name: Text) {
-  claim every origin in copying.pieces_of(book, count, chapter, name) {
-    origin.block < book.blocks.size and book.blocks[origin.block].chapter <= chapter
-  }
-
-  decreases count
-
-  if count > 0 { pieces_are_introduced(book, count - 1, chapter, name) }
 }
 
 proof fn lines_are_traced(
@@ -93,7 +79,6 @@ proof fn lines_are_traced(
   if depth > 0 and pieces.first() is some(origin) {
     lines_are_traced(book, count, chapter, pieces[1..], indent, depth)
     if book.blocks[origin.block].pieces.get(origin.index) is some(:include(more, name)) {
-      pieces_are_introduced(book, count, chapter, name)
       included = copying.pieces_of(book, count, chapter, name)
       lines_are_traced(book, count, chapter, included, indent + more, depth - 1)
     }
