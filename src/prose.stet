@@ -51,6 +51,7 @@ table Stray     | help: Str {
 }
 
 fn stray_in(prose: Str) -> Stray? {
+  if not prose.contains(">>") { return none }  // This settles most prose quickly.
   if has_late_fence(prose) { return :late_fence }
 
   text = fences.after_list_markers(quotes.unquote(prose).1)
